@@ -99,18 +99,18 @@ pub table Lock | title: Str = name | room: Room | other_side: Room? = none {
   oak_door     | "oak door"        | :chapel    | :study
   chest        | _                 | :gatehouse
   gate         | _                 | :gatehouse
-  grate        | _                 | :cistern
+  trapdoor     | _                 | :cistern
 }
 
 pub fn Lock.is_in(self, room: Room) -> Bool { @room == room or @other_side == room }
 
 pub table opens(tool: Item, lock: Lock) -> Bool {
-  :iron_key  | :cell_door or :black_door     => true
-  :brass_key | :gate                         => true
+  :iron_key  | :cell_door or :black_door => true
+  :brass_key | :gate                     => true
   :nail      | :cell_door or :black_door or :oak_door or :chest => true
-  :poker     | :oak_door or :chest or :grate => true
-  :hatchet   | :chest                        => true
-  _          | _                             => false
+  :poker     | :oak_door or :chest       => true
+  :hatchet   | :chest or :trapdoor       => true
+  _          | _                         => false
 }
 
 pub fn Item.breaks_when_used(self) -> Bool { self is :nail | :poker }

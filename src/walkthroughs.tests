@@ -21,10 +21,10 @@ pub const by_gate: List<Move> = to_kitchen
 
 pub const by_drain: List<Move> = [Move.search(:bench)]
   + to_kitchen
-  + [:go(:east), :search(:coat), :go(:west), :search(:cupboard), :pick_up(:poker), :water(:bottle)]
+  + [:go(:east), :search(:coat), :go(:west), :search(:cupboard), :water(:bottle)]
   + [:go(:up), :open(:oak_door, :nail), :go(:east), :pick_up(:hatchet), :go(:west)]
   + [:go(:down), :go(:down), :chop_roots, :open(:cell_door, :iron_key)]
-  + [:go(:east), :go(:east), :open(:grate, :poker), :go(:down)]
+  + [:go(:east), :go(:east), :open(:trapdoor, :hatchet), :go(:down)]
 
 // Makes the moves, each of which has to be allowed.
 pub fn played(moves: [Move], start: World = World {}) -> World {

@@ -84,7 +84,7 @@ pub fn World.obstacle(self, route: Route) -> Obstacle? {
     :middle_stalk => @climbing_obstacle(2)
     :upper_stalk => @climbing_obstacle(3)
     :study_doorway => @lock_obstacle(:oak_door)
-    :drain => @lock_obstacle(:grate)
+    :drain => @lock_obstacle(:trapdoor)
     :gateway => @lock_obstacle(:gate)
     :window => if @is_rope_tied() { none } else { :sheer_drop }
   }

@@ -45,8 +45,8 @@ test "watering needs a planted bean and something to pour" {
 }
 
 test "the nail and the poker work once, and a key is kept" {
-  world = played(by_drain)
-  expect not world.holds(:nail) and not world.holds(:poker) and world.holds(:iron_key)
+  expect not played(by_drain).holds(:nail) and not played(by_gate).holds(:poker)
+  expect played(by_drain).holds(:iron_key)
 }
 
 test "the gate needs both oil and its own key" {
