@@ -1,0 +1,131 @@
+// Finds a way out by a breadth-first search of everything that the player could do. It knows no
+// walkthrough, so it copes with whatever the player has done.
+import ./dungeon { Direction, HidingPlace, Item, Lock, Vessel, opens }
+import ./world { Move, World }
+
+// Every move of the plan is allowed in its turn, and the player ends up outside.
+pub spec fn leads_out(world: World, plan: [Move]) -> Bool {
+  first = plan.first() else return world.is_escaped()
+  world.allows(first) and leads_out(world.after(first), plan[1..])
+}
+
+pub spec fn is_trapped(world: World) -> Bool {
+  every plan: [Move] { not leads_out(world, plan) }
+}
+
+// Of several plans that are equally short, the search finds the one whose moves come first here.
+// Walking is last so that a plan finishes with a room before it leaves, and watering comes just
+// before that, so that a plan closes a route no sooner than it has to.
+pub fn possible_moves() -> List<Move> {
+  claim every move: Move {
+    result.has(move) or move is :open(lock, tool) and not opens(tool, lock)
+  }
+
+  var moves = List<Move>()
+  for place in HidingPlace.all { moves.push(:search(place)) }
+  moves.extend([:plant_bean, :eat_bean, :oil_gate, :tie_rope, :chop_roots, :chop_stalk])
+  for item in Item.all { moves.push(:pick_up(item)) }
+  for lock in Lock.all {
+    for tool in Item.all {
+      if opens(tool, lock) { moves.push(:open(lock, tool)) }
+    }
+  }
+
+  for vessel in Vessel.all {
+    moves.extend([:fill(vessel), :drink(vessel), :empty(vessel), :water(vessel)])
+  }
+
+  for direction in Direction.all { moves.push(:go(direction)) }
+  moves
+}
+
+// A world that the search has reached, with the position of the node that it came from and the move
+// that it came by. Only the starting world has no origin.
+data Node { world: World, origin: (Size, Move)? }
+
+spec fn is_search_tree(nodes: [Node], start: World) -> Bool {
+  every at, node in nodes {
+    if node.origin is some((parent, move)) {
+      parent < at
+        and nodes[parent].world.allows(move)
+        and nodes[parent].world.after(move) == node.world
+    } else {
+      node.world == start
+    }
+  }
+}
+
+// The player is inside in this world, and every world that's one move away is in the set.
+spec fn is_explored(world: World, seen: Set<World>) -> Bool {
+  not world.is_escaped() and every move: Move {
+    if world.allows(move) { seen.has(world.after(move)) }
+  }
+}
+
+// Returns one of the shortest ways out.
+pub fn plan_escape(start: World) -> List<Move>? {
+  claim if result is some(plan) { leads_out(start, plan) } else { is_trapped(start) }
+
+  moves = possible_moves()
+  var nodes: List<Node> = [Node { world: start, origin: none }]
+  var seen = Set.of([start])
+  var at: Size = 0
+  while at < nodes.size {
+    invariant is_search_tree(nodes, start) and at <= nodes.size and seen.has(start)
+    invariant every known in seen {
+      any node in nodes { node.world == known }
+    }
+
+    invariant every done in 0..at { is_explored(nodes[done].world, seen) }
+
+    world = nodes[at].world
+    if world.is_escaped() { return path_to(nodes, at, start) }
+    for tried, move in moves {
+      invariant is_search_tree(nodes, start) and at < nodes.size and seen.has(start)
+      invariant nodes[at].world == world
+      invariant every known in seen {
+        any node in nodes { node.world == known }
+      }
+
+      invariant every done in 0..at { is_explored(nodes[done].world, seen) }
+      invariant every earlier in moves[..tried] {
+        if world.allows(earlier) { seen.has(world.after(earlier)) }
+      }
+
+      if not world.allows(move) { continue }
+      next = world.after(move)
+      if seen.add(next) { nodes.push(Node { world: next, origin: (at, move) }) }
+    }
+
+    at += 1
+  }
+
+  prove every plan: [Move] { not leads_out(start, plan) } by { no_plan_leaves(seen, start, plan) }
+  none
+}
+
+fn path_to(nodes: [Node], exit: Size, start: World) -> List<Move> {
+  proved require is_search_tree(nodes, start)
+    and exit < nodes.size
+    and nodes[exit].world.is_escaped()
+  claim leads_out(start, result)
+
+  var plan = List<Move>(), at = exit
+  while nodes[at].origin is some((parent, move)) {
+    invariant at < nodes.size and leads_out(nodes[at].world, plan)
+
+    plan.insert(0, move)
+    at = parent
+  }
+
+  plan
+}
+
+proof fn no_plan_leaves(seen: Set<World>, world: World, plan: [Move]) {
+  require seen.has(world), every known in seen { is_explored(known, seen) }
+  claim not leads_out(world, plan)
+
+  if plan.first() is some(move) and world.allows(move) {
+    no_plan_leaves(seen, world.after(move), plan[1..])
+  }
+}

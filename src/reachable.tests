@@ -1,0 +1,39 @@
+// Lists every situation that a player can get into, without any help from the planner.
+import graph
+import ./dungeon { Direction, HidingPlace, Item, Lock, Vessel }
+import ./world { Move, World }
+
+// This includes the moves that never work.
+pub fn every_move() -> List<Move> {
+  Direction.all.map(direction => Move.go(direction))
+    + Item.all.map(item => Move.pick_up(item))
+    + HidingPlace.all.map(place => Move.search(place))
+    + Lock.all.flat_map(lock => Item.all.map(tool => Move.open(lock, tool)))
+    + Vessel.all.flat_map(vessel => [
+      Move.water(vessel),
+      :fill(vessel),
+      :drink(vessel),
+      :empty(vessel),
+    ])
+    + [:plant_bean, :eat_bean, :oil_gate, :tie_rope, :chop_roots, :chop_stalk]
+}
+
+pub fn reachable_worlds() -> Set<World> {
+  moves = every_move()
+  graph.reachable([World {}], world => successors(world, moves))
+}
+
+// For each of the worlds, whether the player can still get out.
+pub fn winnable(worlds: Set<World>) -> List<Bool> {
+  moves = every_move()
+  edges = worlds.map(world => {
+    successors(world, moves).map(next => worlds.position(next) else panic("every world is listed"))
+  })
+
+  graph.Graph.of_lists(edges).ancestors(worlds.map(world => world.is_escaped()))
+}
+
+fn successors(world: World, moves: [Move]) -> List<World> {
+  if world.is_escaped() { return [] }
+  moves.filter(move => world.allows(move)).map(move => world.after(move))
+}
