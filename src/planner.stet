@@ -9,8 +9,11 @@ pub spec fn leads_out(world: World, plan: [Move]) -> Bool {
   world.allows(first) and leads_out(world.after(first), plan[1..])
 }
 
+// Unlike a list in code, this can be of any length.
+pub spec data AnyPlan { moves: List<Move> }
+
 pub spec fn is_trapped(world: World) -> Bool {
-  every plan: [Move] { not leads_out(world, plan) }
+  every plan: AnyPlan { not leads_out(world, plan.moves) }
 }
 
 // Of several plans that are equally short, the search finds the one whose moves come first here.
@@ -100,7 +103,10 @@ pub fn plan_escape(start: World) -> List<Move>? {
     at += 1
   }
 
-  prove every plan: [Move] { not leads_out(start, plan) } by { no_plan_leaves(seen, start, plan) }
+  prove every plan: AnyPlan { not leads_out(start, plan.moves) } by {
+    no_plan_leaves(seen, start, plan.moves)
+  }
+
   none
 }
 
@@ -127,5 +133,17 @@ proof fn no_plan_leaves(seen: Set<World>, world: World, plan: [Move]) {
 
   if plan.first() is some(move) and world.allows(move) {
     no_plan_leaves(seen, world.after(move), plan[1..])
+  }
+}
+
+pub proof fn stays_trapped(world: World, move: Move) {
+  claim if is_trapped(world) { is_trapped(world.after(move)) }
+
+  if is_trapped(world) and world.allows(move) {
+    prove every plan: AnyPlan { not leads_out(world.after(move), plan.moves) } by {
+      longer = AnyPlan { moves: [move] + plan.moves }
+      prove longer.moves[1..] == plan.moves
+      prove not leads_out(world, longer.moves)
+    }
   }
 }
