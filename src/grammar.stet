@@ -1,0 +1,94 @@
+// Splits a typed line into a verb and up to two noun phrases, without looking at the world.
+import ./dungeon { Direction }
+import ./things { words_of }
+
+pub table Verb | phrases: Str {
+  go           | "go,walk,run,climb,enter,leave,exit,escape"
+  look         | "look,l,examine,x,inspect,read,look around,exits"
+  search       | "search,move,lift,rummage,look in,look inside,look under,look behind"
+  get          | "take,get,grab,pull,pick up"
+  drop         | "drop,throw,put down"
+  open         | "open,unlock"
+  pick         | "pick"
+  pry          | "pry,prise,force,lever,pry open,prise open,force open,lever open"
+  chop         | "chop,cut,hack,smash,break,hit,chop down,cut down,smash open,break open"
+  plant        | "plant,sow,bury"
+  water        | "water"
+  pour         | "pour"
+  empty        | "empty,spill,pour out,pour away"
+  fill         | "fill,refill,fill up"
+  drink        | "drink,sip"
+  eat          | "eat,swallow"
+  oil          | "oil,grease,lubricate"
+  tie          | "tie,fasten,attach"
+  use          | "use,put,insert,try"
+  inventory    | "inventory,inv,i"
+  hint         | "hint,hints,h,ask,talk,listen,knock,stuck,maud"
+  rewind       | "rewind,undo"
+  yes          | "yes,y"
+  no           | "no"
+  help         | "help,commands"
+  quit         | "quit,q"
+}
+
+// In "open the oak door with the nail", the object is "oak door" and the complement is "nail".
+pub data Sentence { verb: Verb, object: List<Text> = [], complement: List<Text> = [] }
+
+const fillers = "the a an my some of please"
+const prepositions = "with using on onto in into to from at over around through for"
+
+// Returns none if the line starts with neither a verb nor a direction.
+pub fn read_sentence(line: Str) -> Sentence? {
+  words = words_of(line).filter(word => not fillers.words().has(word))
+  (verb, rest) = try split_verb(words)
+
+  // A preposition right after the verb belongs to the verb, as in "look at".
+  nouns = if rest.first() is some(first) and is_preposition(first) { rest[1..] } else { rest }
+  cut = nouns.find_where(word => is_preposition(word)) else nouns.size
+  Sentence {
+    verb,
+    object: nouns[..cut],
+    complement: nouns[cut..].filter(word => not is_preposition(word)),
+  }
+}
+
+fn is_preposition(word: Str) -> Bool { prepositions.words().has(word) }
+
+// A verb of two words may be split around its object, as in "pick the cup up".
+fn split_verb(words: [Text]) -> (Verb, [Text])? {
+  first = try words.first()
+  if direction_named(first) is not none or first == "out" { return (:go, words) }
+  if words.size >= 2 {
+    last = words.size - 1
+    if verb_named("{first} {words[1]}") is some(verb) { return (verb, words[2..]) }
+    if verb_named("{first} {words[last]}") is some(verb) { return (verb, words[1..last]) }
+  }
+
+  (try verb_named(first), words[1..])
+}
+
+fn verb_named(phrase: Str) -> Verb? {
+  Verb.all.first_where(verb => verb.phrases.split(',').has(phrase))
+}
+
+pub fn direction_named(word: Str) -> Direction? {
+  Direction.all.first_where(
+    direction => word == direction.name or word == direction.name.first_bytes(1)
+  )
+}
+
+test read_sentence {
+  "Open the oak door with my nail." => Sentence { verb: :open, object: ["oak", "door"], complement: ["nail"] }
+  "pick up the cup"                 => Sentence { verb: :get, object: ["cup"], complement: [] }
+  "pick the cup up"                 => Sentence { verb: :get, object: ["cup"], complement: [] }
+  "pick lock"                       => Sentence { verb: :pick, object: ["lock"], complement: [] }
+  "look at the heap of straw"       => Sentence { verb: :look, object: ["heap", "straw"], complement: [] }
+  "u"                               => Sentence { verb: :go, object: ["u"], complement: [] }
+  "dance"                           => none
+  ""                                => none
+}
+
+test "no phrase belongs to two verbs" {
+  verb = each(Verb.all)
+  for phrase in verb.phrases.split(',') { expect read_sentence(phrase) == Sentence { verb } }
+}

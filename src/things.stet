@@ -1,0 +1,109 @@
+// The objects that the player can see, and the words for them. The parser and the check for
+// spoilers share these words, so a hint can't give an object away by any name that the game
+// accepts.
+import ./dungeon { HidingPlace, Item, Lock, height_to_reach }
+import ./world { World }
+
+pub type Scenery =
+  | wall
+  | soil
+  | beanstalk
+  | roots
+  | stairs
+  | pool
+  | hearth
+  | arch
+  | altar
+  | beam
+  | window
+
+pub type Thing = item(Item) | hiding_place(HidingPlace) | lock(Lock) | scenery(Scenery)
+
+pub const all_things: List<Thing> = Item.all.map(item => Thing.item(item))
+  + HidingPlace.all.map(place => Thing.hiding_place(place))
+  + Lock.all.map(lock => Thing.lock(lock))
+  + Scenery.all.map(scenery => Thing.scenery(scenery))
+
+pub fn Thing.title(self) -> Str {
+  match self {
+    :item(item) => item.title
+    :hiding_place(place) => place.name
+    :lock(lock) => lock.title
+    :scenery(scenery) => scenery.name
+  }
+}
+
+table synonyms(thing: Thing) -> Str {
+  :item(:bean)          => "seed plant"
+  :item(:cup)           => "mug"
+  :item(:bottle)        => "wine"
+  :item(:hatchet)       => "axe ax"
+  :hiding_place(:straw) => "hay heap bed"
+  :hiding_place(:coat)  => "pocket pockets"
+  :hiding_place(:desk)  => "drawer drawers papers"
+  :lock(:trapdoor)      => "trap door hatch drain"
+  :lock(_)              => "lock"
+  :scenery(:wall)       => "walls floor ceiling stones flue flues"
+  :scenery(:soil)       => "patch earth dirt ground"
+  :scenery(:beanstalk)  => "stalk plant vine trunk"
+  :scenery(:roots)      => "root"
+  :scenery(:stairs)     => "stair steps rubble"
+  :scenery(:pool)       => "cistern"
+  :scenery(:hearth)     => "fireplace"
+  _                     => ""
+}
+
+pub fn Thing.answers_to(self, word: Str) -> Bool {
+  @title().words().has(word) or synonyms(self).words().has(word)
+}
+
+// Splits text into runs of letters, in lower case.
+pub fn words_of(text: Str) -> List<Text> {
+  var spaced = ""
+  for char in text.lower_ascii().chars {
+    spaced.push_char(if char is 'a'..='z' { char } else { ' ' })
+  }
+
+  spaced.words().map(word => "{word}")
+}
+
+pub fn things_in_view(world: World) -> List<Thing> {
+  all_things.filter(thing => is_in_view(thing, world))
+}
+
+fn is_in_view(thing: Thing, world: World) -> Bool {
+  match thing {
+    :item(:bean) if world.is_plant_here() and world.height == 0 => true
+    :item(:rope) if world.is_rope_tied() => world.room == :belfry
+    :item(item) => world.holds(item) or world.is_lying_here(item)
+    :hiding_place(place) => place.room == world.room
+    :lock(lock) => lock.is_in(world.room)
+    :scenery(:wall) => true
+    :scenery(:soil) => world.room == :cell
+    :scenery(:beanstalk) =>
+      height_to_reach(world.room) is some(needed) and world.height >= max(needed, 1)
+    :scenery(:roots) => world.are_roots_here()
+    :scenery(:stairs) => world.room is :passage | :gatehouse
+    :scenery(:pool) => world.room == :cistern
+    :scenery(:hearth) => world.room == :kitchen
+    :scenery(:arch) => world.room is :kitchen | :gatehouse
+    :scenery(:altar) => world.room == :chapel
+    :scenery(:beam | :window) => world.room == :belfry
+  }
+}
+
+test words_of {
+  "  Take the IRON key, please!" => ["take", "the", "iron", "key", "please"]
+  "?!"                           => []
+}
+
+test "every title has a word that nothing else answers to" {
+  thing = each(all_things)
+  expect thing.title().words().any(word => all_things.count(other => other.answers_to(word)) == 1)
+}
+
+test "what's hidden is out of view until it's found" {
+  expect things_in_view(World {}).map(thing => "{thing.title()}").join(", ")
+    == "tin cup, straw, bench, cell door, wall, soil"
+  expect things_in_view(World {}.after(:search(:straw))).has(:item(:bean))
+}
