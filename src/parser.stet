@@ -1,0 +1,273 @@
+// Works out what a typed line means in the player's situation. Nouns only match things that are in
+// view, so guessing at a name gives nothing away.
+import ./dungeon { Direction, Item, Lock, Room, Route, Vessel, opens }
+import ./grammar { Sentence, Verb, direction_named, read_sentence }
+import ./things { Thing, things_in_view }
+import ./world { Liquid, Move, World }
+
+pub type Command =
+  | act(Move)
+  | try_lock(Lock)  // The player tries to open it with no tool.
+  | examine(Thing)
+  | look
+  | inventory
+  | hint
+  | rewind
+  | yes
+  | no
+  | help
+  | quit
+
+pub type Confusion =
+  | unknown_verb
+  | needs_object(Verb)
+  | needs_target(Item)
+  | needs_tool
+  | needs_direction
+  | not_in_view
+  | ambiguous(List<Thing>)
+  | immovable(Thing)
+  | nothing_to_take
+  | no_dropping
+  | no_vessel
+  | pointless
+
+// What to type to make the move.
+pub fn command_for(move: Move) -> Text {
+  match move {
+    :go(direction) => "go {direction.name}"
+    :pick_up(item) => "take the {item.title}"
+    :search(place) => "search the {place.name}"
+    :open(lock, tool) => "open the {lock.title} with the {tool.title}"
+    :water(vessel) => "water the plant with the {vessel.name}"
+    :fill(vessel) => "fill the {vessel.name}"
+    :drink(vessel) => "drink from the {vessel.name}"
+    :empty(vessel) => "empty the {vessel.name}"
+    :plant_bean => "plant the bean"
+    :eat_bean => "eat the bean"
+    :oil_gate => "oil the gate"
+    :tie_rope => "tie the rope to the beam"
+    :chop_roots => "chop the roots"
+    :chop_stalk => "chop down the beanstalk"
+  }
+}
+
+pub fn parse(line: Str, world: World) -> Command {
+  sentence = read_sentence(line) else fail Confusion.unknown_verb
+  Request { sentence, world }.command()
+}
+
+type Request { sentence: Sentence, world: World }
+
+fn Request.command(self) -> Command {
+  match @sentence.verb {
+    :go => :act(:go(@direction() else fail Confusion.needs_direction))
+    :look | :search => @inspection()
+    :get => @taking()
+    :drop => fail Confusion.no_dropping
+    :open => @opening(none)
+    :pick => if @object() is :lock(_) { @opening(:nail) } else { @taking() }
+    :pry => @opening(:poker)
+    :chop => if @object() is :lock(_) { @opening(:hatchet) } else { @using(:hatchet) }
+    :oil => @using(:oil)
+    :plant => @only_for(:bean, :plant_bean)
+    :eat => @only_for(:bean, :eat_bean)
+    :tie => @only_for(:rope, :tie_rope)
+    :water => @watering(plant: @sentence.object, source: @sentence.complement)
+    :pour | :empty => @pouring()
+    :fill => :act(:fill(@vessel(@sentence.object, holding: none)))
+    :drink => :act(:drink(@vessel(@sentence.object + @sentence.complement, holding: :water)))
+    :use => @general_use()
+    :inventory => :inventory
+    :hint => :hint
+    :rewind => :rewind
+    :yes => :yes
+    :no => :no
+    :help => :help
+    :quit => :quit
+  }
+}
+
+fn Request.object(self) -> Thing {
+  if @sentence.object.is_empty() { fail Confusion.needs_object(@sentence.verb) }
+  @thing(@sentence.object)
+}
+
+fn Request.thing(self, phrase: [Text]) -> Thing {
+  matches = things_in_view(@world).filter(thing => phrase.all(word => @describes(word, thing)))
+  match matches {
+    [] => fail Confusion.not_in_view
+    [thing] => thing
+    else => fail Confusion.ambiguous(matches)
+  }
+}
+
+fn Request.describes(self, word: Str, thing: Thing) -> Bool {
+  match (word, thing) {
+    ("bean", :scenery(:beanstalk)) | ("water", :scenery(:pool)) => true
+    ("water", :item(item)) => vessel_for(item) is some(vessel) and @world.liquid(vessel) == :water
+    else => thing.answers_to(word)
+  }
+}
+
+fn vessel_for(item: Item) -> Vessel? { Vessel.all.first_where(vessel => vessel.item == item) }
+
+// If the phrase names no vessel, this picks one of the player's that suits the job. The wine is
+// only spent if it's named.
+fn Request.vessel(self, phrase: [Text], holding: Liquid?) -> Vessel {
+  name = phrase.filter(word => word != "water")
+  if not name.is_empty() {
+    :item(item) = @thing(name) else fail Confusion.no_vessel
+    return vessel_for(item) else fail Confusion.pointless
+  }
+
+  suitable =
+    Vessel.all.first_where(vessel => @world.holds(vessel.item) and @world.liquid(vessel) == holding)
+
+  // Otherwise the rules get to say what's wrong with the cup, which every player has seen.
+  suitable else :cup
+}
+
+fn Request.named_tool(self) -> Item? {
+  if @sentence.complement.is_empty() { return none }
+  :item(item) = @thing(@sentence.complement) else fail Confusion.pointless
+  item
+}
+
+fn Request.only_for(self, item: Item, move: Move) -> Command {
+  if @object() != :item(item) { fail Confusion.pointless }
+  :act(move)
+}
+
+// A close look at a hiding place searches it, so that nobody has to guess the verb.
+fn Request.inspection(self) -> Command {
+  if @sentence.object.all(word => word == "room" or word == @world.room.name) { return :look }
+  match @object() {
+    :hiding_place(place) if @world.allows(:search(place)) => :act(:search(place))
+    thing => :examine(thing)
+  }
+}
+
+fn Request.taking(self) -> Command {
+  // No room has more than one item in plain view.
+  if @sentence.object is ["all" | "everything"] {
+    item =
+      Item.all.first_where(item => @world.is_lying_here(item)) else fail Confusion.nothing_to_take
+    return :act(:pick_up(item))
+  }
+
+  if @sentence.object is ["water"] and @world.room == :cistern {
+    return :act(:fill(@vessel([], holding: none)))
+  }
+
+  match @object() {
+    :item(item) => :act(:pick_up(item))
+    thing => fail Confusion.immovable(thing)
+  }
+}
+
+// A key that fits is used without being named. A tool that would break has to be named, or implied
+// by the verb, as the nail is by "pick".
+fn Request.opening(self, implied: Item?) -> Command {
+  :lock(lock) = @object() else return @inspection()
+  if @named_tool() is some(tool) { return @pairing(tool, :lock(lock)) }
+  if implied is some(tool) and @world.holds(tool) { return :act(:open(lock, tool)) }
+  match [Item.iron_key, :brass_key].first_where(key => @world.holds(key) and opens(key, lock)) {
+    some(key) => :act(:open(lock, key))
+    none => :try_lock(lock)
+  }
+}
+
+fn Request.using(self, implied: Item) -> Command {
+  target = @object()
+  if @named_tool() is some(tool) { return @pairing(tool, target) }
+
+  // Saying which tool is missing could name one that the player hasn't discovered.
+  if not @world.holds(implied) { fail Confusion.needs_tool }
+  @pairing(implied, target)
+}
+
+fn Request.watering(self, plant: [Text], source: [Text]) -> Command {
+  if not plant.is_empty() and not is_waterable(@thing(plant)) { fail Confusion.pointless }
+  :act(:water(@vessel(source, holding: :water)))
+}
+
+fn is_waterable(thing: Thing) -> Bool {
+  thing is :item(:bean) | :scenery(:beanstalk | :soil | :roots)
+}
+
+fn Request.pouring(self) -> Command {
+  Sentence { verb, object, complement } = @sentence
+  if object.any(word => Thing.item(:oil).answers_to(word)) { return @general_use() }
+  if not complement.is_empty() or verb == :pour and @world.is_plant_here() {
+    return @watering(plant: complement, source: object)
+  }
+
+  if object.is_empty() { fail Confusion.needs_object(verb) }
+  :act(:empty(@vessel(object, holding: :water)))
+}
+
+fn Request.general_use(self) -> Command {
+  :item(item) = @object() else return @opening(none)
+  if not @sentence.complement.is_empty() { return @pairing(item, @thing(@sentence.complement)) }
+  match item {
+    :bean => :act(:plant_bean)
+    :rope => :act(:tie_rope)
+    else => fail Confusion.needs_target(item)
+  }
+}
+
+// What it means to use the item on the target.
+fn Request.pairing(self, item: Item, target: Thing) -> Command {
+  if vessel_for(item) is some(vessel) {
+    if is_waterable(target) and @sentence.verb == :use { return :act(:water(vessel)) }
+    if target == :scenery(:pool) { return :act(:fill(vessel)) }
+  }
+
+  match (item, target) {
+    (:oil, :lock(:gate)) => :act(:oil_gate)
+    (_, :lock(lock)) => :act(:open(lock, item))
+    (:bean, :scenery(:soil)) => :act(:plant_bean)
+    (:rope, :scenery(:beam | :window)) => :act(:tie_rope)
+    (:hatchet, :scenery(:roots)) => :act(:chop_roots)
+    (:hatchet, :scenery(:beanstalk)) => :act(:chop_stalk)
+    else => fail Confusion.pointless
+  }
+}
+
+// The player may name a direction, the next room, or the thing to climb or go through.
+fn Request.direction(self) -> Direction? {
+  room = @world.room
+  words = @sentence.object + @sentence.complement
+  if room == :belfry and words.any(word => word is "rope" | "window") { return :west }
+  if words.filter_map(word => direction_named(word)).first() is some(direction) { return direction }
+
+  destination: Room? = match words {
+    [] => return none
+    ["out"] => :outside
+    [name] => Room.from_name(name)
+    else => none
+  }
+
+  if destination is not none {
+    route = try Route.all.first_where(
+      route => route.direction_from(room) is not none and route.other_end(room) == destination
+    )
+    return route.direction_from(room)
+  }
+
+  match @thing(words.filter(word => word != "out")) {
+    :scenery(:beanstalk) => if room == :belfry { :down } else { :up }
+    thing => (try route_through(thing)).direction_from(room)
+  }
+}
+
+table route_through(thing: Thing) -> Route? {
+  :lock(:cell_door) => :cell_doorway
+  :lock(:oak_door)  => :study_doorway
+  :lock(:gate)      => :gateway
+  :lock(:trapdoor)  => :drain
+  :scenery(:stairs) => :stairs
+  :scenery(:arch)   => :arch
+  _                 => none
+}

@@ -1,0 +1,73 @@
+import ./reachable { every_move, reachable_worlds }
+import ./walkthroughs { by_gate, by_window, played, to_kitchen }
+
+test "in every situation, the words for each allowed move are understood as that move" {
+  set_time_limit(300s)
+  moves = every_move()
+  for world in reachable_worlds() {
+    for move in moves {
+      if world.allows(move) { expect parse(command_for(move), world) == :act(move) }
+    }
+  }
+}
+
+test "there are many ways to ask for a watering" {
+  world = played([:search(:straw), :plant_bean, :pick_up(:cup)])
+  line = each(
+    "water",
+    "water bean",
+    "pour the cup",
+    "pour water on the soil",
+    "use cup on bean",
+    "empty the cup of water over the seed",
+    "put water on plant",
+  )
+  expect parse(line, world) == :act(:water(:cup))
+}
+
+test "there are many ways to climb" {
+  line = each("u", "UP!", "climb stalk", "climb up the bean stalk", "go to the kitchen")
+  expect parse(line, played(to_kitchen + [:go(:down)])) == :act(:go(:up))
+}
+
+test "climbing down the rope leaves by the window" {
+  line = each("climb down the rope", "out", "go out of the window", "w")
+  expect parse(line, played(by_window[..by_window.size - 1])) == :act(:go(:west))
+}
+
+test "a tool that breaks is only used if the player asks for it" {
+  world = played([:search(:bench)])
+  expect parse("open door", world) == :try_lock(:cell_door)
+  expect parse(each("pick the lock", "use nail on door", "unlock door with nail"), world)
+    == :act(:open(:cell_door, :nail))
+}
+
+test "a key that fits needn't be named" {
+  expect parse("open gate", played(by_gate[..by_gate.size - 2])) == :act(:open(:gate, :brass_key))
+}
+
+test "asking for water doesn't spend the wine" {
+  world = played(to_kitchen + [:search(:cupboard)])
+  expect parse("drink water", world) == :act(:drink(:cup))
+  expect parse("drink wine", world) == :act(:drink(:bottle))
+}
+
+test "a hidden object gets the same answer as one that doesn't exist" {
+  expect parse(
+    each("take nail", "take unicorn", "open door with iron key"),
+    World {},
+  ) fails :not_in_view
+  expect parse("chop stalk", played(to_kitchen)) fails :needs_tool
+}
+
+test "a word for two things is ambiguous" {
+  passage = played([:search(:bench), :open(:cell_door, :nail), :go(:east)])
+  expect parse("open door", passage) fails :ambiguous([:lock(:cell_door), :lock(:black_door)])
+}
+
+test "taking everything takes only what's in plain view" {
+  expect parse("take all", World {}) == :act(:pick_up(:cup))
+  expect parse("take all", played([:pick_up(:cup)])) fails :nothing_to_take
+  room = each(Room.all)
+  expect Item.all.count(item => item.lies_in == room) <= 1
+}
