@@ -84,6 +84,8 @@ pub table Vessel | item: Item {
   bottle         | :bottle
 }
 
+pub fn Item.vessel(self) -> Vessel? { Vessel.all.first_where(vessel => vessel.item == self) }
+
 pub table HidingPlace | room: Room | item: Item {
   straw               | :cell      | :bean
   bench               | :cell      | :nail

@@ -105,12 +105,10 @@ fn Request.thing(self, phrase: [Text]) -> Thing {
 fn Request.describes(self, word: Str, thing: Thing) -> Bool {
   match (word, thing) {
     ("bean", :scenery(:beanstalk)) | ("water", :scenery(:pool)) => true
-    ("water", :item(item)) => vessel_for(item) is some(vessel) and @world.liquid(vessel) == :water
+    ("water", :item(item)) => item.vessel() is some(vessel) and @world.liquid(vessel) == :water
     else => thing.answers_to(word)
   }
 }
-
-fn vessel_for(item: Item) -> Vessel? { Vessel.all.first_where(vessel => vessel.item == item) }
 
 // If the phrase names no vessel, this picks one of the player's that suits the job. The wine is
 // only spent if it's named.
@@ -118,7 +116,7 @@ fn Request.vessel(self, phrase: [Text], holding: Liquid?) -> Vessel {
   name = phrase.filter(word => word != "water")
   if not name.is_empty() {
     :item(item) = @thing(name) else fail Confusion.no_vessel
-    return vessel_for(item) else fail Confusion.pointless
+    return item.vessel() else fail Confusion.pointless
   }
 
   suitable =
@@ -219,7 +217,7 @@ fn Request.general_use(self) -> Command {
 
 // What it means to use the item on the target.
 fn Request.pairing(self, item: Item, target: Thing) -> Command {
-  if vessel_for(item) is some(vessel) {
+  if item.vessel() is some(vessel) {
     if is_waterable(target) and @sentence.verb == :use { return :act(:water(vessel)) }
     if target == :scenery(:pool) { return :act(:fill(vessel)) }
   }
