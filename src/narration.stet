@@ -1,5 +1,5 @@
 // Tells the player what came of a command.
-import ./dungeon { Height, HidingPlace, Item, Lock }
+import ./dungeon { Height, HidingPlace, Item, Lock, Room }
 import ./parser { Confusion }
 import ./world { Move, Obstacle, Refusal, World }
 
@@ -115,4 +115,41 @@ pub fn describe_confusion(confusion: Confusion) -> Text {
     :no_vessel => "You'd need to use something that you can carry water in."
     :pointless => "That wouldn't do any good."
   }
+}
+
+// `before` is the world just before the player's last step.
+pub fn describe_ending(before: World) -> List<Text> {
+  [
+    departure(before.room),
+    epilogue(is_maud_free: before.is_open(:black_door)),
+    "*** You have escaped. ***",
+  ]
+}
+
+fn departure(room: Room) -> Str {
+  match room {
+    :belfry => """
+      You go down the rope hand under hand, with bean leaves nodding from every window, and drop
+      into wet grass.
+      """
+    :gatehouse => """
+      You stroll out of the great gate as if you owned it, and lose yourself in the dancing.
+      """
+    :cistern => """
+      The drain swallows you, hurls you through the dark, and spits you into the millpond among some
+      very surprised ducks.
+      """
+    else => panic("only three rooms lead outside")
+  }
+}
+
+table epilogue(is_maud_free: Bool) -> Str {
+  true  => """
+    The guards are so busy with the beanstalk that nobody tries the black door. A week later, at an
+    inn across the border, somebody taps on your wall.
+    """
+  false => """
+    "Don't stop!" calls a small voice from a chimney. You're a mile away before you wonder whether
+    you could have opened her door, too.
+    """
 }

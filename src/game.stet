@@ -1,0 +1,132 @@
+// One sitting of the game, which answers each line with some paragraphs. It uses no ports.
+import ./dungeon { Lock, Room }
+import ./escape { Escape, Ruin }
+import ./narration {
+  describe_confusion, describe_ending, describe_move, describe_obstacle, describe_refusal,
+}
+import ./parser { command_for, parse }
+import ./scenes { describe_inventory, describe_room, describe_thing }
+import ./world { Move }
+
+pub type Game {
+  escape: Escape,
+  // The player remembers these after a rewind.
+  visited: Set<Room> = Set(),
+  has_quit: Bool = false,
+}
+
+const introduction = """
+  You were jailed for laughing at the duke's hat. Tonight the whole garrison is at the harvest fair,
+  and somebody is tapping on your wall.
+  """
+
+const greeting = """
+  "I'm Maud," says a voice next door. "I kept house in this tower for thirty years, until I laughed
+  at the same hat. I know where everything is, and the flues bring me every sound. Ask me for a HINT
+  when you're stuck, and ask again if you want it plainer. If you ever spoil your chances, I'll tell
+  you."
+  """
+
+const help = """
+  Type a short command, such as TAKE CUP. You can:
+  - GO NORTH, SOUTH, EAST, WEST, UP or DOWN (or just N, S, E, W, U, D)
+  - LOOK around, or list your INVENTORY (L, I)
+  - EXAMINE, SEARCH or TAKE something
+  - OPEN something WITH something, or USE something ON something
+  - PLANT, WATER, FILL, EMPTY, EAT, DRINK, TIE or CHOP something
+  - ask Maud for a HINT (H), and ask again for a plainer one
+  - REWIND, if Maud says that a move has ruined your escape
+  - QUIT
+  """
+
+pub fn Game.new() -> Game {
+  var game = Game { escape: Escape() }
+  game.take_in_surroundings()
+  game
+}
+
+pub fn Game.opening(self) -> List<Text> {
+  ["THE VOICE NEXT DOOR", introduction, greeting, "(Type HELP for a list of commands.)", @look()]
+}
+
+pub fn Game.is_over(self) -> Bool { @has_quit or @escape.world.is_escaped() }
+
+pub fn Game.respond(edit self, line: Str) -> List<Text> {
+  command = parse(line, @escape.world) catch confusion { return [describe_confusion(confusion)] }
+  match command {
+    :act(move) => @act(move)
+    :try_lock(lock) => @try_lock(lock)
+    :examine(thing) => [describe_thing(thing, @escape.world)]
+    :look => [@look()]
+    :inventory => [describe_inventory(@escape.world)]
+    :hint => @hint()
+    :rewind | :yes => @rewind()
+    :no if @escape.outlook is :ruined(_) => [
+      "\"Look around, then,\" says Maud. \"You can REWIND whenever you like.\"",
+    ]
+    :no => ["\"As you like,\" says Maud."]
+    :help => [help]
+    :quit => {
+      @has_quit = true
+      ["\"Another night, then,\" says Maud."]
+    }
+  }
+}
+
+fn Game.look(self) -> Text { describe_room(@escape.world, @visited) }
+
+fn Game.take_in_surroundings(edit self) { @visited.add(@escape.world.room) }
+
+fn Game.act(edit self, move: Move) -> List<Text> {
+  before = @escape
+  if before.world.refusal(move) is some(refusal) {
+    return [describe_refusal(refusal, move, before.world)]
+  }
+
+  @escape.play(move)
+  @take_in_surroundings()
+  if @escape.world.is_escaped() { return describe_ending(before.world) }
+
+  var reply: List<Text> = [describe_move(move, before.world) else @look()]
+  match (before.outlook, @escape.outlook) {
+    (:hopeful(_), :ruined(ruin)) => reply.extend(offer_rewind(ruin))
+    else => {}
+  }
+
+  reply
+}
+
+fn Game.try_lock(self, lock: Lock) -> List<Text> {
+  world = @escape.world
+  if lock == :cell_door and world.has_roots() { return [describe_obstacle(:roots)] }
+  if world.is_open(lock) { return [describe_thing(:lock(lock), world)] }
+  [describe_obstacle(:locked(lock))]
+}
+
+fn Game.hint(self) -> List<Text> {
+  match @escape.outlook {
+    :hopeful(_) => ["\"There's still a way out,\" says Maud."]
+    :ruined(ruin) => offer_rewind(ruin)
+  }
+}
+
+fn offer_rewind(ruin: Ruin) -> List<Text> {
+  verdict = """
+    Maud is quiet for a long moment. "I've been through it every way I can, and there's no way out now.
+    There was one until you chose to {command_for(ruin.move)}, in the {ruin.before.room.name}. Shall we go back to
+    just before that?"
+    """
+  [verdict, "(Type YES or REWIND to go back, or carry on exploring.)"]
+}
+
+fn Game.rewind(edit self) -> List<Text> {
+  :ruined(ruin) = copy @escape.outlook else return [
+    "\"There's nothing to take back,\" says Maud. \"You can still get out from here.\"",
+  ]
+
+  @escape.rewind()
+  [
+    "Maud hums a tune backward, and the night unwinds. You were just about to {command_for(ruin.move)}.",
+    @look(),
+  ]
+}
