@@ -1,17 +1,21 @@
 // One sitting of the game, which answers each line with some paragraphs. It uses no ports.
 import ./dungeon { Lock, Room }
 import ./escape { Escape, Ruin }
+import ./maud { Hint, Maud }
 import ./narration {
   describe_confusion, describe_ending, describe_move, describe_obstacle, describe_refusal,
 }
 import ./parser { command_for, parse }
 import ./scenes { describe_inventory, describe_room, describe_thing }
+import ./things { Thing, things_in_view }
 import ./world { Move }
 
 pub type Game {
   escape: Escape,
+  maud: Maud = Maud(),
   // The player remembers these after a rewind.
   visited: Set<Room> = Set(),
+  discovered: Set<Thing> = Set(),
   has_quit: Bool = false,
 }
 
@@ -52,6 +56,8 @@ pub fn Game.opening(self) -> List<Text> {
 pub fn Game.is_over(self) -> Bool { @has_quit or @escape.world.is_escaped() }
 
 pub fn Game.respond(edit self, line: Str) -> List<Text> {
+  require not @is_over()
+
   command = parse(line, @escape.world) catch confusion { return [describe_confusion(confusion)] }
   match command {
     :act(move) => @act(move)
@@ -75,7 +81,10 @@ pub fn Game.respond(edit self, line: Str) -> List<Text> {
 
 fn Game.look(self) -> Text { describe_room(@escape.world, @visited) }
 
-fn Game.take_in_surroundings(edit self) { @visited.add(@escape.world.room) }
+fn Game.take_in_surroundings(edit self) {
+  @visited.add(@escape.world.room)
+  @discovered.extend(things_in_view(@escape.world))
+}
 
 fn Game.act(edit self, move: Move) -> List<Text> {
   before = @escape
@@ -84,6 +93,7 @@ fn Game.act(edit self, move: Move) -> List<Text> {
   }
 
   @escape.play(move)
+  @maud.hear_move(move)
   @take_in_surroundings()
   if @escape.world.is_escaped() { return describe_ending(before.world) }
 
@@ -103,11 +113,17 @@ fn Game.try_lock(self, lock: Lock) -> List<Text> {
   [describe_obstacle(:locked(lock))]
 }
 
-fn Game.hint(self) -> List<Text> {
+fn Game.hint(edit self) -> List<Text> {
   match @escape.outlook {
-    :hopeful(_) => ["\"There's still a way out,\" says Maud."]
+    :hopeful(plan) => describe_hint(@maud.hint(@escape.world, plan, @discovered))
     :ruined(ruin) => offer_rewind(ruin)
   }
+}
+
+fn describe_hint(hint: Hint) -> List<Text> {
+  speech = "Maud says, \"{hint.sentences.join(" ")}\""
+  step = hint.step else return [speech]
+  [speech, "(Type: {command_for(step).upper_ascii()})"]
 }
 
 fn offer_rewind(ruin: Ruin) -> List<Text> {
@@ -125,6 +141,7 @@ fn Game.rewind(edit self) -> List<Text> {
   ]
 
   @escape.rewind()
+  @maud.hear_rewind()
   [
     "Maud hums a tune backward, and the night unwinds. You were just about to {command_for(ruin.move)}.",
     @look(),

@@ -1,3 +1,6 @@
+import random
+import ./reachable { every_move }
+import ./things { all_things, words_of }
 import ./walkthroughs { by_drain, by_gate, by_window }
 
 // Types commands that are separated by commas, and returns the last answer as one line.
@@ -37,4 +40,79 @@ test "there's nothing to rewind while there's a way out" {
   var game = Game()
   expect game.say("take cup, drink water, undo").contains("You can still get out")
   expect game.escape.world.liquid(:cup) is none
+}
+
+test "hints sharpen from a nudge to an instruction, and start again for the next step" {
+  var game = Game()
+  game.say("take cup")
+  expect game.say("hint").contains("whisper to something in the straw")
+  expect game.say("hint").contains("The bean that you need is hidden in the straw")
+  expect game.say("hint").ends_with("(Type: SEARCH THE STRAW)")
+  expect game.say("hint").ends_with("(Type: SEARCH THE STRAW)")
+  expect game.say("search straw, hint").contains("it has ambitions")
+}
+
+test "she stays plain while the player walks to the goal" {
+  var game = Game()
+  game.say("search straw, plant bean, take cup, drink water, search bench, pick lock")
+  game.say("e, take oil, w")
+  expect game.say("h, h, h").contains("You're making for the cistern, so go east.")
+  expect game.say("e, e, h").ends_with("(Type: FILL THE CUP)")
+}
+
+// Asks until she gives a command, and types it.
+fn Game.obey(edit self) {
+  for _ in 0..3 {
+    if @say("hint").cut_text("(Type: ") is (_, some(command)) {
+      @say(command.trim_suffix(")"))
+      return
+    }
+  }
+
+  panic("her third hint is an instruction")
+}
+
+// Mostly makes any move that's allowed, but follows her often enough to get deep into the dungeon.
+fn Game.wander(edit self, edit rng: random.Rng) -> ignorable Text {
+  if @escape.outlook is :ruined(_) and rng.below(4) == 0 { return @say("rewind") }
+  if @escape.next_step() is some(step) and rng.below(4) == 0 { return @say(command_for(step)) }
+  allowed = every_move().filter(move => @escape.world.allows(move))
+  move = rng.choice(allowed) else return @say("rewind")
+  @say(command_for(move))
+}
+
+test "after any wandering, typing her plainest hints leads out" (seed: u64, turns: u8) {
+  set_time_limit(120s)
+  var game = Game(), rng = random.new(seed)
+  for _ in 0..turns {
+    if not game.is_over() { game.wander(edit rng) }
+  }
+
+  if game.escape.outlook is :ruined(_) { game.say("rewind") }
+  steps = if game.escape.outlook is :hopeful(plan) {
+    plan.size
+  } else {
+    panic("a rewind restores hope")
+  }
+
+  for _ in 0..steps { game.obey() }
+  expect game.escape.world.is_escaped()
+}
+
+fn things_named(text: Str) -> List<Thing> {
+  spaced = " {words_of(text).join(" ")} "
+  all_things.filter(thing => spaced.contains(" {thing.title()} "))
+}
+
+// This goes by the printed text, and not by the game's own record of what's been discovered.
+test "a first hint names only what the player has already read about" (seed: u64, turns: u8) {
+  set_time_limit(120s)
+  var game = Game(), rng = random.new(seed)
+  var known = Set.of(things_named(game.opening().join(" ")))
+  for _ in 0..turns {
+    if game.is_over() { return }
+    var asking = copy game
+    expect things_named(asking.say("hint")).filter(thing => not known.has(thing)) == []
+    known.extend(things_named(game.wander(edit rng)))
+  }
 }

@@ -72,7 +72,7 @@ fn nudges(goal: Move) -> (Text, Text) {
     )
     :open(lock, _) => (
       "I keep thinking about the {lock.title}, and what you're carrying.",
-      "People shut away what's worth having. Explore a little further.",
+      "People shut away what's worth having.",
     )
     :plant_bean => ("A bean is a poor supper, but it has ambitions.", "Small things grow.")
     :water(_) => ("That plant of yours sounds thirsty.", "Living things get thirsty.")

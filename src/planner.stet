@@ -17,15 +17,14 @@ pub spec fn is_trapped(world: World) -> Bool {
 }
 
 // Of several plans that are equally short, the search finds the one whose moves come first here.
-// Walking is last so that a plan finishes with a room before it leaves, and watering comes just
-// before that, so that a plan closes a route no sooner than it has to.
-pub fn possible_moves() -> List<Move> {
+// Searching and walking are last, so that a plan uses what the player has before it looks for more,
+// and finishes with a room before it leaves.
+fn possible_moves() -> List<Move> {
   claim every move: Move {
     result.has(move) or move is :open(lock, tool) and not opens(tool, lock)
   }
 
   var moves = List<Move>()
-  for place in HidingPlace.all { moves.push(:search(place)) }
   moves.extend([:plant_bean, :eat_bean, :oil_gate, :tie_rope, :chop_roots, :chop_stalk])
   for item in Item.all { moves.push(:pick_up(item)) }
   for lock in Lock.all {
@@ -38,6 +37,7 @@ pub fn possible_moves() -> List<Move> {
     moves.extend([:fill(vessel), :drink(vessel), :empty(vessel), :water(vessel)])
   }
 
+  for place in HidingPlace.all { moves.push(:search(place)) }
   for direction in Direction.all { moves.push(:go(direction)) }
   moves
 }
