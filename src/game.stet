@@ -1,4 +1,5 @@
 // One sitting of the game, which answers each line with some paragraphs. It uses no ports.
+import ./attempts { Attempt, attempt_for }
 import ./dungeon { Lock, Room }
 import ./escape { Escape, Ruin }
 import ./maud { Hint, Maud }
@@ -65,8 +66,9 @@ pub fn Game.respond(edit self, line: Str) -> List<Text> {
     :examine(thing) => [describe_thing(thing, @escape.world)]
     :look => [@look()]
     :inventory => [describe_inventory(@escape.world)]
-    :hint => @hint()
-    :rewind | :yes => @rewind()
+    :rewind => @rewind()
+    :yes if @escape.outlook is :ruined(_) => @rewind()
+    :hint | :yes => @hint()  // A hint is the only other thing that she offers.
     :no if @escape.outlook is :ruined(_) => [
       "\"Look around, then,\" says Maud. \"You can REWIND whenever you like.\"",
     ]
@@ -89,7 +91,9 @@ fn Game.take_in_surroundings(edit self) {
 fn Game.act(edit self, move: Move) -> List<Text> {
   before = @escape
   if before.world.refusal(move) is some(refusal) {
-    return [describe_refusal(refusal, move, before.world)]
+    message = describe_refusal(refusal, move, before.world)
+    attempt = attempt_for(move, refusal, before.world) else return [message]
+    return @rebuff(message, attempt)
   }
 
   @escape.play(move)
@@ -106,12 +110,23 @@ fn Game.act(edit self, move: Move) -> List<Text> {
   reply
 }
 
-fn Game.try_lock(self, lock: Lock) -> List<Text> {
+fn Game.try_lock(edit self, lock: Lock) -> List<Text> {
   world = @escape.world
-  if lock == :cell_door and world.has_roots() { return [describe_obstacle(:roots)] }
+  if lock == :cell_door and world.has_roots() {
+    return @rebuff(describe_obstacle(:roots), :walk(:cell_doorway))
+  }
+
   if world.is_open(lock) { return [describe_thing(:lock(lock), world)] }
-  [describe_obstacle(:locked(lock))]
+  @rebuff(describe_obstacle(:locked(lock)), :rattle(lock))
 }
+
+fn Game.rebuff(edit self, message: Str, attempt: Attempt) -> List<Text> {
+  // After a ruin, "yes" means a rewind, so she mustn't offer anything else.
+  if @escape.outlook is :ruined(_) { return [message] }
+  if @maud.hear_attempt(attempt) is some(words) { [message, maud_says(words)] } else { [message] }
+}
+
+fn maud_says(words: Str) -> Text { "Maud says, \"{words}\"" }
 
 fn Game.hint(edit self) -> List<Text> {
   match @escape.outlook {
@@ -121,7 +136,7 @@ fn Game.hint(edit self) -> List<Text> {
 }
 
 fn describe_hint(hint: Hint) -> List<Text> {
-  speech = "Maud says, \"{hint.sentences.join(" ")}\""
+  speech = maud_says(hint.sentences.join(" "))
   step = hint.step else return [speech]
   [speech, "(Type: {command_for(step).upper_ascii()})"]
 }
@@ -141,7 +156,7 @@ fn Game.rewind(edit self) -> List<Text> {
   ]
 
   @escape.rewind()
-  @maud.hear_rewind()
+  @maud.hear_rewind(ruin.move)
   [
     "Maud hums a tune backward, and the night unwinds. You were just about to {command_for(ruin.move)}.",
     @look(),

@@ -1,7 +1,7 @@
 import random
 import ./reachable { every_move }
 import ./things { all_things, words_of }
-import ./walkthroughs { by_drain, by_gate, by_window }
+import ./walkthroughs { by_drain, by_gate, by_window, to_kitchen }
 
 // Types commands that are separated by commas, and returns the last answer as one line.
 fn Game.say(edit self, commands: Str) -> ignorable Text {
@@ -72,12 +72,13 @@ fn Game.obey(edit self) {
   panic("her third hint is an instruction")
 }
 
-// Mostly makes any move that's allowed, but follows her often enough to get deep into the dungeon.
+// Mostly tries a move at random, but follows her often enough to get deep into the dungeon.
 fn Game.wander(edit self, edit rng: random.Rng) -> ignorable Text {
   if @escape.outlook is :ruined(_) and rng.below(4) == 0 { return @say("rewind") }
   if @escape.next_step() is some(step) and rng.below(4) == 0 { return @say(command_for(step)) }
-  allowed = every_move().filter(move => @escape.world.allows(move))
-  move = rng.choice(allowed) else return @say("rewind")
+  may_be_refused = rng.below(3) == 0
+  choices = every_move().filter(move => may_be_refused or @escape.world.allows(move))
+  move = rng.choice(choices) else return @say("rewind")
   @say(command_for(move))
 }
 
@@ -115,4 +116,35 @@ test "a first hint names only what the player has already read about" (seed: u64
     expect things_named(asking.say("hint")).filter(thing => not known.has(thing)) == []
     known.extend(things_named(game.wander(edit rng)))
   }
+}
+
+test "she remarks once on each thing that was tried, and says whether it matters" {
+  var game = Game()
+  game.say(typed(to_kitchen) + ", take poker, e, e, open chest with cup")
+  expect game.say("hint").contains(
+    "open the chest with the tin cup. That's the wrong tool. You're right that it matters."
+  )
+  expect game.say("hint").contains("I heard you rattling the gate. My plan doesn't need it.")
+  expect not game.say("hint").contains("I heard")
+}
+
+test "she recognizes a good idea that came too early, unless it has since worked" {
+  var early = Game(), solved = Game()
+  expect not early.say("take cup, water soil, hint").contains("plant")  // There's no bean yet.
+  expect early.say("search straw, hint").contains("the right idea at the wrong moment")
+  solved.say("take cup, water soil, open door, search bench, pick lock, search straw, plant bean")
+  expect not solved.say("water bean, hint").contains("I heard")
+}
+
+test "she offers a hint when the player repeats a failure" {
+  var game = Game()
+  expect not game.say("east").contains("Maud")
+  expect game.say("east").contains("Would you like a HINT?")
+  expect game.say("yes").contains("I heard you rattling the cell door.")
+}
+
+test "she warns against a move that was taken back, while it could be made again" {
+  var game = Game()
+  expect game.say("search straw, eat bean, yes, hint").contains("if you eat the bean now")
+  expect not game.say("plant bean, take cup, hint").contains("eat the bean")
 }

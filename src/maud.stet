@@ -1,5 +1,8 @@
 // The prisoner next door: what she remembers of the player, and what she chooses to say.
+import ./attempts { Attempt }
 import ./hints { clue, instruction, is_safe_to_say, keeps_secrets, next_goal, nudge }
+import ./parser { command_for }
+import ./planner { plan_escape }
 import ./things { Thing }
 import ./world { Move, World }
 
@@ -9,6 +12,11 @@ pub type Maud {
   // What her last hint was about, until the player does it.
   topic: Move? = none,
   sharpness: Sharpness = :nudge,
+  attempts: Set<Attempt> = Set(),
+  // The attempts that she hasn't yet remarked on, oldest first.
+  unremarked: List<Attempt> = [],
+  // The ruinous moves that the player has taken back.
+  regrets: List<Move> = [],
 }
 
 pub fn Maud.new() -> Maud { Maud {} }
@@ -44,21 +52,61 @@ pub fn Maud.hint(edit self, world: World, plan: [Move], discovered: Set<Thing>) 
   }
 
   @topic = goal.move
+  var sentences = List<Text>()
+  if @next_remark(world, plan, discovered) is some(remark) { sentences.push(remark) }
   match @sharpness {
     :nudge => {
-      var sentences: List<Text> = [nudge(goal.move, discovered)]
+      sentences.push(nudge(goal.move, discovered))
       if goal.room != world.room { sentences.push("You'll have to stretch your legs.") }
-
+      if @warning(world) is some(warning) { sentences.push(warning) }
       Hint { sentences: sentences.filter(sentence => is_safe_to_say(sentence, discovered)) }
     }
-    :clue => Hint { sentences: [clue(goal)] }
-    :instruction => Hint { sentences: [instruction(plan[0], goal)], step: plan[0] }
+    :clue => Hint { sentences: sentences + [clue(goal)] }
+    :instruction => Hint { sentences: sentences + [instruction(plan[0], goal)], step: plan[0] }
+  }
+}
+
+// She remarks on each attempt once, starting with the latest. A remark that would give something
+// away waits until it wouldn't.
+fn Maud.next_remark(edit self, world: World, plan: [Move], discovered: Set<Thing>) -> Text? {
+  for at in reverse 0..@unremarked.size {
+    if @unremarked[at].remark(world, plan) is some(remark) and is_safe_to_say(remark, discovered) {
+      @unremarked.remove(at)
+      return remark
+    }
+  }
+
+  none
+}
+
+// She warns against a move that was taken back, for as long as it would still be ruinous.
+fn Maud.warning(self, world: World) -> Text? {
+  move =
+    try @regrets.last_where(move => world.allows(move) and plan_escape(world.after(move)) is none)
+  "And remember what comes of it if you {command_for(move)} now."
+}
+
+// Returns what she says unasked, if the player has tried this before.
+pub fn Maud.hear_attempt(edit self, attempt: Attempt) -> Text? {
+  @unremarked.retain(earlier => earlier != attempt)
+  @unremarked.push(attempt)
+  if @attempts.add(attempt) {
+    none
+  } else {
+    "You've tried that before, dear. Would you like a HINT?"
   }
 }
 
 pub fn Maud.hear_move(edit self, move: Move) {
   // The only walk that's ever a topic is the step outside, and the game ends with that.
   if @topic == move and move is not :go(_) { @topic = none }
+  @unremarked.retain(attempt => not (attempt is :refused(tried, _) and tried == move))
 }
 
-pub fn Maud.hear_rewind(edit self) { @topic = none }
+pub fn Maud.hear_rewind(edit self, undone: Move) {
+  @topic = none
+  @regrets.push_unique(undone)
+
+  // Her remarks could be about things that have now never happened.
+  @unremarked.clear()
+}
