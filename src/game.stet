@@ -7,6 +7,7 @@ import ./narration {
   describe_confusion, describe_ending, describe_move, describe_obstacle, describe_refusal,
 }
 import ./parser { command_for, parse }
+import ./reactions { reaction }
 import ./scenes { describe_inventory, describe_room, describe_thing }
 import ./things { Thing, things_in_view }
 import ./world { Move }
@@ -104,7 +105,11 @@ fn Game.act(edit self, move: Move) -> List<Text> {
   var reply: List<Text> = [describe_move(move, before.world) else @look()]
   match (before.outlook, @escape.outlook) {
     (:hopeful(_), :ruined(ruin)) => reply.extend(offer_rewind(ruin))
-    else => {}
+    (:hopeful(old_plan), :hopeful(new_plan)) => if reaction(move, old_plan, new_plan)
+        is some(words) {
+      reply.push(maud_says(words))
+    }
+    (:ruined(_), _) => {}
   }
 
   reply

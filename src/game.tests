@@ -148,3 +148,18 @@ test "she warns against a move that was taken back, while it could be made again
   expect game.say("search straw, eat bean, yes, hint").contains("if you eat the bean now")
   expect not game.say("plant bean, take cup, hint").contains("eat the bean")
 }
+
+test "she remarks on an unexpected solution, and plans from there" {
+  var game = Game()
+  expect not game.say("search bench").contains("Maud")
+  answer = game.say("pick lock")
+  expect answer.contains("The nail, on the cell door! I hadn't planned on that.")
+  expect game.say("e, take oil, w, {typed(to_kitchen)}, e, oil gate").contains("the rust runs out")
+  while not game.is_over() { game.obey() }
+  expect game.escape.world.is_open(:gate) and game.escape.world.height == 2
+}
+
+test "a setback that can be made good isn't called a ruin" {
+  var game = Game()
+  expect game.say("take cup, drink water").contains("I had plans for that! Never mind.")
+}
