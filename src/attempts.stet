@@ -35,7 +35,7 @@ fn remark_on_obstacle(obstacle: Obstacle, plan: [Move]) -> Text {
   match obstacle {
     :locked(lock) => "I heard you rattling the {lock.title}. {relevance(opens_lock(plan, lock))}"
     :roots => "I heard you tugging at the roots. {relevance(plan.has(:chop_roots))}"
-    :ceiling => "I heard you poking at the ceiling. That would take more strength than yours."
+    :unbroken_floor => "I heard you testing the stonework. It would take more strength than yours."
     :sheer_drop => "I heard you at the window. {relevance(plan.has(:tie_rope))}"
     :rubble => "I heard you digging at the rubble. Those stairs are gone for good."
     :trunk => "I heard you trying to squeeze through the arch. It's shut for good."

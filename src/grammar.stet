@@ -3,7 +3,8 @@ import ./dungeon { Direction }
 import ./things { words_of }
 
 pub table Verb | phrases: Str {
-  go           | "go,walk,run,climb,enter,leave,exit,escape"
+  go           | "go,walk,run,enter,leave,exit,escape"
+  climb        | "climb"
   look         | "look,l,examine,x,inspect,read,look around,exits"
   search       | "search,move,lift,rummage,look in,look inside,look under,look behind"
   get          | "take,get,grab,pull,pick up"
@@ -24,7 +25,7 @@ pub table Verb | phrases: Str {
   use          | "use,put,insert,try"
   inventory    | "inventory,inv,i"
   hint         | "hint,hints,h,ask,talk,listen,knock,stuck,maud"
-  rewind       | "rewind,undo"
+  rewind       | "rewind,undo,go back"
   yes          | "yes,y"
   no           | "no"
   help         | "help,commands"
@@ -34,7 +35,8 @@ pub table Verb | phrases: Str {
 // In "open the oak door with the nail", the object is "oak door" and the complement is "nail".
 pub data Sentence { verb: Verb, object: List<Text> = [], complement: List<Text> = [] }
 
-const fillers = "the a an my some of please"
+// The "s" is what's left of a possessive, as in "Maud's door".
+const fillers = "the a an my some of please s"
 const prepositions = "with using on onto in into to from at over around through for"
 
 // Returns none if the line starts with neither a verb nor a direction.

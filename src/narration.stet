@@ -90,7 +90,7 @@ pub fn describe_obstacle(obstacle: Obstacle) -> Text {
     :roots => "Roots hold the cell door shut."
     :rubble => "The stairs are buried in rubble."
     :trunk => "The beanstalk has plugged the arch."
-    :ceiling => "The ceiling is in the way."
+    :unbroken_floor => "There's a foot of solid stone in the way."
     :felled_stalk => "The dead beanstalk won't bear your weight, and it's too far to jump."
     :sheer_drop => "It's fifty feet down. You'd need something to climb."
   }
@@ -103,6 +103,7 @@ pub fn describe_confusion(confusion: Confusion) -> Text {
     :needs_target(item) => "Say what to use it on: USE THE {item.title.upper_ascii()} ON ..."
     :needs_tool => "You have nothing to do that with."
     :needs_direction => "Say which way: NORTH, SOUTH, EAST, WEST, UP or DOWN."
+    :needs_name => "Use the thing's name in place of IT."
     :not_in_view => "You see no such thing here."
     :ambiguous(things) => {
       choices = things.map(thing => "the {thing.title()}").join(" or ")

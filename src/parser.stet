@@ -24,6 +24,7 @@ pub type Confusion =
   | needs_target(Item)
   | needs_tool
   | needs_direction
+  | needs_name
   | not_in_view
   | ambiguous(List<Thing>)
   | immovable(Thing)
@@ -61,7 +62,8 @@ type Request { sentence: Sentence, world: World }
 
 fn Request.command(self) -> Command {
   match @sentence.verb {
-    :go => :act(:go(@direction() else fail Confusion.needs_direction))
+    :climb if @sentence.object.is_empty() => :act(:go(:up))
+    :go | :climb => :act(:go(@direction() else fail Confusion.needs_direction))
     :look | :search => @inspection()
     :get => @taking()
     :drop => fail Confusion.no_dropping
@@ -94,6 +96,8 @@ fn Request.object(self) -> Thing {
 }
 
 fn Request.thing(self, phrase: [Text]) -> Thing {
+  if phrase is ["it"] { fail Confusion.needs_name }
+  if phrase is ["maud" | "her"] { return :scenery(:wall) }
   matches = things_in_view(@world).filter(thing => phrase.all(word => @describes(word, thing)))
   match matches {
     [] => fail Confusion.not_in_view
@@ -105,6 +109,7 @@ fn Request.thing(self, phrase: [Text]) -> Thing {
 fn Request.describes(self, word: Str, thing: Thing) -> Bool {
   match (word, thing) {
     ("bean", :scenery(:beanstalk)) | ("water", :scenery(:pool)) => true
+    ("maud" | "mauds" | "her", :lock(:black_door)) => true
     ("water", :item(item)) => item.vessel() is some(vessel) and @world.liquid(vessel) == :water
     else => thing.answers_to(word)
   }

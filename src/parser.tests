@@ -71,3 +71,12 @@ test "taking everything takes only what's in plain view" {
   room = each(Room.all)
   expect Item.all.count(item => item.lies_in == room) <= 1
 }
+
+test "phrases that came up in play" {
+  passage = played([:search(:bench), :open(:cell_door, :nail), :go(:east)])
+  expect parse(each("unlock Maud's door", "open her door"), passage) == :try_lock(:black_door)
+  expect parse("look at Maud", passage) == :examine(:scenery(:wall))
+  expect parse("climb", passage) == :act(:go(:up))
+  expect parse("go back", passage) == :rewind
+  expect parse("take it", passage) fails :needs_name
+}

@@ -85,7 +85,7 @@ fn obstacle_label(obstacle: Obstacle) -> Text {
     :roots => "blocked by roots"
     :rubble => "blocked by rubble"
     :trunk => "blocked by the beanstalk"
-    :ceiling => "a solid ceiling"
+    :unbroken_floor => "solid stone"
     :felled_stalk => "nothing left to climb"
     :sheer_drop => "the window, and a sheer drop"
   }
@@ -114,7 +114,9 @@ pub fn describe_thing(thing: Thing, world: World) -> Text {
     :lock(:gate) if world.is_gate_oiled() => "Its huge lock gleams with oil."
     :lock(:gate) => "It would stop a battering ram. Its huge lock is red with rust."
     :lock(:trapdoor) => "Thin, sodden planks, swollen so tight that there's no edge to lift."
-    :scenery(:wall) => "Old stone, riddled with flues. They carry Maud's voice to every room."
+    :scenery(:wall) => """
+      You see only old stone, riddled with flues. They carry Maud's voice to every room.
+      """
     :scenery(:soil) => "Rich and black. Something might grow in it."
     :scenery(:beanstalk) if world.stalk == :felled => "It's quite dead."
     :scenery(:beanstalk) => """

@@ -2,7 +2,7 @@ import ./walkthroughs { played, to_kitchen }
 
 test "a room's exits follow the beanstalk" {
   expect describe_room(World {}, Set())
-    .ends_with("- east: the cell door, shut fast\n- up: a solid ceiling")
+    .ends_with("- east: the cell door, shut fast\n- up: solid stone")
   grown = played(to_kitchen + [:go(:down)])
   expect describe_room(grown, Set())
     .ends_with("- east: blocked by roots\n- up: open, and unexplored")

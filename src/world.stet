@@ -36,7 +36,14 @@ pub type Move =
   | chop_stalk
 
 // What stands in the way of a route.
-pub type Obstacle = locked(Lock) | roots | rubble | trunk | ceiling | felled_stalk | sheer_drop
+pub type Obstacle =
+  | locked(Lock)
+  | roots
+  | rubble
+  | trunk
+  | unbroken_floor
+  | felled_stalk
+  | sheer_drop
 
 pub type Refusal =
   | no_route
@@ -95,7 +102,7 @@ fn World.lock_obstacle(self, lock: Lock) -> Obstacle? {
 }
 
 fn World.climbing_obstacle(self, needed: Height) -> Obstacle? {
-  if @height < needed { :ceiling } else if @stalk == :felled { :felled_stalk } else { none }
+  if @height < needed { :unbroken_floor } else if @stalk == :felled { :felled_stalk } else { none }
 }
 
 // Returns why the move can't be made, or none if it can.
