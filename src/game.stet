@@ -15,9 +15,10 @@ import ./world { Move }
 pub type Game {
   escape: Escape,
   maud: Maud = Maud(),
-  // The player remembers these after a rewind.
+  // The player remembers these two after a rewind.
   visited: Set<Room> = Set(),
   discovered: Set<Thing> = Set(),
+  moves_since_ruin: Int = 0,
   has_quit: Bool = false,
 }
 
@@ -90,6 +91,8 @@ fn Game.take_in_surroundings(edit self) {
 }
 
 fn Game.act(edit self, move: Move) -> List<Text> {
+  claim @escape.world == (old @escape.world).after(move)
+
   before = @escape
   if before.world.refusal(move) is some(refusal) {
     message = describe_refusal(refusal, move, before.world)
@@ -104,12 +107,12 @@ fn Game.act(edit self, move: Move) -> List<Text> {
 
   var reply: List<Text> = [describe_move(move, before.world) else @look()]
   match (before.outlook, @escape.outlook) {
-    (:hopeful(_), :ruined(ruin)) => reply.extend(offer_rewind(ruin))
+    (:hopeful(_), :ruined(ruin)) => reply.extend(@offer_rewind(ruin))
     (:hopeful(old_plan), :hopeful(new_plan)) => if reaction(move, old_plan, new_plan)
         is some(words) {
       reply.push(maud_says(words))
     }
-    (:ruined(_), _) => {}
+    (:ruined(_), _) => @moves_since_ruin += 1
   }
 
   reply
@@ -136,7 +139,7 @@ fn maud_says(words: Str) -> Text { "Maud says, \"{words}\"" }
 fn Game.hint(edit self) -> List<Text> {
   match @escape.outlook {
     :hopeful(plan) => describe_hint(@maud.hint(@escape.world, plan, @discovered))
-    :ruined(ruin) => offer_rewind(ruin)
+    :ruined(ruin) => @offer_rewind(ruin)
   }
 }
 
@@ -146,12 +149,14 @@ fn describe_hint(hint: Hint) -> List<Text> {
   [speech, "(Type: {command_for(step).upper_ascii()})"]
 }
 
-fn offer_rewind(ruin: Ruin) -> List<Text> {
+fn Game.offer_rewind(self, ruin: Ruin) -> List<Text> {
+  when: Text = if @moves_since_ruin == 0 { "just now" } else { "{@moves_since_ruin + 1} moves ago" }
   verdict = """
-    Maud is quiet for a long moment. "I've been through it every way I can, and there's no way out now.
-    There was one until you chose to {command_for(ruin.move)}, in the {ruin.before.room.name}. Shall we go back to
-    just before that?"
+    Maud is quiet for a long moment. "I've been through it every way I can, and there's no way out.
+    There was one until you chose to {command_for(ruin.move)}, in the {ruin.before.room.name}.
+    That was {when}. Shall we go back to the moment before?"
     """
+
   [verdict, "(Type YES or REWIND to go back, or carry on exploring.)"]
 }
 
@@ -161,6 +166,7 @@ fn Game.rewind(edit self) -> List<Text> {
   ]
 
   @escape.rewind()
+  @moves_since_ruin = 0
   @maud.hear_rewind(ruin.move)
   [
     "Maud hums a tune backward, and the night unwinds. You were just about to {command_for(ruin.move)}.",

@@ -163,3 +163,10 @@ test "a setback that can be made good isn't called a ruin" {
   var game = Game()
   expect game.say("take cup, drink water").contains("I had plans for that! Never mind.")
 }
+
+test "she says how long ago the ruinous move was, counting only moves that were made" {
+  var game = Game()
+  expect game.say("search straw, eat bean").contains("That was just now.")
+  expect game.say("take cup, look, east, drink cup, hint").contains("That was 3 moves ago.")
+  expect game.say("go back, eat bean").contains("That was just now.")
+}
