@@ -24,6 +24,7 @@ pub fn Escape.new() -> Escape {
 // The move that her plainest hint gives.
 pub fn Escape.next_step(self) -> Move? {
   claim (result is none) == (@world.is_escaped() or is_trapped(@world))
+  claim if result is some(move) { @outlook is :hopeful(plan) and plan.first() == move }
 
   if @outlook is :hopeful(plan) and not @world.is_escaped() { plan[0] } else { none }
 }

@@ -169,7 +169,8 @@ fn Game.rewind(edit self) -> List<Text> {
   @moves_since_ruin = 0
   @maud.hear_rewind(ruin.move)
   [
-    "Maud hums a tune backward, and the night unwinds. You were just about to {command_for(ruin.move)}.",
+    "Maud hums a tune backward, and the night unwinds. "
+      + "You were just about to {command_for(ruin.move)}.",
     @look(),
   ]
 }
