@@ -11,3 +11,18 @@
 4. Her first hint never names an object that I haven't discovered.
 5. Each watering breaks through exactly one floor, which opens one route and closes another. Nothing else makes the beanstalk grow.
 6. A move that's refused costs me nothing.
+
+## Other rules that a player would notice
+- The waterings seal the cell door with roots, bring down the stairs and plug the kitchen arch, in that order. Only the roots can be cleared. A fourth watering is refused, since no floor is left.
+- The beanstalk can be watered from any room that it reaches, with water or wine.
+- The nail and the poker each open one thing and break. Keys and the hatchet are kept.
+- The game picks a key that fits, or a vessel of water, if none is named. It spends the wine only if that's named, and the nail or the poker only if it's named or the verb is "pick" or "pry".
+- Nothing can be dropped, and there's no limit on what's carried or on the number of moves.
+- Examining a hiding place searches it, and what's found is taken at once.
+- An object is discovered once it has been in view, and stays discovered after a rewind. Hearing of it in a clue doesn't count.
+- Hints are about the next thing to do apart from walking. They go back to a nudge when that changes or is done, and after a rewind.
+- She suggests one of the shortest ways out, and keeps to it while the player follows it.
+- She remarks on one failed attempt in each hint, offers a hint if a failure is repeated, and warns against a move that was taken back while it would still be ruinous.
+- REWIND works only after a ruin. YES accepts it then, and otherwise asks for a hint.
+- Opening Maud's door changes the ending. No escape needs it, so she never suggests it.
+- Nothing is saved. The game ends with exit code 0 on an escape, QUIT or the end of the input. The prompt is shown only on a terminal.
