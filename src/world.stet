@@ -17,7 +17,7 @@ pub data World {
   stalk: Stalk = :unplanted,
   height: Height = 0,
   are_roots_cut: Bool = false,
-}
+} where height > 0 or not are_roots_cut  // So the first watering always seals the cell door.
 
 pub type Move =
   | go(Direction)

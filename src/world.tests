@@ -38,6 +38,12 @@ test "each watering opens one route and closes another, until no floor is left" 
   expect world.refusal(:water(:cup)) == :fully_grown
 }
 
+test "the first watering seals the cell door even if it's still locked" {
+  world = played([:search(:bench), :search(:straw), :plant_bean, :pick_up(:cup)])
+  expect world.allows(:open(:cell_door, :nail))
+  expect world.after(:water(:cup)).refusal(:open(:cell_door, :nail)) == :blocked(:roots)
+}
+
 test "watering needs a planted bean and something to pour" {
   expect played([:pick_up(:cup)]).refusal(:water(:cup)) == :no_plant
   expect played(to_kitchen).refusal(:water(:cup)) == :is_empty(:cup)
