@@ -1,3 +1,4 @@
+import ./reachable { every_move, reachable_worlds }
 import ./walkthroughs { by_drain, by_gate, by_window, fetch_water, played, to_kitchen }
 
 // The world just before a walkthrough first makes a move.
@@ -53,6 +54,44 @@ test "watering needs a planted bean and something to pour" {
 test "the nail and the poker work once, and a key is kept" {
   expect not played(by_drain).holds(:nail) and not played(by_gate).holds(:poker)
   expect played(by_drain).holds(:iron_key)
+}
+
+test "of all the tools on all the locks, only these work, and the rest are refused as wrong" {
+  var working = List<Text>()
+  for lock in Lock.all {
+    var world = World { room: lock.room, items: [:held; Item.all.size] }
+    if lock == :gate { world = played([:oil_gate], world) }
+    for tool in Item.all.filter(item => world.holds(item)) {
+      match world.refusal(:open(lock, tool)) {
+        none => working.push("{lock.title}: {tool.title}")
+        some(refusal) => expect refusal == :wrong_tool(lock, tool)
+      }
+    }
+  }
+
+  expect working == [
+    "cell door: nail",
+    "cell door: iron key",
+    "black door: nail",
+    "black door: iron key",
+    "oak door: nail",
+    "oak door: poker",
+    "chest: nail",
+    "chest: poker",
+    "chest: hatchet",
+    "gate: brass key",
+    "trapdoor: hatchet",
+  ]
+}
+
+test "in every situation, nothing that's been used up comes back" {
+  set_time_limit(120s)
+  moves = every_move()
+  for world in reachable_worlds() {
+    for move in moves {
+      if world.allows(move) and move.prize() is some(item) { expect world.is_untouched(item) }
+    }
+  }
 }
 
 test "the gate needs both oil and its own key" {

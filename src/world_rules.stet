@@ -1,6 +1,6 @@
 // The rules of the dungeon as a player would state them, proved for every world and every move.
 // They're written out apart from the code's own tables, so that a slip in one of those is caught.
-import ./dungeon { Height, Route, Vessel }
+import ./dungeon { Height, Item, Lock, Route, Vessel }
 import ./world { Move, Obstacle, World }
 
 spec data Growth { opened: Route, sealed: Route, seal: Obstacle }
@@ -66,4 +66,79 @@ pub proof fn obstacles_stop_the_player(world: World, route: Route, move: Move) {
   }
 
   claim move is :go(_) or world.after(move).room == world.room
+}
+
+// What opens each lock, going by what the player reads on examining the lock and the tools.
+spec fn fits(tool: Item, lock: Lock) -> Bool {
+  match lock {
+    :cell_door | :black_door => tool is :nail | :iron_key  // A simple lock, and a key for CELLS.
+    :oak_door => tool is :nail | :poker  // A simple lock, and a loose frame.
+    :chest => tool is :nail | :poker | :hatchet  // A simple lock, a warped lid and thin planks.
+    :gate => tool == :brass_key  // A huge lock.
+    :trapdoor => tool == :hatchet  // Thin planks, and no edge to lift.
+  }
+}
+
+spec fn can_get_at(lock: Lock, world: World) -> Bool {
+  match lock {
+    :cell_door => world.room is :cell | :passage and (world.height == 0 or world.are_roots_cut)
+    :black_door => world.room == :passage
+    :oak_door => world.room is :chapel | :study
+    :chest => world.room == :gatehouse
+    :gate => world.room == :gatehouse and world.is_gate_oiled()
+    :trapdoor => world.room == :cistern
+  }
+}
+
+// A lock opens when a tool that fits is used on it, and in no other way. It never closes again.
+pub proof fn only_the_right_tool_opens_a_lock(world: World, lock: Lock, move: Move) {
+  is_opening = move is :open(target, tool)
+    and target == lock
+    and world.holds(tool)
+    and fits(tool, lock)
+    and can_get_at(lock, world)
+
+  claim world.after(move).is_open(lock) == (world.is_open(lock) or is_opening)
+}
+
+pub proof fn a_route_stays_shut_until_its_lock_is_open(world: World) {
+  claim (world.obstacle(:cell_doorway) is none)
+    == (world.is_open(:cell_door) and (world.height == 0 or world.are_roots_cut))
+  claim (world.obstacle(:study_doorway) is none) == world.is_open(:oak_door)
+  claim (world.obstacle(:gateway) is none) == world.is_open(:gate)
+  claim (world.obstacle(:drain) is none) == world.is_open(:trapdoor)
+  claim (world.obstacle(:window) is none) == world.is_rope_tied()
+}
+
+// The nail and the poker break only if they've opened something, and the rest of the tools are
+// kept.
+pub proof fn an_item_is_lost_only_by_using_it_up(world: World, item: Item, move: Move) {
+  require world.holds(item)
+
+  next = world.after(move)
+  is_used_up = match item {
+    :nail | :poker =>
+      move is :open(lock, tool) and tool == item and not world.is_open(lock) and next.is_open(lock)
+    :bean => move == :eat_bean or move == :plant_bean and world.room == :cell
+    :oil => move == :oil_gate and world.room == :gatehouse
+    :rope => move == :tie_rope and world.room == :belfry
+    :cup | :bottle | :iron_key | :brass_key | :hatchet => false
+  }
+
+  claim next.holds(item) == not is_used_up
+}
+
+// A vessel is emptied only by a move that's made with it, and is filled only at the cistern.
+pub proof fn a_liquid_changes_only_when_its_vessel_is_used(
+  world: World,
+  vessel: Vessel,
+  move: Move,
+) {
+  before = world.liquid(vessel)
+  after = world.after(move).liquid(vessel)
+
+  claim after == before
+    or after is none
+      and (move == :water(vessel) or move == :drink(vessel) or move == :empty(vessel))
+    or before is none and after == :water and move == :fill(vessel) and world.room == :cistern
 }
