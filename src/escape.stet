@@ -1,5 +1,7 @@
 // An escape in progress: the world, and what Maud knows about getting out of it.
-import ./planner { is_trapped, leads_out, plan_escape, stays_trapped }
+import ./planner {
+  a_move_saves_at_most_one, has_no_shorter_way, is_trapped, leads_out, plan_escape, stays_trapped,
+}
 import ./world { Move, World }
 
 // The move that ruined the escape, the world just before it, and a way out of that world.
@@ -13,6 +15,11 @@ pub type Escape { pub readonly world: World, pub readonly outlook: Outlook }
   // There was a way out before the move that she blames, and none after it.
   claim if @outlook is :ruined(ruin) {
     leads_out(ruin.before, ruin.plan) and is_trapped(ruin.before.after(ruin.move))
+  }
+  // No way out is shorter than hers, or than the one that she'd go back to.
+  claim match @outlook {
+    :hopeful(plan) => has_no_shorter_way(@world, plan.size)
+    :ruined(ruin) => has_no_shorter_way(ruin.before, ruin.plan.size)
   }
 
 pub fn Escape.new() -> Escape {
@@ -46,6 +53,7 @@ pub fn Escape.play(edit self, move: Move) {
 
   world = @world.after(move)
   proof stays_trapped(@world, move)
+  proof if @outlook is :hopeful(plan) { a_move_saves_at_most_one(@world, move, plan.size) }
   outlook: Outlook = match @outlook {
     :ruined(_) => @outlook
     :hopeful(plan) if plan.first() == move => :hopeful(copy plan[1..])

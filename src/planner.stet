@@ -16,6 +16,12 @@ pub spec fn is_trapped(world: World) -> Bool {
   every plan: AnyPlan { not leads_out(world, plan.moves) }
 }
 
+pub spec fn has_no_shorter_way(world: World, length: Int) -> Bool {
+  every plan: AnyPlan {
+    if leads_out(world, plan.moves) { plan.moves.size >= length }
+  }
+}
+
 // Of several plans that are equally short, the search finds the one whose moves come first here.
 // Searching and walking are last, so that a plan uses what the player has before it looks for more,
 // and finishes with a room before it leaves.
@@ -43,8 +49,8 @@ fn possible_moves() -> List<Move> {
 }
 
 // A world that the search has reached, with the position of the node that it came from and the move
-// that it came by. Only the starting world has no origin.
-data Node { world: World, origin: (Size, Move)? }
+// that it came by. Only the starting world has no origin. `depth` counts the moves from there.
+data Node { world: World, origin: (Size, Move)?, depth: Size }
 
 spec fn is_search_tree(nodes: [Node], start: World) -> Bool {
   every at, node in nodes {
@@ -52,8 +58,9 @@ spec fn is_search_tree(nodes: [Node], start: World) -> Bool {
       parent < at
         and nodes[parent].world.allows(move)
         and nodes[parent].world.after(move) == node.world
+        and nodes[parent].depth + 1 == node.depth
     } else {
-      node.world == start
+      node.world == start and node.depth == 0
     }
   }
 }
@@ -65,12 +72,35 @@ spec fn is_explored(world: World, seen: Set<World>) -> Bool {
   }
 }
 
+spec fn is_reached_within(world: World, depth: Int, nodes: [Node]) -> Bool {
+  any node in nodes { node.world == world and node.depth <= depth }
+}
+
+// No move from the node gets anywhere sooner than the search did.
+spec fn has_no_shortcut(node: Node, nodes: [Node]) -> Bool {
+  not node.world.is_escaped() and every move: Move {
+    if node.world.allows(move) {
+      is_reached_within(node.world.after(move), node.depth + 1, nodes)
+    }
+  }
+}
+
+// The nodes are in order of depth, and none is more than one move deeper than the one at `at`.
+spec fn is_breadth_first(nodes: [Node], at: Int) -> Bool {
+  every i, early in nodes {
+    every j, late in nodes {
+      (if i <= j { early.depth <= late.depth }) and (if i >= at { late.depth <= early.depth + 1 })
+    }
+  }
+}
+
 // Returns one of the shortest ways out.
 pub fn plan_escape(start: World) -> List<Move>? {
   claim if result is some(plan) { leads_out(start, plan) } else { is_trapped(start) }
+  claim if result is some(plan) { has_no_shorter_way(start, plan.size) }
 
   moves = possible_moves()
-  var nodes: List<Node> = [Node { world: start, origin: none }]
+  var nodes: List<Node> = [Node { world: start, origin: none, depth: 0 }]
   var seen = Set.of([start])
   var at: Size = 0
   while at < nodes.size {
@@ -80,12 +110,24 @@ pub fn plan_escape(start: World) -> List<Move>? {
     }
 
     invariant every done in 0..at { is_explored(nodes[done].world, seen) }
+    invariant is_breadth_first(nodes, at) and nodes.size > 0
+    invariant every done in 0..at { has_no_shortcut(nodes[done], nodes) }
 
     world = nodes[at].world
-    if world.is_escaped() { return path_to(nodes, at, start) }
+    depth = nodes[at].depth
+    if world.is_escaped() {
+      prove every plan: AnyPlan {
+        if leads_out(start, plan.moves) { plan.moves.size >= depth }
+      } by {
+        no_plan_is_shorter(nodes, at, 0, plan.moves)
+      }
+
+      return path_to(nodes, at, start)
+    }
+
     for tried, move in moves {
       invariant is_search_tree(nodes, start) and at < nodes.size and seen.has(start)
-      invariant nodes[at].world == world
+      invariant nodes[at].world == world and nodes[at].depth == depth
       invariant every known in seen {
         any node in nodes { node.world == known }
       }
@@ -95,9 +137,17 @@ pub fn plan_escape(start: World) -> List<Move>? {
         if world.allows(earlier) { seen.has(world.after(earlier)) }
       }
 
+      invariant is_breadth_first(nodes, at)
+      invariant every done in 0..at { has_no_shortcut(nodes[done], nodes) }
+      invariant every earlier in moves[..tried] {
+        if world.allows(earlier) { is_reached_within(world.after(earlier), depth + 1, nodes) }
+      }
+
       if not world.allows(move) { continue }
       next = world.after(move)
-      if seen.add(next) { nodes.push(Node { world: next, origin: (at, move) }) }
+      if seen.add(next) {
+        nodes.push(Node { world: next, origin: (at, move), depth: depth + 1 })
+      }
     }
 
     at += 1
@@ -114,11 +164,12 @@ fn path_to(nodes: [Node], exit: Size, start: World) -> List<Move> {
   proved require is_search_tree(nodes, start)
     and exit < nodes.size
     and nodes[exit].world.is_escaped()
-  claim leads_out(start, result)
+  claim leads_out(start, result) and result.size == nodes[exit].depth
 
   var plan = List<Move>(), at = exit
   while nodes[at].origin is some((parent, move)) {
     invariant at < nodes.size and leads_out(nodes[at].world, plan)
+    invariant nodes[at].depth + plan.size == nodes[exit].depth
 
     plan.insert(0, move)
     at = parent
@@ -136,6 +187,22 @@ proof fn no_plan_leaves(seen: Set<World>, world: World, plan: [Move]) {
   }
 }
 
+proof fn no_plan_is_shorter(nodes: [Node], exit: Int, at: Int, plan: [Move]) {
+  require 0 <= exit < nodes.size and 0 <= at < nodes.size and is_breadth_first(nodes, exit)
+  require every done in 0..exit { has_no_shortcut(nodes[done], nodes) }
+  claim if leads_out(nodes[at].world, plan) { nodes[at].depth + plan.size >= nodes[exit].depth }
+  decreases plan.size
+
+  if at < exit and plan.first() is some(move) and nodes[at].world.allows(move) {
+    world = nodes[at].world.after(move)
+    prove is_reached_within(world, nodes[at].depth + 1, nodes)
+    if nodes.find_where(node => node.world == world and node.depth <= nodes[at].depth + 1)
+        is some(next) {
+      no_plan_is_shorter(nodes, exit, next, plan[1..])
+    }
+  }
+}
+
 pub proof fn stays_trapped(world: World, move: Move) {
   claim if is_trapped(world) { is_trapped(world.after(move)) }
 
@@ -144,6 +211,22 @@ pub proof fn stays_trapped(world: World, move: Move) {
       longer = AnyPlan { moves: [move] + plan.moves }
       prove longer.moves[1..] == plan.moves
       prove not leads_out(world, longer.moves)
+    }
+  }
+}
+
+pub proof fn a_move_saves_at_most_one(world: World, move: Move, length: Int) {
+  claim if has_no_shorter_way(world, length) and world.allows(move) {
+    has_no_shorter_way(world.after(move), length - 1)
+  }
+
+  if has_no_shorter_way(world, length) and world.allows(move) {
+    prove every plan: AnyPlan {
+      if leads_out(world.after(move), plan.moves) { plan.moves.size >= length - 1 }
+    } by {
+      longer = AnyPlan { moves: [move] + plan.moves }
+      prove longer.moves[1..] == plan.moves
+      prove leads_out(world, longer.moves)
     }
   }
 }

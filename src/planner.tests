@@ -1,4 +1,4 @@
-import ./reachable { reachable_worlds, winnable }
+import ./reachable { every_move, moves_to_escape, reachable_worlds }
 import ./walkthroughs { played }
 
 test "the shortest escape grows the beanstalk to its full height" {
@@ -19,11 +19,26 @@ test "a player who drinks the water is sent to pick the lock and fetch more" {
 test "the planner agrees with a search backward from the exits" {
   set_time_limit(120s)
   worlds = reachable_worlds()
-  can_win = winnable(worlds)
+  distances = moves_to_escape(worlds)
   for at in 0..worlds.size by 97 {
     world = worlds.key_at(at)
     plan = plan_escape(world)
-    expect (plan is not none) == can_win[at]
+    expect plan.map(moves => moves.size) == distances[at]
     if plan is some(moves) { expect played(moves, world).is_escaped() }
+  }
+}
+
+test "opening Maud's door is never part of a shortest way out, so she never suggests it" {
+  set_time_limit(120s)
+  worlds = reachable_worlds()
+  distances = moves_to_escape(worlds)
+  openings = every_move().filter(move => move is :open(:black_door, _))
+  for at, distance in distances {
+    for move in openings {
+      next = worlds.position(worlds.key_at(at).after(move)) else panic("every world is listed")
+      if distances[next] is some(remaining) {
+        expect distance is some(before) and before <= remaining
+      }
+    }
   }
 }

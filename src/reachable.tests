@@ -23,14 +23,26 @@ pub fn reachable_worlds() -> Set<World> {
   graph.reachable([World {}], world => successors(world, moves))
 }
 
-// For each of the worlds, whether the player can still get out.
-pub fn winnable(worlds: Set<World>) -> List<Bool> {
+// For each of the worlds, the fewest moves that get the player out, or none if no moves do.
+pub fn moves_to_escape(worlds: Set<World>) -> List<Int?> {
   moves = every_move()
   edges = worlds.map(world => {
     successors(world, moves).map(next => worlds.position(next) else panic("every world is listed"))
   })
 
-  graph.Graph.of_lists(edges).ancestors(worlds.map(world => world.is_escaped()))
+  backward = graph.Graph.of_lists(edges).reversed()
+  var distances: List<Int?> = List.filled(worlds.size, none), queue = Deque<(Int, Int)>()
+  for at in 0..worlds.size {
+    if worlds.key_at(at).is_escaped() { queue.push_back((at, 0)) }
+  }
+
+  while queue.pop_front() is some((at, distance)) {
+    if distances[at] is not none { continue }
+    distances[at] = distance
+    for earlier in backward.successors(at) { queue.push_back((Int(earlier), distance + 1)) }
+  }
+
+  distances
 }
 
 fn successors(world: World, moves: [Move]) -> List<World> {
