@@ -41,8 +41,16 @@ const prepositions = "with using on onto in into to from at over around through 
 
 // Returns none if the line starts with neither a verb nor a direction.
 pub fn read_sentence(line: Str) -> Sentence? {
+  // No noun is made up.
+  claim if result is some(sentence) {
+    words = words_of(line)
+    sentence.object.all(word => words.has(word))
+      and sentence.complement.all(word => words.has(word))
+  }
+
   words = words_of(line).filter(word => not fillers.words().has(word))
   (verb, rest) = try split_verb(words)
+  prove every word in rest { words_of(line).has(word) }
 
   // A preposition right after the verb belongs to the verb, as in "look at".
   nouns = if rest.first() is some(first) and is_preposition(first) { rest[1..] } else { rest }
@@ -58,6 +66,10 @@ fn is_preposition(word: Str) -> Bool { prepositions.words().has(word) }
 
 // A verb of two words may be split around its object, as in "pick the cup up".
 fn split_verb(words: [Text]) -> (Verb, [Text])? {
+  claim if result is some((_, rest)) {
+    every word in rest { words.has(word) }
+  }
+
   first = try words.first()
   if direction_named(first) is not none or first == "out" { return (:go, words) }
   if words.size >= 2 {

@@ -53,7 +53,26 @@ pub fn command_for(move: Move) -> Text {
   }
 }
 
+// If the move would spend the nail, the poker or the wine, the sentence asks for that.
+pub spec fn spends_only_if_asked(move: Move, sentence: Sentence, world: World) -> Bool {
+  match move {
+    :open(_, :nail) => sentence.verb == :pick or mentions(sentence, "nail")
+    :open(_, :poker) => sentence.verb == :pry or mentions(sentence, "poker")
+    :water(:bottle) | :drink(:bottle) | :empty(:bottle) if world.liquid(:bottle) == :wine =>
+      mentions(sentence, "bottle") or mentions(sentence, "wine")
+    else => true
+  }
+}
+
+pub spec fn mentions(sentence: Sentence, word: Str) -> Bool {
+  sentence.object.has(word) or sentence.complement.has(word)
+}
+
 pub fn parse(line: Str, world: World) -> Command {
+  claim if succeeds and result is :act(move) {
+    read_sentence(line) is some(sentence) and spends_only_if_asked(move, sentence, world)
+  }
+
   sentence = read_sentence(line) else fail Confusion.unknown_verb
   Request { sentence, world }.command()
 }
@@ -61,6 +80,8 @@ pub fn parse(line: Str, world: World) -> Command {
 type Request { sentence: Sentence, world: World }
 
 fn Request.command(self) -> Command {
+  claim if succeeds and result is :act(move) { spends_only_if_asked(move, @sentence, @world) }
+
   match @sentence.verb {
     :climb if @sentence.object.is_empty() => :act(:go(:up))
     :go | :climb => :act(:go(@direction() else fail Confusion.needs_direction))
@@ -96,6 +117,12 @@ fn Request.object(self) -> Thing {
 }
 
 fn Request.thing(self, phrase: [Text]) -> Thing {
+  claim if succeeds and result is :item(item) {
+    every word in phrase {
+      word == "water" and item is :cup | :bottle or result.answers_to(word)
+    }
+  }
+
   if phrase is ["it"] { fail Confusion.needs_name }
   if phrase is ["maud" | "her"] { return :scenery(:wall) }
   matches = things_in_view(@world).filter(thing => phrase.all(word => @describes(word, thing)))

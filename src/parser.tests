@@ -42,6 +42,50 @@ test "a tool that breaks is only used if the player asks for it" {
     == :act(:open(:cell_door, :nail))
 }
 
+// A player who holds the nail, the poker and the wine, and nothing that would do in their place.
+fn well_stocked(room: Room) -> World {
+  var world = World { room, stalk: :growing }
+  for item in [Item.nail, :poker, :bottle] { world.items[Int(item)] = :held }
+  world
+}
+
+// The names of what typing the line would spend.
+fn spent_by(line: Str, world: World) -> List<Text> {
+  command = parse(line, world) catch _ { return [] }
+  :act(move) = command else return []
+  next = world.after(move)
+  var spent = [Item.nail, :poker].filter(item => not next.holds(item)).map(item => "{item.name}")
+  if next.liquid(:bottle) != :wine { spent.push("wine") }
+  spent
+}
+
+test "with no tool named, only picking spends the nail, only prying the poker, and nothing the wine" {
+  set_time_limit(120s)
+  (room, lock) = each((Room.cell, "door"), (Room.gatehouse, "chest"))
+  prying = ["pry", "prise", "force", "lever", "pry open", "prise open", "force open", "lever open"]
+  for phrase in Verb.all.flat_map(verb => verb.phrases.split(',').list()) {
+    expected: List<Text> = if phrase == "pick" {
+      ["nail"]
+    } else if prying.has(phrase) and lock == "chest" {
+      ["poker"]
+    } else {
+      []
+    }
+
+    expect (phrase, spent_by("{phrase} {lock}", well_stocked(room))) == (phrase, expected)
+    for rest in ["", "all", "it", "water", "plant", "water on soil", "plant with water"] {
+      expect (phrase, rest, spent_by("{phrase} {rest}", well_stocked(room))) == (phrase, rest, [])
+    }
+  }
+}
+
+test "naming the nail, the poker or the wine spends just that" {
+  expect spent_by("open chest with nail", well_stocked(:gatehouse)) == ["nail"]
+  expect spent_by(each("pick chest with poker", "use poker on chest"), well_stocked(:gatehouse))
+    == ["poker"]
+  expect spent_by(each("water bean with wine", "pour the bottle"), well_stocked(:cell)) == ["wine"]
+}
+
 test "a key that fits needn't be named" {
   expect parse("open gate", played(by_gate[..by_gate.size - 2])) == :act(:open(:gate, :brass_key))
 }

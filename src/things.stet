@@ -54,6 +54,11 @@ table synonyms(thing: Thing) -> Str {
 }
 
 pub fn Thing.answers_to(self, word: Str) -> Bool {
+  // The rule against spending these unasked relies on their having no other names.
+  claim if self == :item(:nail) { result == (word == "nail") }
+  claim if self == :item(:poker) { result == (word == "poker") }
+  claim if self == :item(:bottle) { result == (word is "bottle" | "wine") }
+
   @title().words().has(word) or synonyms(self).words().has(word)
 }
 
