@@ -7,6 +7,7 @@ import ./narration {
   describe_confusion, describe_ending, describe_move, describe_obstacle, describe_refusal,
 }
 import ./parser { command_for, parse }
+import ./planner { is_trapped }
 import ./reactions { reaction }
 import ./scenes { describe_inventory, describe_room, describe_thing }
 import ./things { Thing, things_in_view }
@@ -58,8 +59,50 @@ pub fn Game.opening(self) -> List<Text> {
 
 pub fn Game.is_over(self) -> Bool { @has_quit or @escape.world.is_escaped() }
 
+// What a line asks for. `other` covers a look, a line that isn't understood, and all the rest.
+pub spec type Intent = move(Move) | rewind | hint | other
+
+pub spec fn intent_of(line: Str, escape: Escape) -> Intent {
+  command = parse(line, escape.world) catch _ { return :other }
+  match command {
+    :act(move) => :move(move)
+    :rewind => :rewind
+    :hint => :hint
+    :yes => if is_trapped(escape.world) { :rewind } else { :hint }
+    else => :other
+  }
+}
+
 pub fn Game.respond(edit self, line: Str) -> List<Text> {
+  spec before = old @escape
+  spec intent = intent_of(line, before)
   require not @is_over()
+
+  // Only a move that's allowed, or a rewind after a ruin, changes the dungeon or her plan.
+  claim match intent {
+    :move(move) if before.world.allows(move) => @escape.world == before.world.after(move)
+    :rewind if is_trapped(before.world) => before.outlook is :ruined(ruin)
+      and @escape.world == ruin.before
+      and not is_trapped(@escape.world)
+    else => @escape == before
+  }
+
+  // Making the next move of her plan leaves the rest of it.
+  claim if before.outlook is :hopeful(plan) and intent is :move(move) and plan.first() == move {
+    @escape.outlook is :hopeful(rest) and rest == plan[1..]
+  }
+
+  // She blames the move that trapped the player, and goes on blaming it until a rewind.
+  claim if not is_trapped(before.world) and is_trapped(@escape.world) {
+    @escape.outlook is :ruined(ruin) and intent == :move(ruin.move) and ruin.before == before.world
+  }
+
+  claim if is_trapped(before.world) and intent is not :rewind { @escape.outlook == before.outlook }
+
+  // She says so at once, and again at each request for a hint.
+  claim if is_trapped(@escape.world) and (not is_trapped(before.world) or intent is :hint) {
+    @escape.outlook is :ruined(ruin) and offers_rewind(result, ruin)
+  }
 
   command = parse(line, @escape.world) catch confusion { return [describe_confusion(confusion)] }
   match command {
@@ -149,7 +192,20 @@ fn describe_hint(hint: Hint) -> List<Text> {
   [speech, "(Type: {command_for(step).upper_ascii()})"]
 }
 
+// The reply ends by naming the ruinous move, and saying how to take it back.
+pub spec fn offers_rewind(reply: [Text], ruin: Ruin) -> Bool {
+  reply is [.., verdict, offer]
+    and verdict.contains(command_for(ruin.move))
+    and offer == rewind_prompt
+}
+
+const rewind_prompt = "(Type YES or REWIND to go back, or carry on exploring.)"
+
 fn Game.offer_rewind(self, ruin: Ruin) -> List<Text> {
+  // She never tells a player who can still get out that there's no way out.
+  proved require is_trapped(@escape.world)
+  claim offers_rewind(result, ruin)
+
   when: Text = if @moves_since_ruin == 0 { "just now" } else { "{@moves_since_ruin + 1} moves ago" }
   verdict = """
     Maud is quiet for a long moment. "I've been through it every way I can, and there's no way out.
@@ -157,7 +213,7 @@ fn Game.offer_rewind(self, ruin: Ruin) -> List<Text> {
     That was {when}. Shall we go back to the moment before?"
     """
 
-  [verdict, "(Type YES or REWIND to go back, or carry on exploring.)"]
+  [verdict, rewind_prompt]
 }
 
 fn Game.rewind(edit self) -> List<Text> {

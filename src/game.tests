@@ -36,6 +36,18 @@ test "she names a ruinous move at once, and her offer stands while the player ca
   expect game.escape.world == before
 }
 
+test "looking, asking and being refused or misunderstood leave the escape alone" {
+  var game = Game()
+  game.say(each("take cup, search straw", "take cup, search straw, eat bean, search bench"))
+  before = game.escape
+  for line in "look,x cup,i,help,no,hint,hint,hint,dance,take moon,open door,e,fill cup".split(
+    ','
+  ) {
+    game.say(line)
+    expect (line, game.escape == before) == (line, true)
+  }
+}
+
 test "there's nothing to rewind while there's a way out" {
   var game = Game()
   expect game.say("take cup, drink water, undo").contains("You can still get out")

@@ -73,6 +73,23 @@ pub fn parse(line: Str, world: World) -> Command {
     read_sentence(line) is some(sentence) and spends_only_if_asked(move, sentence, world)
   }
 
+  // Asking for a hint or a rewind is understood in every situation, and nothing else is taken for
+  // it.
+  claim if read_sentence(line) is some(sentence) {
+    (succeeds and result == :hint) == (sentence.verb == :hint)
+      and (succeeds and result == :rewind) == (sentence.verb == :rewind)
+      and (succeeds and result == :yes) == (sentence.verb == :yes)
+  } else {
+    fails
+  }
+
+  // LOOK by itself is never taken for a move.
+  claim if read_sentence(line) is some(sentence)
+      and sentence.verb == :look
+      and sentence.object.is_empty() {
+    succeeds and result == :look
+  }
+
   sentence = read_sentence(line) else fail Confusion.unknown_verb
   Request { sentence, world }.command()
 }
