@@ -2,6 +2,7 @@
 import ./attempts { Attempt, attempt_for }
 import ./dungeon { Lock, Room }
 import ./escape { Escape, Ruin }
+import ./hints { next_goal }
 import ./maud { Hint, Maud }
 import ./narration {
   describe_confusion, describe_ending, describe_move, describe_obstacle, describe_refusal,
@@ -128,6 +129,12 @@ pub fn Game.respond(edit self, line: Str) -> List<Text> {
 
 fn Game.look(self) -> Text { describe_room(@escape.world, @visited) }
 
+// The move that a hint would be about.
+fn Game.goal(self) -> Move? {
+  :hopeful(plan) = @escape.outlook else return none
+  if plan.is_empty() { none } else { next_goal(@escape.world, plan).move }
+}
+
 fn Game.take_in_surroundings(edit self) {
   @visited.add(@escape.world.room)
   @discovered.extend(things_in_view(@escape.world))
@@ -144,7 +151,7 @@ fn Game.act(edit self, move: Move) -> List<Text> {
   }
 
   @escape.play(move)
-  @maud.hear_move(move)
+  @maud.hear_move(move, @goal())
   @take_in_surroundings()
   if @escape.world.is_escaped() { return describe_ending(before.world) }
 

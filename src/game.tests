@@ -64,6 +64,20 @@ test "hints sharpen from a nudge to an instruction, and start again for the next
   expect game.say("search straw, hint").contains("it has ambitions")
 }
 
+test "hints go back to a nudge after a rewind, even if the next step is the same" {
+  var game = Game()
+  game.say("take cup, search straw")
+  expect game.say("hint, hint, hint").ends_with("(Type: PLANT THE BEAN)")
+  expect game.say("eat bean, {each("yes", "rewind")}, hint").contains("it has ambitions")
+}
+
+test "hints go back to a nudge when the next step changes and then changes back" {
+  var game = Game()
+  game.say("search bench, pick lock, search straw, plant bean, take cup")
+  expect game.say("hint, hint, hint").ends_with("(Type: WATER THE PLANT WITH THE CUP)")
+  expect game.say("drink water, e, e, fill cup, w, w, hint").contains("sounds thirsty")
+}
+
 test "she stays plain while the player walks to the goal" {
   var game = Game()
   game.say("search straw, plant bean, take cup, drink water, search bench, pick lock")

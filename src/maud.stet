@@ -9,7 +9,7 @@ import ./world { Move, World }
 type Sharpness = nudge | clue | instruction
 
 pub type Maud {
-  // What her last hint was about, until the player does it.
+  // What her last hint was about, until the player does it or something else comes next.
   topic: Move? = none,
   sharpness: Sharpness = :nudge,
   attempts: Set<Attempt> = Set(),
@@ -97,9 +97,11 @@ pub fn Maud.hear_attempt(edit self, attempt: Attempt) -> Text? {
   }
 }
 
-pub fn Maud.hear_move(edit self, move: Move) {
+// `goal` is what a hint would be about now, or none if there's no more to do or no way out.
+pub fn Maud.hear_move(edit self, move: Move, goal: Move?) {
   // The only walk that's ever a topic is the step outside, and the game ends with that.
-  if @topic == move and move is not :go(_) { @topic = none }
+  is_done = @topic == move and move is not :go(_)
+  if is_done or @topic != goal { @topic = none }
   @unremarked.retain(attempt => not (attempt is :refused(tried, _) and tried == move))
 }
 
