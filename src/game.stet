@@ -2,7 +2,7 @@
 import ./attempts { Attempt, attempt_for }
 import ./dungeon { Lock, Room }
 import ./escape { Escape, Ruin }
-import ./hints { next_goal }
+import ./hints { keeps_secrets, next_goal, topic_of }
 import ./maud { Hint, Maud }
 import ./narration {
   describe_confusion, describe_ending, describe_move, describe_obstacle, describe_refusal,
@@ -22,6 +22,12 @@ pub type Game {
   discovered: Set<Thing> = Set(),
   moves_since_ruin: Int = 0,
   has_quit: Bool = false,
+}
+  // Any hints that she's counting are about the step that's next now.
+  claim @maud.topic is none or @maud.topic == next_topic(@escape)
+
+pub spec fn next_topic(escape: Escape) -> Move? {
+  if escape.outlook is :hopeful(plan) { topic_of(plan) } else { none }
 }
 
 const introduction = """
@@ -49,6 +55,8 @@ const help = """
   """
 
 pub fn Game.new() -> Game {
+  claim result.maud.hints_given() == 0
+
   var game = Game { escape: Escape() }
   game.take_in_surroundings()
   game
@@ -72,6 +80,10 @@ pub spec fn intent_of(line: Str, escape: Escape) -> Intent {
     :yes => if is_trapped(escape.world) { :rewind } else { :hint }
     else => :other
   }
+}
+
+pub spec fn ends_topic(move: Move, before: Escape, after: Escape) -> Bool {
+  next_topic(after) != next_topic(before) or move == next_topic(before) and move is not :go(_)
 }
 
 pub fn Game.respond(edit self, line: Str) -> List<Text> {
@@ -105,6 +117,25 @@ pub fn Game.respond(edit self, line: Str) -> List<Text> {
     @escape.outlook is :ruined(ruin) and offers_rewind(result, ruin)
   }
 
+  // Her count of hints goes up when she's asked. It starts again after a rewind, and when the next
+  // step is done or changes, and at no other time.
+  spec hints_before = old @maud.hints_given()
+  claim @maud.hints_given() == match intent {
+    :hint if not is_trapped(before.world) => min(hints_before + 1, 3)
+    :rewind if is_trapped(before.world) => 0
+    :move(move) if before.world.allows(move) and ends_topic(move, before, @escape) => 0
+    else => hints_before
+  }
+
+  // From the third time of asking, the command that's printed is the next move of her plan.
+  claim if intent is :hint and before.outlook is :hopeful(plan) {
+    if hints_before >= 2 {
+      result is [_, prompt] and prompt == prompt_for(plan[0])
+    } else {
+      result.size == 1
+    }
+  }
+
   command = parse(line, @escape.world) catch confusion { return [describe_confusion(confusion)] }
   match command {
     :act(move) => @act(move)
@@ -130,9 +161,11 @@ pub fn Game.respond(edit self, line: Str) -> List<Text> {
 fn Game.look(self) -> Text { describe_room(@escape.world, @visited) }
 
 // The move that a hint would be about.
-fn Game.goal(self) -> Move? {
-  :hopeful(plan) = @escape.outlook else return none
-  if plan.is_empty() { none } else { next_goal(@escape.world, plan).move }
+fn goal_of(escape: Escape) -> Move? {
+  claim result == next_topic(escape)
+
+  :hopeful(plan) = escape.outlook else return none
+  if plan.is_empty() { none } else { next_goal(escape.world, plan).move }
 }
 
 fn Game.take_in_surroundings(edit self) {
@@ -141,7 +174,10 @@ fn Game.take_in_surroundings(edit self) {
 }
 
 fn Game.act(edit self, move: Move) -> List<Text> {
+  spec is_made = (old @escape.world).allows(move)
   claim @escape.world == (old @escape.world).after(move)
+  claim @maud.hints_given()
+    == if is_made and ends_topic(move, old @escape, @escape) { 0 } else { old @maud.hints_given() }
 
   before = @escape
   if before.world.refusal(move) is some(refusal) {
@@ -151,7 +187,7 @@ fn Game.act(edit self, move: Move) -> List<Text> {
   }
 
   @escape.play(move)
-  @maud.hear_move(move, @goal())
+  @maud.hear_move(move, goal_of(@escape))
   @take_in_surroundings()
   if @escape.world.is_escaped() { return describe_ending(before.world) }
 
@@ -187,6 +223,10 @@ fn Game.rebuff(edit self, message: Str, attempt: Attempt) -> List<Text> {
 fn maud_says(words: Str) -> Text { "Maud says, \"{words}\"" }
 
 fn Game.hint(edit self) -> List<Text> {
+  spec hints_before = old @maud.hints_given()
+  claim @maud.hints_given()
+    == if is_trapped(@escape.world) { hints_before } else { min(hints_before + 1, 3) }
+
   match @escape.outlook {
     :hopeful(plan) => describe_hint(@maud.hint(@escape.world, plan, @discovered))
     :ruined(ruin) => @offer_rewind(ruin)
@@ -196,8 +236,10 @@ fn Game.hint(edit self) -> List<Text> {
 fn describe_hint(hint: Hint) -> List<Text> {
   speech = maud_says(hint.sentences.join(" "))
   step = hint.step else return [speech]
-  [speech, "(Type: {command_for(step).upper_ascii()})"]
+  [speech, prompt_for(step)]
 }
+
+fn prompt_for(step: Move) -> Text { "(Type: {command_for(step).upper_ascii()})" }
 
 // The reply ends by naming the ruinous move, and saying how to take it back.
 pub spec fn offers_rewind(reply: [Text], ruin: Ruin) -> Bool {

@@ -1,4 +1,5 @@
 import random
+import ./grammar { read_sentence }
 import ./reachable { every_move }
 import ./things { all_things, words_of }
 import ./walkthroughs { by_drain, by_gate, by_window, to_kitchen }
@@ -84,6 +85,13 @@ test "she stays plain while the player walks to the goal" {
   game.say("e, take oil, w")
   expect game.say("h, h, h").contains("You're making for the cistern, so go east.")
   expect game.say("e, e, h").ends_with("(Type: FILL THE CUP)")
+}
+
+// The parser's tests try the second of these in every situation.
+test "a command reads the same as it's printed and as the parser words it" {
+  move = each(every_move())
+  printed = prompt_for(move).trim_prefix("(Type: ").trim_suffix(")")
+  expect read_sentence(printed) == read_sentence(command_for(move))
 }
 
 // Asks until she gives a command, and types it.

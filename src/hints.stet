@@ -26,10 +26,15 @@ pub fn is_safe_to_say(text: Str, discovered: Set<Thing>) -> Bool {
 }
 
 // A hint is about the next thing to do apart from walking, or else about the last step outside.
+pub spec fn topic_of(plan: [Move]) -> Move? {
+  plan.first_where(move => move is not :go(_)) else plan.last()
+}
+
 pub data Goal { move: Move, room: Room, later_moves: List<Move> }
 
 pub fn next_goal(world: World, plan: [Move]) -> Goal {
   require not plan.is_empty()
+  claim result.move == topic_of(plan)
 
   at = plan.find_where(move => move is not :go(_)) else (plan.size - 1)
   var arrival = world

@@ -10,7 +10,7 @@ type Sharpness = nudge | clue | instruction
 
 pub type Maud {
   // What her last hint was about, until the player does it or something else comes next.
-  topic: Move? = none,
+  pub readonly topic: Move? = none,
   sharpness: Sharpness = :nudge,
   attempts: Set<Attempt> = Set(),
   // The attempts that she hasn't yet remarked on, oldest first.
@@ -20,6 +20,11 @@ pub type Maud {
 }
 
 pub fn Maud.new() -> Maud { Maud {} }
+
+// How many hints she has given about her topic. All from the third on are alike, so it stops at 3.
+pub spec fn Maud.hints_given(self) -> Int {
+  if @topic is none { 0 } else { Int(@sharpness) + 1 }
+}
 
 // Only an instruction has a step for the player to type.
 pub data Hint { sentences: List<Text>, step: Move? = none }
