@@ -1,7 +1,8 @@
 import random
 import ./grammar { read_sentence }
 import ./reachable { every_move }
-import ./things { all_things, words_of }
+import ./things { all_things }
+import ./words { words_of }
 import ./walkthroughs { by_drain, by_gate, by_window, to_kitchen }
 
 // Types commands that are separated by commas, and returns the last answer as one line.

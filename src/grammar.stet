@@ -1,6 +1,6 @@
 // Splits a typed line into a verb and up to two noun phrases, without looking at the world.
 import ./dungeon { Direction }
-import ./things { words_of }
+import ./words { has_word, words_of }
 
 pub table Verb | phrases: Str {
   go           | "go,walk,run,enter,leave,exit,escape"
@@ -43,23 +43,23 @@ const prepositions = "with using on onto in into to from at over around through 
 pub fn read_sentence(line: Str) -> Sentence? {
   // No noun is made up.
   claim if result is some(sentence) {
-    words = words_of(line)
-    sentence.object.all(word => words.has(word))
-      and sentence.complement.all(word => words.has(word))
+    every word in sentence.object + sentence.complement { has_word(line, word) }
   }
 
-  words = words_of(line).filter(word => not fillers.words().has(word))
+  words = without(fillers, words_of(line))
   (verb, rest) = try split_verb(words)
-  prove every word in rest { words_of(line).has(word) }
+  prove every word in rest { has_word(line, word) }
 
   // A preposition right after the verb belongs to the verb, as in "look at".
   nouns = if rest.first() is some(first) and is_preposition(first) { rest[1..] } else { rest }
   cut = nouns.find_where(word => is_preposition(word)) else nouns.size
-  Sentence {
-    verb,
-    object: nouns[..cut],
-    complement: nouns[cut..].filter(word => not is_preposition(word)),
-  }
+  Sentence { verb, object: nouns[..cut], complement: without(prepositions, nouns[cut..]) }
+}
+
+fn without(unwanted: Str, words: [Text]) -> List<Text> {
+  claim every word in result { words.has(word) }
+
+  words.filter(word => not unwanted.words().has(word))
 }
 
 fn is_preposition(word: Str) -> Bool { prepositions.words().has(word) }

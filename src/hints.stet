@@ -1,15 +1,16 @@
 // Puts the next part of a plan into words, at each of three levels of sharpness.
 import ./dungeon { Room }
 import ./parser { command_for }
-import ./things { Thing, all_things, words_of }
+import ./things { Thing, all_things }
+import ./words { has_word, words_of }
 import ./world { Move, World }
 
 // Every object that the text names, by any word that the game has for it, has been discovered. A
 // word that several things share, such as "door", only needs one of them to be.
-pub spec fn keeps_secrets(text: Str, discovered: Set<Thing>) -> Bool {
-  every word in words_of(text) {
+pub spec fn keeps_secrets(text: [u8], discovered: Set<Thing>) -> Bool {
+  every word: Text {
     every thing in all_things {
-      if thing.answers_to(word) {
+      if has_word(text, word) and thing.answers_to(word) {
         any known in discovered { known.answers_to(word) }
       }
     }

@@ -62,16 +62,6 @@ pub fn Thing.answers_to(self, word: Str) -> Bool {
   @title().words().has(word) or synonyms(self).words().has(word)
 }
 
-// Splits text into runs of letters, in lower case.
-pub fn words_of(text: Str) -> List<Text> {
-  var spaced = ""
-  for char in text.lower_ascii().chars {
-    spaced.push_char(if char is 'a'..='z' { char } else { ' ' })
-  }
-
-  spaced.words().map(word => "{word}")
-}
-
 pub fn things_in_view(world: World) -> List<Thing> {
   all_things.filter(thing => is_in_view(thing, world))
 }
@@ -95,11 +85,6 @@ fn is_in_view(thing: Thing, world: World) -> Bool {
     :scenery(:altar) => world.room == :chapel
     :scenery(:beam | :window) => world.room == :belfry
   }
-}
-
-test words_of {
-  "  Take the IRON key, please!" => ["take", "the", "iron", "key", "please"]
-  "?!"                           => []
 }
 
 test "every title has a word that nothing else answers to" {
