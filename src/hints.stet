@@ -45,12 +45,16 @@ pub fn next_goal(world: World, plan: [Move]) -> Goal {
 
 // Returns the most pointed nudge that gives nothing away.
 pub fn nudge(goal: Move, discovered: Set<Thing>) -> Text {
+  claim keeps_secrets(result, discovered) and not result.is_empty()
+
   (pointed, vague) = nudges(goal)
   if is_safe_to_say(pointed, discovered) { pointed } else { vague }
 }
 
-// The second of each pair names no object at all.
-fn nudges(goal: Move) -> (Text, Text) {
+// Words that name no object at all.
+type Vague = Text where is_safe_to_say(it, Set())
+
+fn nudges(goal: Move) -> (Text, Vague) {
   match goal {
     :search(:straw) => (
       "The man before you used to whisper to something in the straw.",

@@ -39,6 +39,11 @@ pub fn Maud.hint(edit self, world: World, plan: [Move], discovered: Set<Thing>) 
       and every sentence in result.sentences { keeps_secrets(sentence, discovered) }
   }
 
+  // The check for spoilers never leaves her with nothing to say.
+  claim if is_first {
+    result.sentences.has(nudge(next_goal(world, plan).move, discovered))
+  }
+
   // By the third time of asking, she gives the next move of her plan.
   claim @topic == next_goal(world, plan).move and (@sharpness == :nudge) == is_first
   claim if not is_first and old @sharpness != :nudge {
