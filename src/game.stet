@@ -2,7 +2,7 @@
 import ./attempts { Attempt, attempt_for }
 import ./dungeon { Lock, Room }
 import ./escape { Escape, Ruin }
-import ./hints { keeps_secrets, next_goal, topic_of }
+import ./hints { keeps_secrets, next_goal, nudge, sentences_keep_secrets, topic_of }
 import ./maud { Hint, Maud }
 import ./narration {
   describe_confusion, describe_ending, describe_move, describe_obstacle, describe_refusal,
@@ -56,6 +56,9 @@ const help = """
 
 pub fn Game.new() -> Game {
   claim result.maud.hints_given() == 0
+  claim every thing: Thing {
+    result.discovered.has(thing) == things_in_view(result.escape.world).has(thing)
+  }
 
   var game = Game { escape: Escape() }
   game.take_in_surroundings()
@@ -84,6 +87,15 @@ pub spec fn intent_of(line: Str, escape: Escape) -> Intent {
 
 pub spec fn ends_topic(move: Move, before: Escape, after: Escape) -> Bool {
   next_topic(after) != next_topic(before) or move == next_topic(before) and move is not :go(_)
+}
+
+// The paragraph is a quotation of Maud, and this is about the words that are quoted.
+pub spec fn is_first_hint(paragraph: Str, topic: Move, discovered: Set<Thing>) -> Bool {
+  any words: Text {
+    paragraph == maud_says(words)
+      and words.contains(nudge(topic, discovered))
+      and keeps_secrets(words, discovered)
+  }
 }
 
 pub fn Game.respond(edit self, line: Str) -> List<Text> {
@@ -125,6 +137,20 @@ pub fn Game.respond(edit self, line: Str) -> List<Text> {
     :rewind if is_trapped(before.world) => 0
     :move(move) if before.world.allows(move) and ends_topic(move, before, @escape) => 0
     else => hints_before
+  }
+
+  // Her first hint has her nudge in it, and names only what the player has discovered.
+  claim if intent is :hint and next_topic(before) is some(topic) and hints_before == 0 {
+    result is [speech] and is_first_hint(speech, topic, old @discovered)
+  }
+
+  // Things are discovered only by being in view, and are never forgotten.
+  claim every thing: Thing {
+    @discovered.has(thing)
+      == ((old @discovered).has(thing)
+        or intent is :move(move)
+          and before.world.allows(move)
+          and things_in_view(@escape.world).has(thing))
   }
 
   // From the third time of asking, the command that's printed is the next move of her plan.
@@ -226,9 +252,22 @@ fn Game.hint(edit self) -> List<Text> {
   spec hints_before = old @maud.hints_given()
   claim @maud.hints_given()
     == if is_trapped(@escape.world) { hints_before } else { min(hints_before + 1, 3) }
+  claim if next_topic(@escape) is some(topic) and hints_before == 0 {
+    result is [speech] and is_first_hint(speech, topic, @discovered)
+  }
 
   match @escape.outlook {
-    :hopeful(plan) => describe_hint(@maud.hint(@escape.world, plan, @discovered))
+    :hopeful(plan) => {
+      hint = @maud.hint(@escape.world, plan, @discovered)
+      proof if hints_before == 0 {
+        sentences_keep_secrets(hint.sentences, @discovered)
+        prove every sentence in hint.sentences { hint.sentences.join(" ").contains(sentence) } by {
+          joined_has(hint.sentences, sentence)
+        }
+      }
+
+      describe_hint(hint)
+    }
     :ruined(ruin) => @offer_rewind(ruin)
   }
 }
@@ -278,4 +317,12 @@ fn Game.rewind(edit self) -> List<Text> {
       + "You were just about to {command_for(ruin.move)}.",
     @look(),
   ]
+}
+
+proof fn joined_has(sentences: [Text], sentence: Str) {
+  require sentences.has(sentence)
+  claim sentences.join(" ").contains(sentence)
+
+  last = sentences.size - 1
+  if sentences[last] != sentence { joined_has(sentences[..last], sentence) }
 }

@@ -2,7 +2,7 @@
 import ./dungeon { Room }
 import ./parser { command_for }
 import ./things { Thing, all_things }
-import ./words { has_word, words_of }
+import ./words { has_word, joining_makes_no_word, words_of }
 import ./world { Move, World }
 
 // Every object that the text names, by any word that the game has for it, has been discovered. A
@@ -24,6 +24,28 @@ pub fn is_safe_to_say(text: Str, discovered: Set<Thing>) -> Bool {
     discovered.any(known => known.answers_to(word))
       or not all_things.any(thing => thing.answers_to(word))
   })
+}
+
+pub proof fn joining_keeps_secrets(left: [u8], gap: u8, right: [u8], discovered: Set<Thing>) {
+  require keeps_secrets(left, discovered), not gap.is_letter(), keeps_secrets(right, discovered)
+  claim keeps_secrets(left + [gap] + right, discovered)
+
+  prove every word: Text {
+    if has_word(left + [gap] + right, word) { has_word(left, word) or has_word(right, word) }
+  } by {
+    joining_makes_no_word(left, gap, right, word)
+  }
+}
+
+pub proof fn sentences_keep_secrets(sentences: [Text], discovered: Set<Thing>) {
+  require every sentence in sentences { keeps_secrets(sentence, discovered) }
+  claim keeps_secrets(sentences.join(" "), discovered)
+
+  if sentences.size > 1 {
+    last = sentences.size - 1
+    sentences_keep_secrets(sentences[..last], discovered)
+    joining_keeps_secrets(sentences[..last].join(" "), ' ', sentences[last], discovered)
+  }
 }
 
 // A hint is about the next thing to do apart from walking, or else about the last step outside.

@@ -57,6 +57,22 @@ pub fn words_of(text: Str) -> List<Text> {
   words
 }
 
+// Joining two texts with something that isn't a letter makes no new word.
+pub proof fn joining_makes_no_word(left: [u8], gap: u8, right: [u8], word: [u8]) {
+  require not gap.is_letter()
+  claim if has_word(left + [gap] + right, word) { has_word(left, word) or has_word(right, word) }
+
+  text = left + [gap] + right
+  prove every at in 0..text.size {
+    if is_word_at(text, word, at) {
+      is_word_at(left, word, at) or is_word_at(right, word, at - left.size - 1)
+    }
+  } by {
+    prove text[left.size] == gap
+    prove at + word.size <= left.size or at > left.size
+  }
+}
+
 test words_of {
   "  Take the IRON key, please!" => ["take", "the", "iron", "key", "please"]
   "caf\u{e9}s, Maud's 2nd"       => ["caf", "s", "maud", "s", "nd"]
