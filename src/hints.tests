@@ -1,4 +1,5 @@
 import ./dungeon { Lock }
+import ./giveaways { giveaways }
 import ./reachable { every_move }
 import ./walkthroughs { played, to_kitchen }
 
@@ -17,6 +18,13 @@ test "a thing's name is a spoiler even when everything else has been discovered"
   text = "Try the {secret.title().upper_ascii()}'s other end."
   expect not is_safe_to_say(text, Set.of(all_things.filter(thing => thing != secret)))
   expect is_safe_to_say(text, Set.of(all_things))
+}
+
+test "each word that gives a thing away is a name for it and for nothing else" {
+  thing = each(all_things)
+  for word in giveaways(thing).words() {
+    expect (word, all_things.filter(other => other.answers_to(word))) == (word, [thing])
+  }
 }
 
 test "a synonym is a spoiler too" { expect not is_safe_to_say("Find an axe.", Set()) }

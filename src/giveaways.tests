@@ -1,0 +1,54 @@
+// Says which objects a text names, with none of the game's own word matching.
+import ./things { Thing }
+
+// The words that would give each thing away, though every other thing had been discovered.
+pub table giveaways(thing: Thing) -> Str {
+  :item(:bean)             => "bean seed"
+  :item(:cup)              => "cup tin mug"
+  :item(:bottle)           => "bottle wine"
+  :item(:nail)             => "nail"
+  :item(:poker)            => "poker"
+  :item(:iron_key)         => "iron"
+  :item(:brass_key)        => "brass"
+  :item(:oil)              => "oil flask"
+  :item(:rope)             => "rope"
+  :item(:hatchet)          => "hatchet axe"
+  :hiding_place(:straw)    => "straw hay"
+  :hiding_place(:bench)    => "bench"
+  :hiding_place(:cupboard) => "cupboard"
+  :hiding_place(:coat)     => "coat pocket"
+  :hiding_place(:desk)     => "desk drawer"
+  :lock(:cell_door)        => "cell"
+  :lock(:black_door)       => "black"
+  :lock(:oak_door)         => "oak"
+  :lock(:chest)            => "chest"
+  :lock(:gate)             => "gate"
+  :lock(:trapdoor)         => "trapdoor hatch drain"
+  :scenery(:wall)          => "wall"
+  :scenery(:soil)          => "soil earth"
+  :scenery(:beanstalk)     => "beanstalk stalk vine"
+  :scenery(:roots)         => "root"
+  :scenery(:stairs)        => "stair rubble"
+  :scenery(:pool)          => "pool cistern"
+  :scenery(:hearth)        => "hearth fireplace"
+  :scenery(:arch)          => "arch"
+  :scenery(:altar)         => "altar"
+  :scenery(:beam)          => "beam"
+  :scenery(:window)        => "window"
+}
+
+// Unlike the game, this counts a plural too.
+pub fn gives_away(text: Str, thing: Thing) -> Bool {
+  var spaced = " "
+  for char in "{text.lower_ascii()} ".chars {
+    spaced.push_char(if char is 'a'..='z' { char } else { ' ' })
+  }
+
+  giveaways(thing).words().any(word => spaced.contains(" {word} ") or spaced.contains(" {word}s "))
+}
+
+test gives_away {
+  "Two ROPES?", :item(:rope)          => true
+  "Search properly.", :item(:rope)    => false
+  "Search properly.", :scenery(:arch) => false
+}
