@@ -1,3 +1,4 @@
+import ./reachable { reachable_worlds }
 import ./walkthroughs { played, to_kitchen }
 
 test "a room's exits follow the beanstalk" {
@@ -23,5 +24,22 @@ test "a room's description names everything in view, apart from the walls" {
   description = describe_room(world, Set())
   for thing in things_in_view(world) {
     expect thing == :scenery(:wall) or description.contains(thing.title())
+  }
+}
+
+// The narration's tests show that an item is named when it's taken, and a lock when it's opened.
+test "in every situation, the room's description names all in view that isn't carried or opened" {
+  set_time_limit(120s)
+  for world in reachable_worlds() {
+    if world.is_escaped() { continue }
+    description = describe_room(world, Set())
+    for thing in things_in_view(world) {
+      match thing {
+        :item(item) if world.holds(item) => {}
+        :lock(lock) if world.is_open(lock) => {}
+        :scenery(:wall) => {}  // The introduction names it.
+        else => expect description.contains(thing.title())
+      }
+    }
   }
 }
