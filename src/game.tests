@@ -1,8 +1,12 @@
 import random
+import ./giveaways { gives_away }
 import ./grammar { read_sentence }
+import ./hints { clue }
+import ./planner { plan_escape }
 import ./reachable { every_move }
 import ./things { all_things }
 import ./words { words_of }
+import ./world { World }
 import ./walkthroughs { by_drain, by_gate, by_window, to_kitchen }
 
 // Types commands that are separated by commas, and returns the last answer as one line.
@@ -151,6 +155,58 @@ test "a first hint names only what the player has already read about" (seed: u64
     expect things_named(asking.say("hint")).filter(thing => not known.has(thing)) == []
     known.extend(things_named(game.wander(edit rng)))
   }
+}
+
+// Unlike the test above, this one really asks her, so she remembers. It keeps its own count of her
+// hints, and what she has said in them doesn't count as discovered.
+test "in any game, hints sharpen in turn and a rewind undoes the move that she blamed" (
+  seed: u64,
+  turns: u8,
+) {
+  set_time_limit(120s)
+  var game = Game(), rng = random.new(seed), shown = game.opening().join(" ")
+  var asked = 0, before_ruin: World? = none
+  for _ in 0..turns {
+    if game.is_over() { return }
+    before = game.escape
+    if rng.below(2) == 0 {
+      hint = game.say("hint")
+      expect hint.contains("there's no way out") == (before_ruin is not none)
+      :hopeful(plan) = before.outlook else continue
+      asked += 1
+      expect hint.contains(clue(next_goal(before.world, plan))) == (asked == 2)
+      expect hint.ends_with("(Type: {command_for(plan[0]).upper_ascii()})") == (asked >= 3)
+      if asked == 1 {
+        spoiled =
+          all_things.filter(thing => gives_away(hint, thing) and not gives_away(shown, thing))
+        expect (hint, spoiled) == (hint, [])
+      }
+
+      continue
+    }
+
+    answer = game.wander(edit rng)
+    shown.add(" {answer.cut_text("Maud says").0}")
+    if answer.contains("hums a tune backward") {
+      expect game.escape.world == before_ruin.take()
+      asked = 0
+    } else if answer.contains("there's no way out") {
+      expect before_ruin is none
+      before_ruin = before.world
+    } else if next_task(before) is some(task) {
+      is_done = task is not :go(_)
+        and before.world.allows(task)
+        and game.escape.world == before.world.after(task)
+      if is_done or next_task(game.escape) != task { asked = 0 }
+    }
+
+    expect (plan_escape(game.escape.world) is none) == (before_ruin is not none)
+  }
+}
+
+fn next_task(escape: Escape) -> Move? {
+  :hopeful(plan) = escape.outlook else return none
+  plan.first_where(move => move is not :go(_)) else plan.last()
 }
 
 test "she remarks once on each thing that was tried, and says whether it matters" {
