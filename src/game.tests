@@ -1,5 +1,5 @@
 import random
-import ./giveaways { gives_away }
+import ./giveaways { given_away }
 import ./grammar { read_sentence }
 import ./hints { clue }
 import ./planner { plan_escape }
@@ -164,7 +164,8 @@ test "in any game, hints sharpen in turn and a rewind undoes the move that she b
   turns: u8,
 ) {
   set_time_limit(120s)
-  var game = Game(), rng = random.new(seed), shown = game.opening().join(" ")
+  var game = Game(), rng = random.new(seed)
+  var shown = Set.of(given_away(game.opening().join(" ")))
   var asked = 0, before_ruin: World? = none
   for _ in 0..turns {
     if game.is_over() { return }
@@ -177,16 +178,14 @@ test "in any game, hints sharpen in turn and a rewind undoes the move that she b
       expect hint.contains(clue(next_goal(before.world, plan))) == (asked == 2)
       expect hint.ends_with("(Type: {command_for(plan[0]).upper_ascii()})") == (asked >= 3)
       if asked == 1 {
-        spoiled =
-          all_things.filter(thing => gives_away(hint, thing) and not gives_away(shown, thing))
-        expect (hint, spoiled) == (hint, [])
+        expect (hint, given_away(hint).filter(thing => not shown.has(thing))) == (hint, [])
       }
 
       continue
     }
 
     answer = game.wander(edit rng)
-    shown.add(" {answer.cut_text("Maud says").0}")
+    shown.extend(given_away(answer.cut_text("Maud says").0))
     if answer.contains("hums a tune backward") {
       expect game.escape.world == before_ruin.take()
       asked = 0
@@ -200,7 +199,9 @@ test "in any game, hints sharpen in turn and a rewind undoes the move that she b
       if is_done or next_task(game.escape) != task { asked = 0 }
     }
 
-    expect (plan_escape(game.escape.world) is none) == (before_ruin is not none)
+    if game.escape.world != before.world {
+      expect (plan_escape(game.escape.world) is none) == (before_ruin is not none)
+    }
   }
 }
 

@@ -1,5 +1,5 @@
 // Says which objects a text names, with none of the game's own word matching.
-import ./things { Thing }
+import ./things { Thing, all_things }
 
 // The words that would give each thing away, though every other thing had been discovered.
 pub table giveaways(thing: Thing) -> Str {
@@ -38,17 +38,17 @@ pub table giveaways(thing: Thing) -> Str {
 }
 
 // Unlike the game, this counts a plural too.
-pub fn gives_away(text: Str, thing: Thing) -> Bool {
-  var spaced = " "
-  for char in "{text.lower_ascii()} ".chars {
+pub fn given_away(text: Str) -> List<Thing> {
+  var spaced = ""
+  for char in text.lower_ascii().chars {
     spaced.push_char(if char is 'a'..='z' { char } else { ' ' })
   }
 
-  giveaways(thing).words().any(word => spaced.contains(" {word} ") or spaced.contains(" {word}s "))
+  words = Set.of(spaced.words().map(word => word.trim_suffix("s")))
+  all_things.filter(thing => giveaways(thing).words().any(word => words.has(word.trim_suffix("s"))))
 }
 
-test gives_away {
-  "Two ROPES?", :item(:rope)          => true
-  "Search properly.", :item(:rope)    => false
-  "Search properly.", :scenery(:arch) => false
+test given_away {
+  "Two ROPES, or brass?" => [:item(:brass_key), :item(:rope)]
+  "Search properly."     => []
 }

@@ -1,6 +1,6 @@
 import ./attempts { attempt_for }
 import ./dungeon { Lock, Room }
-import ./giveaways { gives_away }
+import ./giveaways { given_away }
 import ./reachable { every_move }
 import ./things { all_things }
 
@@ -17,14 +17,14 @@ test "no nudge gives away the one thing that's still hidden" {
   for secret in all_things {
     for goal in every_move() {
       hint = Maud().first_hint(World {}, goal, all_but(secret))
-      expect (hint, gives_away(hint, secret)) == (hint, false)
+      expect (hint, given_away(hint).has(secret)) == (hint, false)
     }
   }
 }
 
 test "no nudge gives anything away to a player who has discovered nothing" {
   hint = Maud().first_hint(World {}, each(every_move()), Set())
-  expect all_things.filter(thing => gives_away(hint, thing)) == []
+  expect given_away(hint) == []
 }
 
 test "no remark in a first hint gives away the one thing that's still hidden" {
@@ -45,9 +45,9 @@ test "no remark in a first hint gives away the one thing that's still hidden" {
     var maud = Maud()
     _ = maud.hear_attempt(attempt)
     expect maud.first_hint(world, :plant_bean, Set.of(all_things)).contains(remark)
-    for secret in all_things.filter(thing => gives_away(remark, thing)) {
+    for secret in given_away(remark) {
       hint = maud.first_hint(world, :plant_bean, all_but(secret))
-      expect (hint, gives_away(hint, secret)) == (hint, false)
+      expect (hint, given_away(hint).has(secret)) == (hint, false)
     }
   }
 }

@@ -1,7 +1,7 @@
-import ./giveaways { gives_away }
+import ./giveaways { given_away }
 import ./parser { command_for }
 import ./reachable { every_move, reachable_worlds }
-import ./things { Thing, all_things, things_in_view }
+import ./things { Thing, things_in_view }
 import ./walkthroughs { played }
 
 test "a move that gives the player an item names it" {
@@ -36,10 +36,8 @@ test "in every situation, a move's narration names all that it brings into view"
 // Her words about a ruinous move quote it, and don't go through the check for spoilers.
 test "in every situation, the words for an allowed move name only what's in view" {
   set_time_limit(120s)
-  named: Map<Move, List<Thing>> = Map.of(
-    every_move(),
-    move => (move, all_things.filter(thing => gives_away(command_for(move), thing))),
-  )
+  named: Map<Move, List<Thing>> =
+    Map.of(every_move(), move => (move, given_away(command_for(move))))
   for world in reachable_worlds() {
     in_view = things_in_view(world)
     for move, things in named {
