@@ -72,7 +72,7 @@ pub fn Game.opening(self) -> List<Text> {
 pub fn Game.is_over(self) -> Bool { @has_quit or @escape.world.is_escaped() }
 
 // What a line asks for. `other` covers a look, a line that isn't understood, and all the rest.
-pub spec type Intent = move(Move) | rewind | hint | other
+pub spec type Intent = move(Move) | rewind | hint | quit | other
 
 pub spec fn intent_of(line: Str, escape: Escape) -> Intent {
   command = parse(line, escape.world) catch _ { return :other }
@@ -80,6 +80,7 @@ pub spec fn intent_of(line: Str, escape: Escape) -> Intent {
     :act(move) => :move(move)
     :rewind => :rewind
     :hint => :hint
+    :quit => :quit
     :yes => if is_trapped(escape.world) { :rewind } else { :hint }
     else => :other
   }
@@ -111,6 +112,9 @@ pub fn Game.respond(edit self, line: Str) -> List<Text> {
       and not is_trapped(@escape.world)
     else => @escape == before
   }
+
+  // The game ends only if the player gets out or asks to stop.
+  claim @is_over() == (@escape.world.room == :outside or intent is :quit)
 
   // Making the next move of her plan leaves the rest of it.
   claim if before.outlook is :hopeful(plan) and intent is :move(move) and plan.first() == move {
