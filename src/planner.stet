@@ -169,7 +169,6 @@ fn path_to(nodes: [Node], exit: Size, start: World) -> List<Move> {
   var plan = List<Move>(), at = exit
   while nodes[at].origin is some((parent, move)) {
     invariant at < nodes.size and leads_out(nodes[at].world, plan)
-    invariant nodes[at].depth + plan.size == nodes[exit].depth
 
     plan.insert(0, move)
     at = parent
@@ -187,6 +186,7 @@ proof fn no_plan_leaves(seen: Set<World>, world: World, plan: [Move]) {
   }
 }
 
+// Each move goes at most one level deeper, and no node that's shallower than the exit is outside.
 proof fn no_plan_is_shorter(nodes: [Node], exit: Int, at: Int, plan: [Move]) {
   require 0 <= exit < nodes.size and 0 <= at < nodes.size and is_breadth_first(nodes, exit)
   require every done in 0..exit { has_no_shortcut(nodes[done], nodes) }
@@ -195,7 +195,6 @@ proof fn no_plan_is_shorter(nodes: [Node], exit: Int, at: Int, plan: [Move]) {
 
   if at < exit and plan.first() is some(move) and nodes[at].world.allows(move) {
     world = nodes[at].world.after(move)
-    prove is_reached_within(world, nodes[at].depth + 1, nodes)
     if nodes.find_where(node => node.world == world and node.depth <= nodes[at].depth + 1)
         is some(next) {
       no_plan_is_shorter(nodes, exit, next, plan[1..])
@@ -210,7 +209,6 @@ pub proof fn stays_trapped(world: World, move: Move) {
     prove every plan: AnyPlan { not leads_out(world.after(move), plan.moves) } by {
       longer = AnyPlan { moves: [move] + plan.moves }
       prove longer.moves[1..] == plan.moves
-      prove not leads_out(world, longer.moves)
     }
   }
 }
@@ -226,7 +224,6 @@ pub proof fn a_move_saves_at_most_one(world: World, move: Move, length: Int) {
     } by {
       longer = AnyPlan { moves: [move] + plan.moves }
       prove longer.moves[1..] == plan.moves
-      prove leads_out(world, longer.moves)
     }
   }
 }

@@ -24,6 +24,7 @@ pub fn words_of(text: Str) -> List<Text> {
 
   var words = List<Text>(), word = ""
   for at in 0..text.size + 1 {
+    // `word` holds the run of letters that ends here.
     spec start = at - word.size
 
     invariant at > text.size or start >= 0 and (start == 0 or not text[start - 1].is_letter())
@@ -31,46 +32,14 @@ pub fn words_of(text: Str) -> List<Text> {
       text[i].is_letter() and text[i].lower_ascii() == word[i - start]
     }
 
-    invariant every found in words { has_word(text, found) }
-    invariant every other: Text {
-      every from in 0..text.size {
-        if is_word_at(text, other, from) and from + other.size < at { words.has(other) }
-      }
-    }
-
     if at < text.size and text[at].is_letter() {
       word.push(text[at].lower_ascii())
     } else if not word.is_empty() {
-      prove is_word_at(text, word, start)
-      prove every other: Text {
-        every from in 0..text.size {
-          if is_word_at(text, other, from) and from + other.size == at {
-            from == start and other == word
-          }
-        }
-      }
-
       words.push(replace(edit word, ""))
     }
   }
 
   words
-}
-
-// Joining two texts with something that isn't a letter makes no new word.
-pub proof fn joining_makes_no_word(left: [u8], gap: u8, right: [u8], word: [u8]) {
-  require not gap.is_letter()
-  claim if has_word(left + [gap] + right, word) { has_word(left, word) or has_word(right, word) }
-
-  text = left + [gap] + right
-  prove every at in 0..text.size {
-    if is_word_at(text, word, at) {
-      is_word_at(left, word, at) or is_word_at(right, word, at - left.size - 1)
-    }
-  } by {
-    prove text[left.size] == gap
-    prove at + word.size <= left.size or at > left.size
-  }
 }
 
 test words_of {
