@@ -3,6 +3,7 @@
 ## Open questions about the spec
 - Is "her first hint" the first of the game, or the first about each step? It's taken as the first about each step, which is the stricter reading.
 - Should she wait to be asked before she names a ruinous move? She says so at once, since the spec's complaint is that players don't know whether they can still win. She repeats it at each request for a hint.
+- Does a watering have to close a route that was open? The cell door is often still locked at the first watering. The roots count as closing it, since it can't be unlocked until they're cut.
 
 ## Rules that must always hold
 1. If there's still a way out, doing what her plainest hints say gets me out.
@@ -20,7 +21,7 @@
 - Nothing can be dropped, and there's no limit on what's carried or on the number of moves.
 - Examining a hiding place searches it, and what's found is taken at once.
 - An object is discovered once it has been in view, and stays discovered after a rewind. Hearing of it in a clue doesn't count.
-- Hints are about the next thing to do apart from walking. They go back to a nudge when that changes or is done, and after a rewind.
+- Hints are about the next thing to do apart from walking. They go back to a nudge when that changes (even if it changes back before she's asked) or is done, and after a rewind.
 - She suggests one of the shortest ways out, and keeps to it while the player follows it.
 - She remarks on one failed attempt in each hint, offers a hint if a failure is repeated, and warns against a move that was taken back while it would still be ruinous.
 - REWIND works only after a ruin. YES accepts it then, and otherwise asks for a hint.

@@ -34,28 +34,56 @@ Type one command on each line. `help` lists them.
     (Type YES or REWIND to go back, or carry on exploring.)
 
 ## What's proved
-These hold whenever the game answers. That it always does, without crashing or searching forever, is only tested.
-- Maud has a plan exactly when some sequence of moves would get you out.
-- If you keep making the next move of her plan, you get out, in no more moves than the plan has. Her third hint in a row gives that move.
-- There was a way out just before the move that she blames, and none after it. She goes on blaming that move while you play on, and a rewind restores the dungeon as it was just before.
+These hold whenever the game answers. That it always does, without crashing or searching forever, is only tested. The proofs follow a line from the command that it's understood as to the paragraphs of the reply.
+
+**Getting out**
+- Maud has a plan exactly when some sequence of moves would get you out, and no way out is shorter than hers.
+- If you keep making the next move of her plan, you get out, in no more moves than the plan has.
+- From the third time that you ask about a step, the command that she prints is for that move. That typing it makes the move is only tested.
+- Only a move that's allowed, or a rewind after a ruin, changes the dungeon or her plan. LOOK, a hint, a refused move and a line that isn't understood change neither. (Examining a hiding place searches it, which is a move.)
+- The game ends only when you get out or quit, or the input ends.
+
+**Being trapped**
+- When a move traps you, her reply names it and offers a rewind, and so does each hint until you rewind. She never makes that offer while there's a way out.
+- There was a way out just before that move, and none after it. However long you play on, REWIND or YES restores the dungeon as it was just before.
+
+**First hints**
+- A hint is a first one if you haven't asked since the game began, since you last rewound, or since the next step was done or changed. Walking toward that step doesn't count as doing it.
+- A first hint always has a nudge in it, and gives no command.
+- No word that she says in it is a name for an object, unless you've discovered an object of that name. This is checked as you play (see below).
+- You discover what's in view at the start and after each move, and nothing else, and it stays discovered.
+
+**The dungeon**
 - Each watering makes the beanstalk one floor taller, and no other move changes its height.
-- A move that's refused leaves the dungeon and your belongings as they were.
+- Each watering opens one route, seals another, and leaves the rest alone. The first seals the cell door whether or not you've unlocked it. Nothing clears a seal, apart from chopping the roots.
+- A lock opens when you use a tool that fits it, and in no other way. The gate has to be oiled first. You can't walk through a shut lock or any other obstacle.
+- The nail and the poker break only by opening something. No move takes away a key, the hatchet, the cup or the bottle.
+- The nail is spent only if you type "nail" or the verb is PICK, the poker only if you type "poker" or the verb is PRY, and the wine only if you type "wine" or "bottle". Which words stand for those verbs is only tested.
 
 ## What's checked as you play
-Each sentence of a first hint is checked against the record of what you've discovered, and isn't said if it names anything else. It's proved that no sentence skips this check. Her words about a ruinous move don't go through it, and are only tested.
+- Each sentence of a first hint is checked against what you've discovered, and isn't said if it names anything else. It's proved that no sentence skips this check, and that the check finds every word.
+- A nudge that fails the check is replaced by a vague one. If that named an object, the game would stop. A test tries every vague nudge.
 
 ## What's only tested
-- The words that she tells you to type are understood as the move that she meant. This is tried for every allowed move in every situation that you can reach.
-- The record of what you've discovered matches what you've been shown. Random games compare her first hints with the text that was printed before them.
-- Which route each watering opens and closes, and the rules of the locks and tools.
-- Her remarks on what you've tried and on unexpected solutions, the rest of the parser and the wording, and the reading and printing of lines.
+These are tried in every situation that you can reach:
+- The words that she tells you to type are understood as the move that she meant.
+- Whatever counts as being in view has been named in the text.
+- Her words about a ruinous move, which don't go through the check above, name only things that were in view.
+- No shortest way out opens Maud's door, and nothing that's been used up comes back.
+
+These are tried on examples and random games:
+- The names that the game has for each object. Every nudge and remark is compared with a separate list of names, which counts plurals too.
+- The map, and where each item is found.
+- The wording, her clues, her remarks on what you've tried and on unexpected solutions, and the rest of the parser.
+- Reading lines, and wrapping and printing the reply.
 
 ## The code
 | In src/ | Its job |
 |-|-|
 | dungeon, world | The map, and the rules for each move |
+| world_rules | Those rules stated a second time, as claims |
 | planner, escape | The search for a way out, and the record of a ruinous move |
-| things, grammar, parser | From a typed line to a command |
+| words, things, grammar, parser | From a typed line to a command |
 | scenes, narration | The narrator's words |
 | maud, hints, attempts, reactions | What Maud remembers and says |
 | game, main | One sitting, and the terminal |
