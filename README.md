@@ -41,7 +41,7 @@ These hold whenever the game answers. That it always does, without crashing or s
 - If you keep making the next move of her plan, you get out, in no more moves than the plan has.
 - From the third time that you ask about a step, the command that she prints is for that move. That typing it makes the move is only tested.
 - Only a move that's allowed, or a rewind after a ruin, changes the dungeon or her plan. LOOK, a hint, a refused move and a line that isn't understood change neither. (Examining a hiding place searches it, which is a move.)
-- The game ends only when you get out or quit, or the input ends.
+- A line ends the game only if it gets you out or is understood as QUIT.
 
 **Being trapped**
 - When a move traps you, her reply names it and offers a rewind, and so does each hint until you rewind. She never makes that offer while there's a way out.
@@ -49,7 +49,7 @@ These hold whenever the game answers. That it always does, without crashing or s
 
 **First hints**
 - A hint is a first one if you haven't asked since the game began, since you last rewound, or since the next step was done or changed. Walking toward that step doesn't count as doing it.
-- A first hint always has a nudge in it, and gives no command.
+- A first hint always has a nudge in it, and no command to type after it.
 - No word that she says in it is a name for an object, unless you've discovered an object of that name. This is checked as you play (see below).
 - You discover what's in view at the start and after each move, and nothing else, and it stays discovered.
 
@@ -63,12 +63,13 @@ These hold whenever the game answers. That it always does, without crashing or s
 ## What's checked as you play
 - Each sentence of a first hint is checked against what you've discovered, and isn't said if it names anything else. It's proved that no sentence skips this check, and that the check finds every word.
 - A nudge that fails the check is replaced by a vague one. If that named an object, the game would stop. A test tries every vague nudge.
+- The roots are never cut before they've grown, which the proof about the first watering relies on.
 
 ## What's only tested
 These are tried in every situation that you can reach:
 - The words that she tells you to type are understood as the move that she meant.
 - Whatever counts as being in view has been named in the text.
-- Her words about a ruinous move, which don't go through the check above, name only things that were in view.
+- The words for a ruinous move, which don't go through the check above, name only things that were in view.
 - No shortest way out opens Maud's door, and nothing that's been used up comes back.
 
 These are tried on examples and random games:
