@@ -262,3 +262,8 @@ test "she says how long ago the ruinous move was, counting only moves that were 
   expect game.say("take cup, look, east, drink cup, hint").contains("That was 3 moves ago.")
   expect game.say("go back, eat bean").contains("That was just now.")
 }
+
+test "S is short for south, as HELP says" {
+  var game = Game()
+  expect game.say(each("s", "go s", "S please")) == "You can't go that way."
+}
