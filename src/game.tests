@@ -267,3 +267,10 @@ test "S is short for south, as HELP says" {
   var game = Game()
   expect game.say(each("s", "go s", "S please")) == "You can't go that way."
 }
+
+test "every command that HELP gives in capitals is understood" {
+  in_capitals = help.words().filter(word => word == word.upper_ascii()).flat_map(words_of)
+  commands = in_capitals.filter(word => word is not "cup" | "with" | "on")
+  expect commands.size > 25
+  expect commands.filter(word => read_sentence(word) is none) == []
+}

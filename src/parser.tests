@@ -124,3 +124,10 @@ test "phrases that came up in play" {
   expect parse("go back", passage) == :rewind
   expect parse("take it", passage) fails :needs_name
 }
+
+test "each direction is understood by its name or its first letter, even if no route leads there" {
+  direction = each(Direction.all)
+  name = each(direction.name, direction.name.first_bytes(1))
+  line = "{each("", "go ", "climb ", "walk to the ")}{name}"
+  expect (line, parse(line, World { room: each(Room.all) })) == (line, :act(:go(direction)))
+}
