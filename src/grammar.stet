@@ -35,8 +35,7 @@ pub table Verb | phrases: Str {
 // In "open the oak door with the nail", the object is "oak door" and the complement is "nail".
 pub data Sentence { verb: Verb, object: List<Text> = [], complement: List<Text> = [] }
 
-// The "s" is what's left of a possessive, as in "Maud's door".
-const fillers = "the a an my some of please s"
+const fillers = "the a an my some of please"
 const prepositions = "with using on onto in into to from at over around through for"
 
 // Returns none if the line starts with neither a verb nor a direction.
@@ -46,7 +45,7 @@ pub fn read_sentence(line: Str) -> Sentence? {
     every word in sentence.object + sentence.complement { has_word(line, word) }
   }
 
-  words = without(fillers, words_of(line))
+  words = without_possessives(without(fillers, words_of(line)))
   (verb, rest) = try split_verb(words)
   prove every word in rest { has_word(line, word) }
 
@@ -60,6 +59,14 @@ fn without(unwanted: Str, words: [Text]) -> List<Text> {
   claim every word in result { words.has(word) }
 
   words.filter(word => not unwanted.words().has(word))
+}
+
+// An "s" is what's left of a possessive, as in "Maud's door". As the last word, it's south.
+fn without_possessives(words: [Text]) -> List<Text> {
+  claim every word in result { words.has(word) }
+
+  last = words.last() else return []
+  without("s", words[..words.size - 1]) + [last]
 }
 
 fn is_preposition(word: Str) -> Bool { prepositions.words().has(word) }
