@@ -274,3 +274,11 @@ test "every command that HELP gives in capitals is understood" {
   expect commands.size > 25
   expect commands.filter(word => read_sentence(word) is none) == []
 }
+
+test "going back west is a walk, whether or not the escape is ruined" {
+  var game = Game()
+  game.say("search bench, pick lock, search straw, {each("look", "eat bean")}, e")
+  was_ruined = game.escape.outlook is :ruined(_)
+  expect game.say(each("go back west", "go back to the cell")).starts_with("CELL.")
+  expect (game.escape.outlook is :ruined(_)) == was_ruined
+}
