@@ -131,3 +131,35 @@ test "each direction is understood by its name or its first letter, even if no r
   line = "{each("", "go ", "climb ", "walk to the ")}{name}"
   expect (line, parse(line, World { room: each(Room.all) })) == (line, :act(:go(direction)))
 }
+
+test "a line that says where to walk is that walk, however it's put" {
+  route = each(Route.all)
+  room = each(route.start, route.end)
+  direction = route.direction_from(room) else panic("a route touches both of its ends")
+  world = World { room, stalk: :growing, height: 3 }
+  var ways: List<Text> = [direction.name, "to the {route.other_end(room).name}"]
+  for thing in things_in_view(world).filter(thing => route_through(thing) == route) {
+    ways.push("through the {thing.title()}")
+  }
+
+  for verb in Verb.go.phrases.split(',').list() + ["climb"] {
+    for way in ways {
+      for line in ["{verb} {way}", "{verb} back {way}", "{verb} {way} back"] {
+        expect (line, parse(line, world)) == (line, :act(:go(direction)))
+      }
+    }
+  }
+}
+
+test "going back in time is a rewind" {
+  line = each(
+    "go back",
+    "Go back, please.",
+    "go back to the moment before",
+    "go back in time",
+    "go back one move",
+    "go back to before I ate the bean",
+    "go back to when I was in the cell",
+  )
+  expect parse(line, World {}) == :rewind
+}
