@@ -25,5 +25,6 @@
 - She suggests one of the shortest ways out, and keeps to it while the player follows it.
 - She remarks on one failed attempt in each hint, offers a hint if a failure is repeated, and warns against a move that was taken back while it would still be ruinous.
 - REWIND works only after a ruin. YES accepts it then, and otherwise asks for a hint.
+- GO BACK means REWIND by itself or with a time, as in GO BACK TO THE MOMENT BEFORE. With a direction or a place, it's a walk.
 - Opening Maud's door changes the ending. No escape needs it, so she never suggests it.
 - Nothing is saved. The game ends with exit code 0 on an escape, QUIT or the end of the input. The prompt is shown only on a terminal.

@@ -45,7 +45,7 @@ pub fn read_sentence(line: Str) -> Sentence? {
     every word in sentence.object + sentence.complement { has_word(line, word) }
   }
 
-  words = without_possessives(without(fillers, words_of(line)))
+  words = without_back(without_possessives(without(fillers, words_of(line))))
   (verb, rest) = try split_verb(words)
   prove every word in rest { has_word(line, word) }
 
@@ -67,6 +67,18 @@ fn without_possessives(words: [Text]) -> List<Text> {
 
   last = words.last() else return []
   without("s", words[..words.size - 1]) + [last]
+}
+
+const times = "moment before when time now then just one step move moves"
+
+// "Go back" is how Maud words a rewind, and means that by itself or with a time. Anywhere else,
+// "back" adds nothing, so "go back west" is a walk.
+fn without_back(words: [Text]) -> List<Text> {
+  claim every word in result { words.has(word) }
+
+  is_rewind = words is ["go", "back", ..]
+    and without(prepositions, words[2..]).first_items(1).all(word => times.words().has(word))
+  if is_rewind { words } else { without("back", words) }
 }
 
 fn is_preposition(word: Str) -> Bool { prepositions.words().has(word) }
