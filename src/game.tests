@@ -282,3 +282,16 @@ test "going back west is a walk, whether or not the escape is ruined" {
   expect game.say(each("go back west", "go back to the cell")).starts_with("CELL.")
   expect (game.escape.outlook is :ruined(_)) == was_ruined
 }
+
+test "she doesn't say that the player tugged at roots which grew after they tried the door" {
+  var game = Game()
+  hint = game.say("east, take cup, search straw, plant bean, water bean, hint")
+  expect not hint.contains("tugging at the roots")
+  expect hint.contains("I heard you rattling the cell door.")
+}
+
+test "she remarks on a door once, however the player tried it" {
+  var game = Game()
+  expect game.say("open door, east, hint").contains("I heard you rattling the cell door.")
+  expect not game.say("hint").contains("I heard")
+}
