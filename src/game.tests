@@ -1,4 +1,5 @@
 import random
+import ./dungeon { Direction }
 import ./giveaways { given_away }
 import ./grammar { read_sentence }
 import ./hints { clue }
@@ -294,4 +295,51 @@ test "she remarks on a door once, however the player tried it" {
   var game = Game()
   expect game.say("open door, east, hint").contains("I heard you rattling the cell door.")
   expect not game.say("hint").contains("I heard")
+}
+
+// What the game says when the player is stopped, and what Maud may later say that she heard.
+const echoes: List<(Text, Text)> = [
+  ("The cell door won't budge", "rattling the cell door"),
+  ("The black door won't budge", "rattling the black door"),
+  ("The oak door won't budge", "rattling the oak door"),
+  ("The chest won't budge", "rattling the chest"),
+  ("The gate won't budge", "rattling the gate"),
+  ("The trapdoor won't budge", "rattling the trapdoor"),
+  ("Roots hold the cell door shut", "tugging at the roots"),
+  ("buried in rubble", "digging at the rubble"),
+  ("has plugged the arch", "trying to squeeze through the arch"),
+  ("a foot of solid stone", "testing the stonework"),
+  ("won't bear your weight", "trying to climb"),
+  ("fifty feet down", "at the window"),
+]
+
+// This goes by the printed text, and not by her own record of what was tried.
+test "each obstacle that she remarks on has stopped the player since she last did" (seed: u64) {
+  set_time_limit(120s)
+  var game = Game(), rng = random.new(seed), unremarked = Set<Text>()
+  felling = by_drain[..by_drain.size - 5] + [Move.chop_stalk] + by_drain[by_drain.size - 5..]
+  for move in rng.choice([by_window, by_gate, by_drain, felling]) else panic("there are four") {
+    world = game.escape.world
+    tries = Direction.all.filter(way => not world.allows(:go(way))).map(way => "go {way.name}")
+      + Lock.all.filter(lock => lock.is_in(world.room)).map(lock => "open {lock.title}")
+    for line in tries {
+      if rng.below(3) > 0 or parse(line, world) is :act(:open(_, _)) { continue }
+      answer = game.say(line)
+      for (stopped, heard) in echoes {
+        if answer.contains(stopped) { unremarked.add(heard) }
+      }
+    }
+
+    while rng.below(3) == 0 {
+      if game.say("hint").cut_text("I heard you ") is (_, some(rest)) {
+        heard = rest.cut('.').0
+        expect (heard, unremarked.has(heard)) == (heard, true)
+        unremarked.retain(other => other != heard)
+      }
+    }
+
+    game.say(command_for(move))
+  }
+
+  expect game.escape.world.is_escaped()
 }
