@@ -23,7 +23,8 @@
 - An object is discovered once it has been in view, and stays discovered after a rewind. Hearing of it in a clue doesn't count.
 - Hints are about the next thing to do apart from walking. They go back to a nudge when that changes (even if it changes back before she's asked) or is done, and after a rewind.
 - She suggests one of the shortest ways out, and keeps to it while the player follows it.
-- She remarks on one failed attempt in each hint, offers a hint if a failure is repeated, and warns against a move that was taken back while it would still be ruinous.
+- She remarks on one failed attempt in each hint, unless what stopped it has gone, and offers a hint if a failure is repeated. Walking into a locked door and trying to open it bare-handed are the same attempt.
+- With a nudge, she warns against one move that was taken back, if it would still be ruinous.
 - REWIND works only after a ruin. YES accepts it then, and otherwise asks for a hint.
 - GO BACK means REWIND by itself or with a time, as in GO BACK TO THE MOMENT BEFORE. With a direction or a place, it's a walk.
 - Opening Maud's door changes the ending. No escape needs it, so she never suggests it.

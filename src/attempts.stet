@@ -3,18 +3,24 @@ import ./dungeon { Lock, Route }
 import ./parser { command_for }
 import ./world { Move, Obstacle, Refusal, World }
 
-pub type Attempt = walk(Route) | rattle(Lock) | refused(Move, Refusal)
+// A walk keeps the obstacle that stopped it, since another may be there by the time she speaks.
+pub type Attempt = walk(Route, Obstacle) | rattle(Lock) | refused(Move, Refusal)
 
 // Returns none for a slip that says nothing about what the player is stuck on.
 pub fn attempt_for(move: Move, refusal: Refusal, world: World) -> Attempt? {
-  if move is :go(direction) { return :walk(try world.room.route(direction)) }
-  if refusal is :not_here | :already_done | :is_full(_) { none } else { :refused(move, refusal) }
+  match (move, refusal) {
+    (:go(_), :blocked(:locked(lock))) => :rattle(lock)
+    (:go(direction), :blocked(obstacle)) => :walk(try world.room.route(direction), obstacle)
+    (_, :no_route | :not_here | :already_done | :is_full(_)) => none
+    else => :refused(move, refusal)
+  }
 }
 
 // Returns none if the attempt no longer matters, as when its lock has since been opened.
 pub fn Attempt.remark(self, world: World, plan: [Move]) -> Text? {
   match self {
-    :walk(route) => remark_on_obstacle(try world.obstacle(route), plan)
+    :walk(route, obstacle) if world.obstacle(route) != obstacle => none
+    :walk(_, obstacle) => remark_on_obstacle(obstacle, plan)
     :rattle(lock) | :refused(:open(lock, _), _) if world.is_open(lock) => none
     :rattle(lock) => remark_on_obstacle(:locked(lock), plan)
     :refused(move, refusal) =>

@@ -237,7 +237,7 @@ fn Game.act(edit self, move: Move) -> List<Text> {
 fn Game.try_lock(edit self, lock: Lock) -> List<Text> {
   world = @escape.world
   if lock == :cell_door and world.has_roots() {
-    return @rebuff(describe_obstacle(:roots), :walk(:cell_doorway))
+    return @rebuff(describe_obstacle(:roots), :walk(:cell_doorway, :roots))
   }
 
   if world.is_open(lock) { return [describe_thing(:lock(lock), world)] }
