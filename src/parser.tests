@@ -163,3 +163,10 @@ test "going back in time is a rewind" {
   )
   expect parse(line, World {}) == :rewind
 }
+
+test "the right move isn't called pointless because of a preposition" {
+  world = played([:search(:bench), :search(:straw), :plant_bean, :pick_up(:cup)])
+  expect parse(each("water with the cup", "pour water from the cup", "pour on the bean"), world)
+    == :act(:water(:cup))
+  expect parse("pick the lock on the door", world) == :act(:open(:cell_door, :nail))
+}
