@@ -1,5 +1,5 @@
 import ./reachable { every_move, reachable_worlds }
-import ./walkthroughs { by_gate, by_window, played, to_kitchen }
+import ./walkthroughs { by_drain, by_gate, by_window, played, to_kitchen }
 
 test "in every situation, the words for each allowed move are understood as that move" {
   set_time_limit(300s)
@@ -169,4 +169,56 @@ test "the right move isn't called pointless because of a preposition" {
   expect parse(each("water with the cup", "pour water from the cup", "pour on the bean"), world)
     == :act(:water(:cup))
   expect parse("pick the lock on the door", world) == :act(:open(:cell_door, :nail))
+}
+
+// Other ways to put a move, with the prepositions in other places.
+fn rewordings(move: Move, world: World) -> List<Text> {
+  match move {
+    :water(vessel) => {
+      liquid = world.liquid(vessel) else panic("an allowed watering has something to pour")
+      [vessel.name, liquid.name].flat_map(source => [
+        "water with the {source}",
+        "water using the {source}",
+        "water the plant from the {source}",
+        "pour the {source} over the plant",
+        "pour on the plant with the {source}",
+        "pour from the {source}",
+      ])
+        + ["pour", "empty", "put"].map(
+          verb => "{verb} the {liquid.name} from the {vessel.name} onto the plant"
+        )
+    }
+    :open(:trapdoor, tool) => ["chop through the trapdoor with the {tool.title}"]
+    :open(lock, tool) => ["on", "to", "in", "of"].flat_map(link => [
+      "open the lock {link} the {lock.title} with the {tool.title}",
+      "use the {tool.title} on the lock {link} the {lock.title}",
+    ])
+    :oil_gate => [
+      "oil the lock on the gate",
+      "pour oil into the lock on the gate",
+      "pour oil from the flask onto the gate",
+    ]
+    :fill(vessel) => [
+      "fill the {vessel.name} with water from the pool",
+      "take water from the pool",
+      "put the {vessel.name} in the pool",
+    ]
+    :plant_bean => ["plant the bean in the soil", "put the bean into the soil"]
+    :tie_rope => ["tie the rope around the beam", "use the rope on the beam"]
+    :chop_roots => ["chop through the roots with the hatchet", "use the hatchet on the roots"]
+    else => []
+  }
+}
+
+test "each move of each way out is understood wherever its prepositions fall" {
+  var world = World {}, misread = List<Text>()
+  for move in each(by_window, by_gate, by_drain) {
+    for line in rewordings(move, world) {
+      if (parse(line, world) catch _ { :help }) != :act(move) { misread.push(line) }
+    }
+
+    world = played([move], world)
+  }
+
+  expect misread == []
 }
