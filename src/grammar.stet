@@ -49,10 +49,36 @@ pub fn read_sentence(line: Str) -> Sentence? {
   (verb, rest) = try split_verb(words)
   prove every word in rest { has_word(line, word) }
 
-  // A preposition right after the verb belongs to the verb, as in "look at".
-  nouns = if rest.first() is some(first) and is_preposition(first) { rest[1..] } else { rest }
-  cut = nouns.find_where(word => is_preposition(word)) else nouns.size
-  Sentence { verb, object: nouns[..cut], complement: without(prepositions, nouns[cut..]) }
+  var sentence = Sentence { verb }, is_in_complement = false
+  for word in rest {
+    invariant every noun in sentence.object + sentence.complement { has_word(line, noun) }
+
+    if is_preposition(word) {
+      is_in_complement = sentence.has_complement_after(word)
+    } else if is_in_complement {
+      sentence.complement.push(word)
+    } else {
+      sentence.object.push(word)
+    }
+  }
+
+  sentence
+}
+
+// Whether the words after the preposition are the complement, given the sentence up to there.
+fn Sentence.has_complement_after(self, preposition: Str) -> Bool {
+  names_source = preposition is "from" | "with" | "using"
+  match @verb {
+    // What's poured is the object, and where it goes is the complement, in either order.
+    :pour | :empty => not names_source
+    :water if names_source => true
+    _ if not @complement.is_empty() => true
+    // "The water from the cup" and "the lock on the door" are each one thing.
+    :use if preposition == "from" => false
+    _ if @object.last() == "lock" and preposition is "on" | "to" | "in" => false
+    // A preposition right after the verb belongs to the verb, as in "look at".
+    else => not @object.is_empty()
+  }
 }
 
 fn without(unwanted: Str, words: [Text]) -> List<Text> {
