@@ -343,3 +343,11 @@ test "each obstacle that she remarks on has stopped the player since she last di
 
   expect game.escape.world.is_escaped()
 }
+
+test "the guard's coat and the great gate are there, as the room says" {
+  var game = Game()
+  room = game.say(typed(to_kitchen) + ", e")
+  expect room.contains("the great gate") and room.contains("guard's coat")
+  expect game.say("search the guard's coat").contains("an iron key")
+  expect game.say("open the great gate").contains("The gate won't budge")
+}
