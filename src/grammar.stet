@@ -35,7 +35,7 @@ pub table Verb | phrases: Str {
 // In "open the oak door with the nail", the object is "oak door" and the complement is "nail".
 pub data Sentence { verb: Verb, object: List<Text> = [], complement: List<Text> = [] }
 
-const fillers = "the a an my some of please"
+const fillers = "the a an my your his its their some of please"
 const prepositions = "with using on onto in into to from at over around through for"
 
 // Returns none if the line starts with neither a verb nor a direction.

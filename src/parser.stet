@@ -135,14 +135,14 @@ fn Request.object(self) -> Thing {
 
 fn Request.thing(self, phrase: [Text]) -> Thing {
   claim if succeeds and result is :item(item) {
-    every word in phrase {
+    any word in phrase {
       word == "water" and item is :cup | :bottle or result.answers_to(word)
     }
   }
 
   if phrase is ["it"] { fail Confusion.needs_name }
   if phrase is ["maud" | "her"] { return :scenery(:wall) }
-  matches = things_in_view(@world).filter(thing => phrase.all(word => @describes(word, thing)))
+  matches = things_in_view(@world).filter(thing => @describes(phrase, thing))
   match matches {
     [] => fail Confusion.not_in_view
     [thing] => thing
@@ -150,7 +150,13 @@ fn Request.thing(self, phrase: [Text]) -> Thing {
   }
 }
 
-fn Request.describes(self, word: Str, thing: Thing) -> Bool {
+// Adjectives may go with a name, but can't stand in for one.
+fn Request.describes(self, phrase: [Text], thing: Thing) -> Bool {
+  phrase.any(word => @names(word, thing))
+    and phrase.all(word => @names(word, thing) or thing.has_adjective(word))
+}
+
+fn Request.names(self, word: Str, thing: Thing) -> Bool {
   match (word, thing) {
     ("bean", :scenery(:beanstalk)) | ("water", :scenery(:pool)) => true
     ("maud" | "mauds" | "her", :lock(:black_door)) => true

@@ -1,5 +1,5 @@
 import ./reachable { every_move, reachable_worlds }
-import ./walkthroughs { by_drain, by_gate, by_window, played, to_kitchen }
+import ./walkthroughs { by_drain, by_gate, by_window, fetch_water, played, to_kitchen }
 
 test "in every situation, the words for each allowed move are understood as that move" {
   set_time_limit(300s)
@@ -102,6 +102,15 @@ test "a hidden object gets the same answer as one that doesn't exist" {
     World {},
   ) fails :not_in_view
   expect parse("chop stalk", played(to_kitchen)) fails :needs_tool
+}
+
+test "an adjective is no name by itself, and has to suit its thing" {
+  expect parse(each("search the rickety", "search the lumpy bench"), World {}) fails :not_in_view
+  expect parse("open the chest with the long", well_stocked(:gatehouse)) fails :not_in_view
+}
+
+test "the beanstalk drinks through its leaves, as its description says" {
+  expect parse("water the leaves", played(to_kitchen + fetch_water)) == :act(:water(:cup))
 }
 
 test "a word for two things is ambiguous" {

@@ -45,13 +45,44 @@ table synonyms(thing: Thing) -> Str {
   :lock(_)              => "lock"
   :scenery(:wall)       => "walls floor ceiling stones flue flues"
   :scenery(:soil)       => "patch earth dirt ground"
-  :scenery(:beanstalk)  => "stalk plant vine trunk"
+  :scenery(:beanstalk)  => "stalk plant vine trunk leaves"
   :scenery(:roots)      => "root"
   :scenery(:stairs)     => "stair steps rubble"
   :scenery(:pool)       => "cistern"
   :scenery(:hearth)     => "fireplace"
   _                     => ""
 }
+
+// What the narrator puts beside a thing's name. These aren't names, so Maud is free to use them.
+table adjectives(thing: Thing) -> Str {
+  :item(:bean)             => "fat speckled"
+  :item(:cup)              => "dented"
+  :item(:bottle)           => "cook cooks secret stout green full"
+  :item(:nail)             => "long rusty"
+  :item(:brass_key)        => "great"
+  :item(:rope)             => "coil"
+  :hiding_place(:straw)    => "lumpy"
+  :hiding_place(:bench)    => "rickety"
+  :hiding_place(:cupboard) => "tall"
+  :hiding_place(:coat)     => "guard guards"
+  :hiding_place(:desk)     => "very large"
+  :lock(:cell_door)        => "heavy simple"
+  :lock(:black_door)       => "same simple"
+  :lock(:oak_door)         => "simple"
+  :lock(:chest)            => "simple"
+  :lock(:gate)             => "great huge rusty"
+  :lock(:trapdoor)         => "wooden"
+  :scenery(:wall)          => "north east second last"
+  :scenery(:stairs)        => "heap"
+  :scenery(:pool)          => "clear"
+  :scenery(:hearth)        => "cold"
+  :scenery(:arch)          => "kitchen"
+  :scenery(:altar)         => "bare"
+  :scenery(:window)        => "open"
+  _                        => ""
+}
+
+pub fn Thing.has_adjective(self, word: Str) -> Bool { adjectives(self).words().has(word) }
 
 pub fn Thing.answers_to(self, word: Str) -> Bool {
   // The rule against spending these unasked relies on their having no other names.
