@@ -62,6 +62,13 @@ pub fn read_sentence(line: Str) -> Sentence? {
     }
   }
 
+  // In "pour on the water", the preposition belongs to the verb after all.
+  if verb is :pour | :empty
+      and sentence.object.is_empty()
+      and sentence.complement.any(word => word is "water" | "wine" | "oil") {
+    return Sentence { verb, object: sentence.complement }
+  }
+
   sentence
 }
 

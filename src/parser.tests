@@ -219,6 +219,12 @@ fn rewordings(move: Move, world: World) -> List<Text> {
   }
 }
 
+test "what's poured can come after the preposition" {
+  world = played(to_kitchen + fetch_water + [:search(:cupboard)])
+  expect parse(each("pour on the water", "pour in the cup of water"), world) == :act(:water(:cup))
+  expect parse("pour in some wine", world) == :act(:water(:bottle))
+}
+
 test "each move of each way out is understood wherever its prepositions fall" {
   var world = World {}, misread = List<Text>()
   for move in each(by_window, by_gate, by_drain) {
