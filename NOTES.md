@@ -3,7 +3,8 @@
 ## Open questions about the spec
 - Is "her first hint" the first of the game, or the first about each step? It's taken as the first about each step, which is the stricter reading.
 - Should she wait to be asked before she names a ruinous move? She says so at once, since the spec's complaint is that players don't know whether they can still win. She repeats it at each request for a hint.
-- Does a watering have to close a route that was open? The cell door is often still locked at the first watering. The roots count as closing it, since it can't be unlocked until they're cut.
+- Does a watering have to close a route that was open? The cell door is often still locked at the first watering. The roots count as closing it, since it can't be unlocked until they're cut. To close an open route every time, the door would have to be unlocked before the bean could be watered.
+- Should the game own up to words that it doesn't know? It says "You see no such thing here" for mere decoration (EXAMINE THE ASHES) and for a line with two verbs (USE THE NAIL TO OPEN THE DOOR), just as it does for a hidden object. That gives nothing away, but can mislead a newcomer.
 
 ## Rules that must always hold
 1. If there's still a way out, doing what her plainest hints say gets me out.
@@ -19,6 +20,7 @@
 - The nail and the poker each open one thing and break. Keys and the hatchet are kept.
 - The game picks a key that fits, or a vessel of water, if none is named. It spends the wine only if that's named, and the nail or the poker only if it's named or the verb is "pick" or "pry".
 - Nothing can be dropped, and there's no limit on what's carried or on the number of moves.
+- An object answers to the narrator's words for it, such as THE GUARD'S COAT, but not to an adjective alone.
 - Examining a hiding place searches it, and what's found is taken at once.
 - An object is discovered once it has been in view, and stays discovered after a rewind. Hearing of it in a clue doesn't count.
 - Hints are about the next thing to do apart from walking. They go back to a nudge when that changes (even if it changes back before she's asked) or is done, and after a rewind.

@@ -49,8 +49,8 @@ These hold whenever the game answers. That it always does, without crashing or s
 
 **First hints**
 - A hint is a first one if you haven't asked since the game began, since you last rewound, or since the next step was done or changed. Walking toward that step doesn't count as doing it.
-- A first hint always has a nudge in it, and no command to type after it.
-- No word that she says in it is a name for an object, unless you've discovered an object of that name. This is checked as you play (see below).
+- While there's a way out, a first hint always has a nudge in it, and no command to type after it. If you're trapped, she names the ruinous move instead.
+- No word of a first hint that has a nudge is a name for an object, unless you've discovered an object of that name. This is checked as you play (see below).
 - You discover what's in view at the start and after each move, and nothing else, and it stays discovered.
 
 **The dungeon**
@@ -75,7 +75,9 @@ These are tried in every situation that you can reach:
 These are tried on examples and random games:
 - The names that the game has for each object. Every nudge and remark is compared with a separate list of names, which counts plurals too.
 - The map, and where each item is found.
-- The wording, her clues, her remarks on what you've tried and on unexpected solutions, and the rest of the parser.
+- What a line is understood as. The tests type back the commands in HELP and the narrator's words for each object, and reword the walks, waterings and uses of tools.
+- Her remarks on what you've tried. An obstacle that she says she heard you at has to have stopped you.
+- The wording, her clues, and her remarks on unexpected solutions.
 - Reading lines, and wrapping and printing the reply.
 
 ## The code
