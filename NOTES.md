@@ -1,32 +1,34 @@
 # Notes
 
 ## Open questions about the spec
-- Is "her first hint" the first of the game, or the first about each step? It's taken as the first about each step, which is the stricter reading.
-- Should she wait to be asked before she names a ruinous move? She says so at once, since the spec's complaint is that players don't know whether they can still win. She repeats it at each request for a hint.
-- Does a watering have to close a route that was open? The cell door is often still locked at the first watering. The roots count as closing it, since it can't be unlocked until they're cut. To close an open route every time, the door would have to be unlocked before the bean could be watered.
-- Should the game own up to words that it doesn't know? It says "You see no such thing here" for mere decoration (EXAMINE THE ASHES) and for a line with two verbs (USE THE NAIL TO OPEN THE DOOR), just as it does for a hidden object. That gives nothing away, but can mislead a newcomer.
+None.
 
 ## Rules that must always hold
 1. If there's still a way out, doing what her plainest hints say gets me out.
 2. She tells me that I'm trapped when I really am, and never when I'm not.
 3. The move that she blames is the one that ruined my escape, and her offer puts me back just before it, however long I've played on.
-4. Her first hint never names an object that I haven't discovered.
+4. Her first hint about each step never names an object that I haven't discovered.
 5. Each watering breaks through exactly one floor, which opens one route and closes another. Nothing else makes the beanstalk grow.
 6. A move that's refused costs me nothing.
+7. Guessing gives nothing away: EXAMINE, SEARCH or TAKE gets the same answer for an object that I haven't discovered as for a made-up name.
+8. However I word a command, the nail, the poker and the wine are spent only when I ask for that.
 
 ## Other rules that a player would notice
 - The waterings seal the cell door with roots, bring down the stairs and plug the kitchen arch, in that order. Only the roots can be cleared. A fourth watering is refused, since no floor is left.
+- The roots count as closing the cell door, even if it's still locked.
 - The beanstalk can be watered from any room that it reaches, with water or wine.
 - The nail and the poker each open one thing and break. Keys and the hatchet are kept.
 - The game picks a key that fits, or a vessel of water, if none is named. It spends the wine only if that's named, and the nail or the poker only if it's named or the verb is "pick" or "pry".
 - Nothing can be dropped, and there's no limit on what's carried or on the number of moves.
 - An object answers to the narrator's words for it, such as THE GUARD'S COAT, but not to an adjective alone.
+- The game doesn't say which words it knows. A noun that it doesn't know gets "You see no such thing here."
 - Examining a hiding place searches it, and what's found is taken at once.
 - An object is discovered once it has been in view, and stays discovered after a rewind. Hearing of it in a clue doesn't count.
 - Hints are about the next thing to do apart from walking. They go back to a nudge when that changes (even if it changes back before she's asked) or is done, and after a rewind.
 - She suggests one of the shortest ways out, and keeps to it while the player follows it.
 - She remarks on one failed attempt in each hint, unless what stopped it has gone, and offers a hint if a failure is repeated. Walking into a locked door and trying to open it bare-handed are the same attempt.
 - With a nudge, she warns against one move that was taken back, if it would still be ruinous.
+- She names a ruinous move at once, unasked, and again at each request for a hint.
 - REWIND works only after a ruin. YES accepts it then, and otherwise asks for a hint.
 - GO BACK means REWIND by itself or with a time, as in GO BACK TO THE MOMENT BEFORE. With a direction or a place, it's a walk.
 - Opening Maud's door changes the ending. No escape needs it, so she never suggests it.
