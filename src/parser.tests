@@ -1,3 +1,6 @@
+import ./giveaways { giveaways }
+import ./narration { describe_confusion }
+import ./things { all_things }
 import ./reachable { every_move, reachable_worlds }
 import ./walkthroughs { by_drain, by_gate, by_window, fetch_water, played, to_kitchen }
 
@@ -236,4 +239,37 @@ test "each move of each way out is understood wherever its prepositions fall" {
   }
 
   expect misread == []
+}
+
+// The command that the line is understood as, or else what the player is told.
+fn reading(line: Str, world: World) -> Text {
+  command = parse(line, world) catch confusion { return describe_confusion(confusion) }
+  "{command}"
+}
+
+const denial = "You see no such thing here."
+
+// One of the reachable situations for each room, set of things in view and filling of the vessels.
+fn every_view() -> List<World> {
+  worlds = reachable_worlds().keys().filter(world => not world.is_escaped())
+  Map.of(worlds, world => ((world.room, things_in_view(world), world.liquids), world)).values()
+}
+
+test "in every view, a guess at an undiscovered object gets the same answer as a made-up name" {
+  set_time_limit(300s)
+  for world in every_view() {
+    in_view = things_in_view(world)
+    unseen = all_things.filter(thing => match thing {
+      :item(item) if not world.is_untouched(item) => false
+      else => not in_view.has(thing)
+    })
+
+    for (verb, ending) in [("examine", ""), ("search", ""), ("take", ""), ("take", " and run")] {
+      made_up = reading("{verb} the unicorn{ending}", world)
+      for name in unseen.flat_map(thing => giveaways(thing).words().list() + [thing.title()]) {
+        line = "{verb} the {name}{ending}"
+        expect (line, reading(line, world)) == (line, made_up)
+      }
+    }
+  }
 }
