@@ -351,3 +351,15 @@ test "the guard's coat and the great gate are there, as the room says" {
   expect game.say("search the guard's coat").contains("an iron key")
   expect game.say("open the great gate").contains("The gate won't budge")
 }
+
+test "a command can follow USE THE NAIL TO, TRY TO or I WANT TO" {
+  var picking = Game(), gardening = Game()
+  expect picking.say("search bench, try to open the door")
+    == "The cell door won't budge. You'll have to open it with something."
+  expect picking.say("use the nail to open the door").starts_with("You pick the lock of the cell")
+  expect picking.say("east").starts_with("PASSAGE.")
+  expect gardening.say("try to take the cup") == "You take the tin cup."
+  expect gardening.say("I want to search the straw").starts_with("Deep in the straw")
+  expect gardening.say("plant bean, use the cup to water the bean")
+    .starts_with("You empty the cup over the plant.")
+}
