@@ -273,3 +273,55 @@ test "in every view, a guess at an undiscovered object gets the same answer as a
     }
   }
 }
+
+// Each verb by itself, with each of the objects, and with one that has a preposition.
+fn commands_about(objects: [Str]) -> List<Text> {
+  phrases = Verb.all.flat_map(verb => verb.phrases.split(',').list()) + ["east", "u", "out"]
+  phrases.flat_map(
+    phrase => ["{phrase}", "{phrase} water on the soil"]
+      + objects.map(object => "{phrase} the {object}")
+  )
+}
+
+test "TRY TO or I WANT TO in front of any command is that command" {
+  set_time_limit(120s)
+  world = well_stocked(each(Room.cell, :gatehouse))
+  lead_in = each("try to", "I want to", "Please, try to", "I want to try to")
+  for command in commands_about(["door", "chest", "wine", "unicorn"]) + ["dance"] {
+    line = "{lead_in} {command}"
+    expect (line, reading(line, world)) == (line, reading(command, world))
+  }
+}
+
+test "USE, a thing, TO and any command is that command WITH that thing" {
+  set_time_limit(120s)
+  world = well_stocked(each(Room.cell, :gatehouse))
+  tool = each("nail", "the poker", "my bottle of wine", "the guard's coat", "the iron key", "it")
+  lead_in = each("", "try to ")
+
+  // MAUD and I aren't verbs, though each is a command by itself.
+  for command in commands_about(["door", "chest", "soil"]) {
+    if command.words().first() is some("maud" | "i") { continue }
+    line = "{lead_in}use {tool} to {command}"
+    expect (line, reading(line, world)) == (line, reading("{command} with {tool}", world))
+  }
+}
+
+test "after USE, a TO that leads to a thing is still a preposition" {
+  passage = played(by_drain[..by_drain.size - 3])
+  expect parse(each("use the key to Maud's door", "use key to black door"), passage)
+    == :act(:open(:black_door, :iron_key))
+  expect parse("use the rope to the open window", played(by_window[..by_window.size - 2]))
+    == :act(:tie_rope)
+  expect parse("use the cup to the plant", played(to_kitchen + fetch_water)) == :act(:water(:cup))
+}
+
+test "a command that's to be done with something else doesn't spend the nail, poker or wine" {
+  set_time_limit(120s)
+  world = well_stocked(each(Room.cell, :gatehouse)).after(:pick_up(:cup))
+  tool = each("the cup", "the key", "my hands", "my back", "it", "some")
+  for command in commands_about(["door", "chest", "lock", "plant", "water"]) {
+    line = "use {tool} to {command}"
+    expect (line, spent_by(line, world)) == (line, [])
+  }
+}
