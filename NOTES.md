@@ -21,6 +21,7 @@ None.
 - The game picks a key that fits, or a vessel of water, if none is named. It spends the wine only if that's named, and the nail or the poker only if it's named or the verb is "pick" or "pry".
 - Nothing can be dropped, and there's no limit on what's carried or on the number of moves.
 - An object answers to the narrator's words for it, such as THE GUARD'S COAT, but not to an adjective alone.
+- USE, a thing, TO and a command is that command WITH that thing. This is only so for the word USE, and not for PUT or TRY. TRY TO or I WANT TO in front of a command adds nothing.
 - The game doesn't say which words it knows. A noun that it doesn't know gets "You see no such thing here."
 - Examining a hiding place searches it, and what's found is taken at once.
 - An object is discovered once it has been in view, and stays discovered after a rewind. Hearing of it in a clue doesn't count.

@@ -45,9 +45,10 @@ pub fn read_sentence(line: Str) -> Sentence? {
     every word in sentence.object + sentence.complement { has_word(line, word) }
   }
 
-  words = without_back(without_possessives(without(fillers, words_of(line))))
+  command = plain_command(without("please", words_of(line)))
+  words = without_back(without_possessives(without(fillers, command)))
   (verb, rest) = try split_verb(words)
-  prove every word in rest { has_word(line, word) }
+  prove every word in rest { is_preposition(word) or has_word(line, word) }
 
   var sentence = Sentence { verb }, is_in_complement = false
   for word in rest {
@@ -70,6 +71,41 @@ pub fn read_sentence(line: Str) -> Sentence? {
   }
 
   sentence
+}
+
+// Drops "try to" and "I want to", and turns "use the nail to open it" into "open it with the nail".
+fn plain_command(words: [Text]) -> List<Text> {
+  claim every word in result { is_preposition(word) or words.has(word) }
+
+  var rest = words, tools = List<Text>()
+  loop {
+    match rest {
+      ["try", "to", _, ..] => rest = rest[2..]
+      ["i", "want", "to", _, ..] => rest = rest[3..]
+      ["use", ..] if split_purpose(rest[1..]) is some((tool, command)) => {
+        tools.push("with")
+        tools.extend(tool)
+        rest = command
+      }
+      else => return rest + tools
+    }
+  }
+}
+
+// Splits "the nail to open it" into a thing and a command. This needs the fillers left in, since
+// "the rope to the open window" has no command. Nor has "the key to Maud's door".
+fn split_purpose(words: [Text]) -> ([Text], [Text])? {
+  for at, word in words {
+    if word == "on" { return none }
+    (tool, command) = (words[..at], words[at + 1..])
+    if word == "to" and command.first() != "maud" and split_verb(command) is not none {
+      // With no noun, "pick the lock with" would leave the game free to spend the nail.
+      if without("back s {fillers} {prepositions}", tool).is_empty() { return none }
+      return (tool, command)
+    }
+  }
+
+  none
 }
 
 // Whether the words after the preposition are the complement, given the sentence up to there.

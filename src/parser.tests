@@ -316,6 +316,10 @@ test "after USE, a TO that leads to a thing is still a preposition" {
   expect parse("use the cup to the plant", played(to_kitchen + fetch_water)) == :act(:water(:cup))
 }
 
+test "USE something ON something isn't dropped in favor of what it's for" {
+  expect reading("use the nail on the door to go east", well_stocked(:cell)) == denial
+}
+
 test "a command that's to be done with something else doesn't spend the nail, poker or wine" {
   set_time_limit(120s)
   world = well_stocked(each(Room.cell, :gatehouse)).after(:pick_up(:cup))
