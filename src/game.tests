@@ -363,3 +363,11 @@ test "a command can follow USE THE NAIL TO, TRY TO or I WANT TO" {
   expect gardening.say("plant bean, use the cup to water the bean")
     .starts_with("You empty the cup over the plant.")
 }
+
+test "two commands on a line are asked for one at a time" {
+  var game = Game()
+  line = each("take cup and search straw", "take the bean then the cup")
+  expect game.say(line) == "One thing at a time, please."
+  expect game == Game()
+  expect game.say("i") == "You're carrying nothing."
+}
