@@ -329,3 +329,20 @@ test "a command that's to be done with something else doesn't spend the nail, po
     expect (line, spent_by(line, world)) == (line, [])
   }
 }
+
+test "no line with AND or THEN in it is denied" {
+  set_time_limit(120s)
+  world = well_stocked(each(Room.cell, :gatehouse))
+  ending = each("and look", "THEN go east", "with the nail and the poker", "on it, and then")
+  for command in commands_about(["door", "chest", "wine", "unicorn"]) {
+    line = "{command} {ending}"
+    expect (line, reading(line, world) == denial) == (line, false)
+  }
+}
+
+test "a line with AND or THEN that has an answer of its own keeps it" {
+  expect parse("go east and then up", World {}) == :act(:go(:east))
+  expect parse("go back then", World {}) == :rewind
+  expect parse("sing and dance", World {}) fails :unknown_verb
+  expect parse("take the sand", World {}) fails :not_in_view
+}
