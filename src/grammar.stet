@@ -35,6 +35,8 @@ pub table Verb | phrases: Str {
 // In "open the oak door with the nail", the object is "oak door" and the complement is "nail".
 pub data Sentence { verb: Verb, object: List<Text> = [], complement: List<Text> = [] }
 
+pub fn Sentence.nouns(self) -> List<Text> { @object + @complement }
+
 const fillers = "the a an my your his its their some of please"
 const prepositions = "with using on onto in into to from at over around through for"
 

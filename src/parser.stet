@@ -26,6 +26,7 @@ pub type Confusion =
   | needs_direction
   | needs_name
   | not_in_view
+  | several_commands
   | ambiguous(List<Thing>)
   | immovable(Thing)
   | nothing_to_take
@@ -116,7 +117,7 @@ fn Request.command(self) -> Command {
     :water => @watering(plant: @sentence.object, source: @sentence.complement)
     :pour | :empty => @pouring()
     :fill => :act(:fill(@vessel(@sentence.object, holding: none)))
-    :drink => :act(:drink(@vessel(@sentence.object + @sentence.complement, holding: :water)))
+    :drink => :act(:drink(@vessel(@sentence.nouns(), holding: :water)))
     :use => @general_use()
     :inventory => :inventory
     :hint => :hint
@@ -144,10 +145,16 @@ fn Request.thing(self, phrase: [Text]) -> Thing {
   if phrase is ["maud" | "her"] { return :scenery(:wall) }
   matches = things_in_view(@world).filter(thing => @describes(phrase, thing))
   match matches {
-    [] => fail Confusion.not_in_view
+    [] => fail @why_unmatched()
     [thing] => thing
     else => fail Confusion.ambiguous(matches)
   }
+}
+
+// Why a phrase matches nothing. This mustn't depend on whether it names something out of view.
+fn Request.why_unmatched(self) -> Confusion {
+  if @sentence.nouns().any(word => word is "and" | "then") { return :several_commands }
+  :not_in_view
 }
 
 // Adjectives may go with a name, but can't stand in for one.
@@ -291,7 +298,7 @@ fn Request.pairing(self, item: Item, target: Thing) -> Command {
 // The player may name a direction, the next room, or the thing to climb or go through.
 fn Request.direction(self) -> Direction? {
   room = @world.room
-  words = @sentence.object + @sentence.complement
+  words = @sentence.nouns()
   if room == :belfry and words.any(word => word is "rope" | "window") { return :west }
   if words.filter_map(word => direction_named(word)).first() is some(direction) { return direction }
 
