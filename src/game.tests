@@ -371,3 +371,13 @@ test "two commands on a line are asked for one at a time" {
   expect game == Game()
   expect game.say("i") == "You're carrying nothing."
 }
+
+test "saying that you're stuck gets a hint, and only I by itself gets the inventory" {
+  var game = Game()
+  expect game.say("I need a hint").contains("I wouldn't leave the tin cup behind")
+  expect game.say("I'm stuck").contains("You need the tin cup from the cell.")
+  expect game.say("I am stuck.").ends_with("(Type: TAKE THE TIN CUP)")
+  expect game.say("I want a hint").ends_with("(Type: TAKE THE TIN CUP)")
+  expect game.say(each("I give up", "I need water")).starts_with("That's not a command I know.")
+  expect game.say("i") == "You're carrying nothing."
+}
