@@ -346,3 +346,20 @@ test "a line with AND or THEN that has an answer of its own keeps it" {
   expect parse("sing and dance", World {}) fails :unknown_verb
   expect parse("take the sand", World {}) fails :not_in_view
 }
+
+test "a line that starts with I and goes on is unknown, unless it's one of the pleas for a hint" {
+  set_time_limit(120s)
+  pleas = ["I need a hint", "I want a hint", "I am stuck", "I'm stuck", "I\u{2019}m stuck"]
+  start =
+    each("I", "I'd", "I'll", "I've", "I'm", "I\u{2019}m", "I am", "I need", "I want", "I don't")
+  for rest in commands_about(["door", "wine"]) + ["a hint", "back", "stuck here", "not stuck"] {
+    line = "{start} {rest}"
+    if pleas.has(line) or pleas.has("{start} a {rest}") {
+      expect (line, parse(line, World {})) == (line, :hint)
+    } else {
+      expect (line, reading(line, World {})) == (line, describe_confusion(:unknown_verb))
+    }
+  }
+
+  expect parse(each("I", "i.", "I, please", "inventory"), World {}) == :inventory
+}
