@@ -22,6 +22,7 @@ None.
 - Nothing can be dropped, and there's no limit on what's carried or on the number of moves.
 - An object answers to the narrator's words for it, such as THE GUARD'S COAT, but not to an adjective alone.
 - USE, a thing, TO and a command is that command WITH that thing. This is only so for the word USE, and not for PUT or TRY. TRY TO or I WANT TO in front of a command adds nothing.
+- I NEED A HINT, I WANT A HINT, I AM STUCK and I'M STUCK mean HINT. I means INVENTORY only by itself, and apart from I WANT TO, any other line that starts with I, I'D or the like isn't a known command. PLEASE and the articles don't count, here as elsewhere.
 - The game doesn't say which words it knows. A noun that it doesn't know gets "You see no such thing here." If the line has AND or THEN in it, it gets "One thing at a time, please." instead.
 - Examining a hiding place searches it, and what's found is taken at once.
 - An object is discovered once it has been in view, and stays discovered after a rewind. Hearing of it in a clue doesn't count.

@@ -47,8 +47,15 @@ pub fn read_sentence(line: Str) -> Sentence? {
     every word in sentence.object + sentence.complement { has_word(line, word) }
   }
 
-  command = plain_command(without("please", words_of(line)))
-  words = without_back(without_possessives(without(fillers, command)))
+  command = without(fillers, plain_command(without("please", words_of(line))))
+
+  // "I" is short for the inventory only by itself.
+  if command is ["i", "need" | "want", "hint"] | ["i", "am" | "m", "stuck"] {
+    return Sentence { verb: :hint }
+  }
+
+  if command is ["i", _, ..] { return none }
+  words = without_back(without_possessives(command))
   (verb, rest) = try split_verb(words)
   prove every word in rest { is_preposition(word) or has_word(line, word) }
 
