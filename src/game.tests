@@ -381,3 +381,16 @@ test "saying that you're stuck gets a hint, and only I by itself gets the invent
   expect game.say(each("I give up", "I need water")).starts_with("That's not a command I know.")
   expect game.say("i") == "You're carrying nothing."
 }
+
+test "decoration is only scenery in its own room, and isn't seen from any other" {
+  (scenery, denial) = ("That's only scenery. You won't need it.", "You see no such thing here.")
+  var game = Game()
+  expect game.say("examine the flagstone") == scenery
+  expect game.say("examine the {each("ashes", "bean", "unicorn")}") == denial
+  expect game == Game()
+  expect game.say("take cup, search straw, plant bean, water bean, up").contains("in the ashes")
+  expect game.say("examine the ashes") == scenery
+  expect game.say("take the poker from the ashes") == "You take the poker."
+  expect game.say("take ashes") == scenery
+  expect game.say("examine the flagstone") == denial
+}
