@@ -363,3 +363,45 @@ test "a line that starts with I and goes on is unknown, unless it's one of the p
 
   expect parse(each("I", "i.", "I, please", "inventory"), World {}) == :inventory
 }
+
+// Each piece of decoration, with its room and the narrator's words for it.
+const decorations: List<(Text, Room, Text)> = [
+  ("flagstone", :cell, "one missing flagstone"),
+  ("vault", :passage, "a low vault"),
+  ("niche", :passage, "a niche"),
+  ("chamber", :cistern, "the chamber"),
+  ("cracks", :cistern, "the cracks of a wooden trapdoor"),
+  ("ashes", :kitchen, "the ashes"),
+  ("chimney", :kitchen, "the narrow chimney"),
+  ("saints", :chapel, "the painted saints"),
+  ("hole", :chapel, "the hole in their floor"),
+  ("pardons", :study, "a pile of unread pardons"),
+  ("stars", :belfry, "the stars"),
+  ("meadow", :belfry, "the meadow"),
+]
+
+// Each verb with the noun as its object, and some with the noun as the tool or the target.
+fn commands_naming(noun: Str, world: World) -> List<Text> {
+  starts = Verb.all.flat_map(verb => verb.phrases.split(',').map(phrase => "{phrase}"))
+    + ["look at", "go to", "drink from", "water with", "pour water on", "chop the wall with"]
+    + Lock.all.filter(lock => lock.is_in(world.room)).map(lock => "open the {lock.title} with")
+    + Item.all.filter(item => world.holds(item)).map(item => "use the {item.title} on")
+  starts.map(start => "{start} {noun}")
+}
+
+test "whatever would deny a made-up name calls decoration scenery, but only in its own room" {
+  set_time_limit(120s)
+  (name, home, in_full) = each(decorations)
+  world = well_stocked(each(Room.all))
+  for line in commands_naming(name, world) + commands_naming(in_full, world) {
+    made_up = reading(line.replace(name, "unicorn"), world)
+    is_scenery = made_up == denial and world.room == home
+    expected: Text = if is_scenery { "That's only scenery. You won't need it." } else { made_up }
+    expect (line, reading(line, world)) == (line, expected)
+  }
+}
+
+test "decoration doesn't answer to an adjective alone, or to one that doesn't suit it" {
+  name = each("painted", "painted hole", "unread saints")
+  expect reading("examine the {name}", World { room: :chapel }) == denial
+}
