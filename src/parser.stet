@@ -2,7 +2,7 @@
 // view, so guessing at a name gives nothing away.
 import ./dungeon { Direction, Item, Lock, Room, Route, Vessel, opens }
 import ./grammar { Sentence, Verb, direction_named, read_sentence }
-import ./things { Thing, things_in_view }
+import ./things { Thing, is_decoration, things_in_view }
 import ./world { Liquid, Move, World }
 
 pub type Command =
@@ -26,6 +26,7 @@ pub type Confusion =
   | needs_direction
   | needs_name
   | not_in_view
+  | only_scenery
   | several_commands
   | ambiguous(List<Thing>)
   | immovable(Thing)
@@ -145,14 +146,15 @@ fn Request.thing(self, phrase: [Text]) -> Thing {
   if phrase is ["maud" | "her"] { return :scenery(:wall) }
   matches = things_in_view(@world).filter(thing => @describes(phrase, thing))
   match matches {
-    [] => fail @why_unmatched()
+    [] => fail @why_unmatched(phrase)
     [thing] => thing
     else => fail Confusion.ambiguous(matches)
   }
 }
 
 // Why a phrase matches nothing. This mustn't depend on whether it names something out of view.
-fn Request.why_unmatched(self) -> Confusion {
+fn Request.why_unmatched(self, phrase: [Text]) -> Confusion {
+  if is_decoration(phrase, @world.room) { return :only_scenery }
   if @sentence.nouns().any(word => word is "and" | "then") { return :several_commands }
   :not_in_view
 }

@@ -1,7 +1,7 @@
 // The objects that the player can see, and the words for them. The parser and the check for
 // spoilers share these words, so a hint can't give an object away by any name that the game
 // accepts.
-import ./dungeon { HidingPlace, Item, Lock, height_to_reach }
+import ./dungeon { HidingPlace, Item, Lock, Room, height_to_reach }
 import ./world { World }
 
 pub type Scenery =
@@ -116,6 +116,31 @@ fn is_in_view(thing: Thing, world: World) -> Bool {
     :scenery(:altar) => world.room == :chapel
     :scenery(:beam | :window) => world.room == :belfry
   }
+}
+
+// What the narrator mentions just for atmosphere. These aren't Things, since no move involves them
+// and there's nothing about them to give away.
+table Decoration | room: Room | qualifiers: Str = "" {
+  flagstone      | :cell      | "one missing"
+  vault          | :passage   | "low"
+  niche          | :passage
+  chamber        | :cistern
+  cracks         | :cistern   | "wooden trapdoor"
+  ashes          | :kitchen
+  chimney        | :kitchen   | "narrow"
+  saints         | :chapel    | "painted"
+  hole           | :chapel    | "floor"
+  pardons        | :study     | "pile unread"
+  stars          | :belfry
+  meadow         | :belfry
+}
+
+pub fn is_decoration(phrase: [Text], room: Room) -> Bool {
+  Decoration.all.any(decoration => {
+    decoration.room == room
+      and phrase.has(decoration.name)
+      and phrase.all(word => word == decoration.name or decoration.qualifiers.words().has(word))
+  })
 }
 
 test "every title has a word that nothing else answers to" {
