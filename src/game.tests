@@ -394,3 +394,24 @@ test "decoration is only scenery in its own room, and isn't seen from any other"
   expect game.say("take ashes") == scenery
   expect game.say("examine the flagstone") == denial
 }
+
+test "N turns down her offer of a rewind, and is north at other times" {
+  (declined, no_route) = (
+    "\"Look around, then,\" says Maud. \"You can REWIND whenever you like.\"",
+    "You can't go that way.",
+  )
+  var game = Game()
+  expect game.say("search straw, eat bean, n") == declined
+  expect game.say("n") == no_route
+  expect game.say("hint, north") == no_route
+  expect game.say("hint, n") == declined
+  expect game.say("y").starts_with("Maud hums a tune backward")
+  expect game.say("n") == no_route
+}
+
+test "N turns down her offer of a hint" {
+  var game = Game()
+  expect game.say("open door, n") == "You can't go that way."
+  expect game.say("open door, n") == "\"As you like,\" says Maud."
+  expect game.say("n") == "You can't go that way."
+}
