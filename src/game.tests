@@ -415,3 +415,27 @@ test "N turns down her offer of a hint" {
   expect game.say("open door, n") == "\"As you like,\" says Maud."
   expect game.say("n") == "You can't go that way."
 }
+
+// This goes by the printed text, and not by the game's own record of what she asked.
+test "in any game, N is NO just after a question and north otherwise" (seed: u64, turns: u8) {
+  set_time_limit(120s)
+  questions = ["Shall we go back to the moment before?", "Would you like a HINT?"]
+  asides = ["hint", "look", "help", "dance", "take moon", "open door", "n", "no", "y", "north"]
+  var game = Game(), rng = random.new(seed), answer = game.opening().join(" ")
+  for _ in 0..turns {
+    if game.is_over() { return }
+    meaning = if questions.any(question => answer.contains(question)) { "no" } else { "north" }
+    for line in ["n", "N, thanks."] { expect game.would_say(line) == game.would_say(meaning) }
+    for line in ["north", "go n"] { expect game.would_say(line) == "You can't go that way." }
+    answer = if rng.below(2) == 0 {
+      game.say(asides[rng.below(asides.size)])
+    } else {
+      game.wander(edit rng)
+    }
+  }
+}
+
+fn Game.would_say(self, line: Str) -> Text {
+  var game = copy self
+  game.respond(line).join(" ")
+}
