@@ -33,6 +33,7 @@ None.
 - With a nudge, she warns against one move that was taken back, if it would still be ruinous.
 - She names a ruinous move at once, unasked, and again at each request for a hint.
 - REWIND works only after a ruin. YES accepts it then, and otherwise asks for a hint.
+- N means NO when the game's last answer asked "Shall we go back to the moment before?" or "Would you like a HINT?". At any other time it's north, and NORTH and GO N always are.
 - GO BACK means REWIND by itself or with a time, as in GO BACK TO THE MOMENT BEFORE. With a direction or a place, it's a walk.
 - Opening Maud's door changes the ending. No escape needs it, so she never suggests it.
 - Nothing is saved. The game ends with exit code 0 on an escape, QUIT or the end of the input. The prompt is shown only on a terminal.

@@ -21,6 +21,8 @@ pub type Game {
   visited: Set<Room> = Set(),
   discovered: Set<Thing> = Set(),
   moves_since_ruin: Int = 0,
+  // Her last reply asked for a yes or a no, so N isn't north.
+  has_asked: Bool = false,
   has_quit: Bool = false,
 }
   // Any hints that she's counting are about the step that's next now.
@@ -74,8 +76,8 @@ pub fn Game.is_over(self) -> Bool { @has_quit or @escape.world.is_escaped() }
 // What a line asks for. `other` covers a look, a line that isn't understood, and all the rest.
 pub spec type Intent = move(Move) | rewind | hint | quit | other
 
-pub spec fn intent_of(line: Str, escape: Escape) -> Intent {
-  command = parse(line, escape.world) catch _ { return :other }
+pub spec fn intent_of(line: Str, escape: Escape, is_answer: Bool) -> Intent {
+  command = parse(line, escape.world, is_answer) catch _ { return :other }
   match command {
     :act(move) => :move(move)
     :rewind => :rewind
@@ -101,7 +103,7 @@ pub spec fn is_first_hint(paragraph: Str, topic: Move, discovered: Set<Thing>) -
 
 pub fn Game.respond(edit self, line: Str) -> List<Text> {
   spec before = old @escape
-  spec intent = intent_of(line, before)
+  spec intent = intent_of(line, before, old @has_asked)
   require not @is_over()
 
   // Only a move that's allowed, or a rewind after a ruin, changes the dungeon or her plan.
@@ -166,7 +168,11 @@ pub fn Game.respond(edit self, line: Str) -> List<Text> {
     }
   }
 
-  command = parse(line, @escape.world) catch confusion { return [describe_confusion(confusion)] }
+  is_answer = replace(edit @has_asked, false)
+  command = parse(line, @escape.world, is_answer) catch confusion {
+    return [describe_confusion(confusion)]
+  }
+
   match command {
     :act(move) => @act(move)
     :try_lock(lock) => @try_lock(lock)
@@ -247,7 +253,9 @@ fn Game.try_lock(edit self, lock: Lock) -> List<Text> {
 fn Game.rebuff(edit self, message: Str, attempt: Attempt) -> List<Text> {
   // After a ruin, "yes" means a rewind, so she mustn't offer anything else.
   if @escape.outlook is :ruined(_) { return [message] }
-  if @maud.hear_attempt(attempt) is some(words) { [message, maud_says(words)] } else { [message] }
+  offer = @maud.hear_attempt(attempt) else return [message]
+  @has_asked = true
+  [message, maud_says(offer)]
 }
 
 fn maud_says(words: Str) -> Text { "Maud says, \"{words}\"" }
@@ -293,11 +301,12 @@ pub spec fn offers_rewind(reply: [Text], ruin: Ruin) -> Bool {
 
 const rewind_prompt = "(Type YES or REWIND to go back, or carry on exploring.)"
 
-fn Game.offer_rewind(self, ruin: Ruin) -> List<Text> {
+fn Game.offer_rewind(edit self, ruin: Ruin) -> List<Text> {
   // She never tells a player who can still get out that there's no way out.
   proved require is_trapped(@escape.world)
   claim offers_rewind(result, ruin)
 
+  @has_asked = true
   when: Text = if @moves_since_ruin == 0 { "just now" } else { "{@moves_since_ruin + 1} moves ago" }
   verdict = """
     Maud is quiet for a long moment. "I've been through it every way I can, and there's no way out.

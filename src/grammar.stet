@@ -40,8 +40,9 @@ pub fn Sentence.nouns(self) -> List<Text> { @object + @complement }
 const fillers = "the a an my your his its their some of please"
 const prepositions = "with using on onto in into to from at over around through for"
 
-// Returns none if the line starts with neither a verb nor a direction.
-pub fn read_sentence(line: Str) -> Sentence? {
+// Returns none if the line starts with neither a verb nor a direction. `is_answer` says that the
+// player has just been asked for a yes or a no.
+pub fn read_sentence(line: Str, is_answer: Bool = false) -> Sentence? {
   // No noun is made up.
   claim if result is some(sentence) {
     every word in sentence.object + sentence.complement { has_word(line, word) }
@@ -55,6 +56,8 @@ pub fn read_sentence(line: Str) -> Sentence? {
   }
 
   if command is ["i", _, ..] { return none }
+  if is_answer and command is ["n", ..] { return Sentence { verb: :no } }
+
   words = without_back(without_possessives(command))
   (verb, rest) = try split_verb(words)
   prove every word in rest { is_preposition(word) or has_word(line, word) }

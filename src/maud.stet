@@ -96,7 +96,7 @@ fn Maud.warning(self, world: World) -> Text? {
   "And remember what comes of it if you {command_for(move)} now."
 }
 
-// Returns what she says unasked, if the player has tried this before.
+// Returns her offer of a hint, if the player has tried this before.
 pub fn Maud.hear_attempt(edit self, attempt: Attempt) -> Text? {
   @unremarked.retain(earlier => earlier != attempt)
   @unremarked.push(attempt)

@@ -70,14 +70,14 @@ pub spec fn mentions(sentence: Sentence, word: Str) -> Bool {
   sentence.object.has(word) or sentence.complement.has(word)
 }
 
-pub fn parse(line: Str, world: World) -> Command {
+pub fn parse(line: Str, world: World, is_answer: Bool = false) -> Command {
   claim if succeeds and result is :act(move) {
-    read_sentence(line) is some(sentence) and spends_only_if_asked(move, sentence, world)
+    read_sentence(line, is_answer) is some(sentence) and spends_only_if_asked(move, sentence, world)
   }
 
   // Asking for a hint or a rewind is understood in every situation, and nothing else is taken for
   // it.
-  claim if read_sentence(line) is some(sentence) {
+  claim if read_sentence(line, is_answer) is some(sentence) {
     (succeeds and result == :hint) == (sentence.verb == :hint)
       and (succeeds and result == :rewind) == (sentence.verb == :rewind)
       and (succeeds and result == :yes) == (sentence.verb == :yes)
@@ -86,13 +86,13 @@ pub fn parse(line: Str, world: World) -> Command {
   }
 
   // LOOK by itself is never taken for a move.
-  claim if read_sentence(line) is some(sentence)
+  claim if read_sentence(line, is_answer) is some(sentence)
       and sentence.verb == :look
       and sentence.object.is_empty() {
     succeeds and result == :look
   }
 
-  sentence = read_sentence(line) else fail Confusion.unknown_verb
+  sentence = read_sentence(line, is_answer) else fail Confusion.unknown_verb
   Request { sentence, world }.command()
 }
 
