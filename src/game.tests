@@ -439,3 +439,14 @@ fn Game.would_say(self, line: Str) -> Text {
   var game = copy self
   game.respond(line).join(" ")
 }
+
+test "the wine is all gone once the bottle's emptied, even if it's then filled with water" {
+  var game = Game()
+  game.say("search bench, pick the lock, east, up, west, search cupboard, empty the bottle")
+  expect game.say("drink the wine") == "The wine is all gone."
+  expect game.say("east, down, east, fill the bottle") == "You fill the bottle from the pool."
+  before = game
+  expect game.say(each("drink the wine", "pour the wine")) == "The wine is all gone."
+  expect game == before
+  expect game.say("examine the wine bottle") == "A stout green bottle, full of water."
+}
