@@ -405,3 +405,26 @@ test "decoration doesn't answer to an adjective alone, or to one that doesn't su
   name = each("painted", "painted hole", "unread saints")
   expect reading("examine the {name}", World { room: :chapel }) == denial
 }
+
+test "once the wine has gone, nothing is done with it by that name, but WINE BOTTLE is the bottle" {
+  set_time_limit(120s)
+  var world = well_stocked(each(Room.all)).after(:pick_up(:cup))
+  world.liquids[Int(Vessel.bottle)] = each(none, Liquid.water)
+  for line in commands_naming(each("wine", "the cook's secret wine"), world) {
+    usual = reading(line.replace("wine", "bottle"), world)
+    expect (line, reading(line.replace("wine", "wine bottle"), world)) == (line, usual)
+
+    // A request for a hint, a rewind and so on stands, whatever it goes on to say.
+    keeps_answer = usual is "inventory" | "hint" | "rewind" | "yes" | "no" | "help" | "quit"
+      or read_sentence(line) is none
+      or line.contains("bottle")
+    expected: Text = if keeps_answer { usual } else { "The wine is all gone." }
+    expect (line, reading(line, world)) == (line, expected)
+  }
+}
+
+test "the wine's being gone doesn't stop a rewind, or excuse a name that isn't the bottle's" {
+  world = played(to_kitchen + [:search(:cupboard), :drink(:bottle)])
+  expect parse("go back to before I drank the wine", world) == :rewind
+  expect reading("examine the wine cellar", world) == denial
+}
