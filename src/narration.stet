@@ -116,6 +116,7 @@ pub fn describe_confusion(confusion: Confusion) -> Text {
     :nothing_to_take => "There's nothing lying about to take."
     :no_dropping => "You might need it, and your pockets are deep."
     :no_vessel => "You'd need to use something that you can carry water in."
+    :no_wine => "The wine is all gone."
     :pointless => "That wouldn't do any good."
   }
 }

@@ -33,6 +33,7 @@ pub type Confusion =
   | nothing_to_take
   | no_dropping
   | no_vessel
+  | no_wine
   | pointless
 
 // What to type to make the move.
@@ -101,6 +102,7 @@ type Request { sentence: Sentence, world: World }
 fn Request.command(self) -> Command {
   claim if succeeds and result is :act(move) { spends_only_if_asked(move, @sentence, @world) }
 
+  if @asks_for_lost_wine() { fail Confusion.no_wine }
   match @sentence.verb {
     :climb if @sentence.object.is_empty() => :act(:go(:up))
     :go | :climb => :act(:go(@direction() else fail Confusion.needs_direction))
@@ -128,6 +130,22 @@ fn Request.command(self) -> Command {
     :help => :help
     :quit => :quit
   }
+}
+
+// Whether the sentence calls the bottle just "wine", after the wine has gone.
+fn Request.asks_for_lost_wine(self) -> Bool {
+  Sentence { verb, object, complement } = @sentence
+
+  // These ignore their nouns, as in "go back to before I drank the wine".
+  if verb is :inventory | :hint | :rewind | :yes | :no | :help | :quit { return false }
+  @world.holds(:bottle)
+    and @world.liquid(:bottle) != :wine
+    and not @sentence.nouns().has("bottle")
+    and (@is_wine(object) or @is_wine(complement))
+}
+
+fn Request.is_wine(self, phrase: [Text]) -> Bool {
+  phrase.has("wine") and @describes(phrase.filter(word => word != "water"), :item(:bottle))
 }
 
 fn Request.object(self) -> Thing {

@@ -410,7 +410,10 @@ test "once the wine has gone, nothing is done with it by that name, but WINE BOT
   set_time_limit(120s)
   var world = well_stocked(each(Room.all)).after(:pick_up(:cup))
   world.liquids[Int(Vessel.bottle)] = each(none, Liquid.water)
-  for line in commands_naming(each("wine", "the cook's secret wine"), world) {
+  for line in commands_naming(
+    each("wine", "the cook's secret wine", "water from the wine"),
+    world,
+  ) {
     usual = reading(line.replace("wine", "bottle"), world)
     expect (line, reading(line.replace("wine", "wine bottle"), world)) == (line, usual)
 
