@@ -450,3 +450,14 @@ test "the wine is all gone once the bottle's emptied, even if it's then filled w
   expect game == before
   expect game.say("examine the wine bottle") == "A stout green bottle, full of water."
 }
+
+test "the player can drink from the pool, and keeps the water in the cup" {
+  var game = Game()
+  game.say("take cup, search bench, pick the lock, east, east")
+  before = game
+  expect game.say("drink from the pool") == "You drink from your hands. It's very cold."
+  expect game == before
+  expect game.say("i") == "You're carrying: - the tin cup, full of water"
+  expect game.say("look at the cracks") == "That's only scenery. You won't need it."
+  expect game.say("west, drink from the pool") == "You see no such thing here."
+}
