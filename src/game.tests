@@ -461,3 +461,20 @@ test "the player can drink from the pool, and keeps the water in the cup" {
   expect game.say("look at the cracks") == "That's only scenery. You won't need it."
   expect game.say("west, drink from the pool") == "You see no such thing here."
 }
+
+test "whatever is carried, any drink from the pool is from the hands, and changes nothing" {
+  // The player passes the pool with no vessel, or with each state of the cup and the bottle.
+  cup = each("look", "take cup", "take cup, drink cup")
+  bottle = each("look", "search cupboard", "search cupboard, drink wine")
+  refill = each("look", "fill bottle")
+  var game = Game()
+  game.say("{cup}, search bench, pick lock, e, u, w, {bottle}, e, d, e, {refill}")
+  before = game
+  for verb in ["drink", "sip", "try to drink"] {
+    for source in ["pool", "from the pool", "water from the cistern", "the pool of clear water"] {
+      line = "{verb} {source}"
+      expect (line, game.say(line)) == (line, "You drink from your hands. It's very cold.")
+      expect game == before
+    }
+  }
+}
