@@ -20,6 +20,7 @@ None.
 - The nail and the poker each open one thing and break. Keys and the hatchet are kept.
 - The game picks a key that fits, or a vessel of water, if none is named. It spends the wine only if that's named, and the nail or the poker only if it's named or the verb is "pick" or "pry".
 - Once the wine has gone, a line that calls the bottle just WINE gets "The wine is all gone." and changes nothing, unless it's a command such as HINT or GO BACK, whose nouns don't matter. WINE BOTTLE still names it.
+- DRINK FROM THE POOL gets "You drink from your hands. It's very cold." and changes nothing, whatever is carried. DRINK WATER, even there, is from a vessel.
 - Nothing can be dropped, and there's no limit on what's carried or on the number of moves.
 - An object answers to the narrator's words for it, such as THE GUARD'S COAT, but not to an adjective alone.
 - USE, a thing, TO and a command is that command WITH that thing. This is only so for the word USE, and not for PUT or TRY. TRY TO or I WANT TO in front of a command adds nothing.

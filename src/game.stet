@@ -176,6 +176,7 @@ pub fn Game.respond(edit self, line: Str) -> List<Text> {
   match command {
     :act(move) => @act(move)
     :try_lock(lock) => @try_lock(lock)
+    :drink_from_pool => ["You drink from your hands. It's very cold."]
     :examine(thing) => [describe_thing(thing, @escape.world)]
     :look => [@look()]
     :inventory => [describe_inventory(@escape.world)]

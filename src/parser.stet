@@ -7,7 +7,8 @@ import ./world { Liquid, Move, World }
 
 pub type Command =
   | act(Move)
-  | try_lock(Lock)  // The player tries to open it with no tool.
+  | try_lock(Lock)   // The player tries to open it with no tool.
+  | drink_from_pool  // This isn't a move, since it changes nothing.
   | examine(Thing)
   | look
   | inventory
@@ -120,7 +121,7 @@ fn Request.command(self) -> Command {
     :water => @watering(plant: @sentence.object, source: @sentence.complement)
     :pour | :empty => @pouring()
     :fill => :act(:fill(@vessel(@sentence.object, holding: none)))
-    :drink => :act(:drink(@vessel(@sentence.nouns(), holding: :water)))
+    :drink => @drinking()
     :use => @general_use()
     :inventory => :inventory
     :hint => :hint
@@ -145,7 +146,7 @@ fn Request.asks_for_lost_wine(self) -> Bool {
 }
 
 fn Request.is_wine(self, phrase: [Text]) -> Bool {
-  phrase.has("wine") and @describes(phrase.filter(word => word != "water"), :item(:bottle))
+  phrase.has("wine") and @describes(without_water(phrase), :item(:bottle))
 }
 
 fn Request.object(self) -> Thing {
@@ -192,10 +193,13 @@ fn Request.names(self, word: Str, thing: Thing) -> Bool {
   }
 }
 
+// In "the cup of water" and "water from the pool", the other words say which thing is meant.
+fn without_water(phrase: [Text]) -> List<Text> { phrase.filter(word => word != "water") }
+
 // If the phrase names no vessel, this picks one of the player's that suits the job. The wine is
 // only spent if it's named.
 fn Request.vessel(self, phrase: [Text], holding: Liquid?) -> Vessel {
-  name = phrase.filter(word => word != "water")
+  name = without_water(phrase)
   if not name.is_empty() {
     :item(item) = @thing(name) else fail Confusion.no_vessel
     return item.vessel() else fail Confusion.pointless
@@ -285,6 +289,12 @@ fn Request.pouring(self) -> Command {
 
   if object.is_empty() { fail Confusion.needs_object(verb) }
   :act(:empty(@vessel(object, holding: :water)))
+}
+
+fn Request.drinking(self) -> Command {
+  source = without_water(@sentence.nouns())
+  if not source.is_empty() and @thing(source) == :scenery(:pool) { return :drink_from_pool }
+  :act(:drink(@vessel(source, holding: :water)))
 }
 
 fn Request.general_use(self) -> Command {
