@@ -38,7 +38,6 @@ pub data Sentence { verb: Verb, object: List<Text> = [], complement: List<Text> 
 pub fn Sentence.nouns(self) -> List<Text> { @object + @complement }
 
 const fillers = "the a an my your his its their some of please"
-const prepositions = "with using on onto in into to from at over around through for"
 
 // Returns none if the line starts with neither a verb nor a direction. `is_answer` says that the
 // player has just been asked for a yes or a no.
@@ -46,6 +45,11 @@ pub fn read_sentence(line: Str, is_answer: Bool = false) -> Sentence? {
   // No noun is made up.
   claim if result is some(sentence) {
     every word in sentence.object + sentence.complement { has_word(line, word) }
+  }
+
+  // LOOK has no complement unless it has an object.
+  claim if result is some(sentence) and sentence.verb == :look and sentence.object.is_empty() {
+    sentence.complement.is_empty()
   }
 
   command = without(fillers, plain_command(without("please", words_of(line))))
@@ -65,6 +69,9 @@ pub fn read_sentence(line: Str, is_answer: Bool = false) -> Sentence? {
   var sentence = Sentence { verb }, is_in_complement = false
   for word in rest {
     invariant every noun in sentence.object + sentence.complement { has_word(line, noun) }
+    invariant if verb == :look and sentence.object.is_empty() {
+      sentence.complement.is_empty() and not is_in_complement
+    }
 
     if is_preposition(word) {
       is_in_complement = sentence.has_complement_after(word)
@@ -91,6 +98,9 @@ fn plain_command(words: [Text]) -> List<Text> {
 
   var rest = words, tools = List<Text>()
   loop {
+    invariant every word in rest { words.has(word) }
+    invariant every word in tools { is_preposition(word) or words.has(word) }
+
     match rest {
       ["try", "to", _, ..] => rest = rest[2..]
       ["i", "want", "to", _, ..] => rest = rest[3..]
@@ -107,12 +117,16 @@ fn plain_command(words: [Text]) -> List<Text> {
 // Splits "the nail to open it" into a thing and a command. This needs the fillers left in, since
 // "the rope to the open window" has no command. Nor has "the key to Maud's door".
 fn split_purpose(words: [Text]) -> ([Text], [Text])? {
+  claim if result is some((tool, command)) {
+    every word in tool + command { words.has(word) }
+  }
+
   for at, word in words {
     if word == "on" { return none }
     (tool, command) = (words[..at], words[at + 1..])
     if word == "to" and command.first() != "maud" and split_verb(command) is not none {
       // With no noun, "pick the lock with" would leave the game free to spend the nail.
-      if without("back s {fillers} {prepositions}", tool).is_empty() { return none }
+      if without("back s {fillers}", tool).all(is_preposition) { return none }
       return (tool, command)
     }
   }
@@ -158,11 +172,17 @@ fn without_back(words: [Text]) -> List<Text> {
   claim every word in result { words.has(word) }
 
   is_rewind = words is ["go", "back", ..]
-    and without(prepositions, words[2..]).first_items(1).all(word => times.words().has(word))
+    and words[2..]
+      .filter(word => not is_preposition(word))
+      .first_items(1)
+      .all(word => times.words().has(word))
   if is_rewind { words } else { without("back", words) }
 }
 
-fn is_preposition(word: Str) -> Bool { prepositions.words().has(word) }
+fn is_preposition(word: Str) -> Bool {
+  word is "with" | "using" | "on" | "onto" | "in" | "into" | "to" | "from"
+    or word is "at" | "over" | "around" | "through" | "for"
+}
 
 // A verb of two words may be split around its object, as in "pick the cup up".
 fn split_verb(words: [Text]) -> (Verb, [Text])? {
