@@ -259,9 +259,10 @@ test "in every view, a guess at an undiscovered object gets the same answer as a
   set_time_limit(300s)
   for world in every_view() {
     in_view = things_in_view(world)
-    unseen = all_things.filter(thing => match thing {
-      :item(item) if not world.is_untouched(item) => false
-      else => not in_view.has(thing)
+
+    // The beanstalk answers to "bean", but it can't be there until the bean has been discovered.
+    unseen = all_things.filter(thing => {
+      not in_view.has(thing) and not (thing == :item(:bean) and in_view.has(:scenery(:beanstalk)))
     })
 
     for (verb, ending) in [("examine", ""), ("search", ""), ("take", ""), ("take", " and run")] {
