@@ -1,7 +1,9 @@
 # Notes
 
 ## Open questions about the spec
-None.
+- Should asking for a liquid that the bottle doesn't hold be refused? A line that says BOTTLE acts on whatever is in it. So DRINK WATER FROM THE BOTTLE spends the wine, and DRINK THE WINE FROM THE BOTTLE drinks the water that has replaced it. Naming the bottle is taken as asking for that.
+- Are the pardons, the chimney and the meadow secrets? They're called scenery as soon as the player is in their room, though they're first mentioned on a closer look at the desk, the hearth and the window. They're taken not to be objects, so rule 7 doesn't cover them.
+- Should a few more wordings be understood? These are still denied with the thing in view: PRY THE CHEST OPEN WITH THE POKER (and so USE THE POKER TO PRY THE CHEST OPEN), TRY THE NAIL TO OPEN THE DOOR, LOOK UP THE CHIMNEY, EXAMINE A SAINT and DRINK FROM THE POOL WITH THE CUP.
 
 ## Rules that must always hold
 1. If there's still a way out, doing what her plainest hints say gets me out.
@@ -25,7 +27,7 @@ None.
 - An object answers to the narrator's words for it, such as THE GUARD'S COAT, but not to an adjective alone.
 - USE, a thing, TO and a command is that command WITH that thing. This is only so for the word USE, and not for PUT or TRY. TRY TO or I WANT TO in front of a command adds nothing.
 - I NEED A HINT, I WANT A HINT, I AM STUCK and I'M STUCK mean HINT. I means INVENTORY only by itself, and apart from I WANT TO, any other line that starts with I, I'D or the like isn't a known command. PLEASE and the articles don't count, here as elsewhere.
-- Decoration gets "That's only scenery. You won't need it." in its own room, with or without the narrator's adjectives, and is denied anywhere else. It's the cell's flagstone, the passage's vault and niche, the cistern's chamber and cracks, the kitchen's ashes and chimney, the chapel's saints and hole, the study's pardons, and the belfry's stars and meadow. It isn't an object, so it needn't have been mentioned yet.
+- Decoration gets "That's only scenery. You won't need it." in its own room, with or without the narrator's adjectives, and is denied anywhere else. It's the cell's flagstone, the passage's vault and niche, the cistern's chamber and cracks, the kitchen's ashes and chimney, the chapel's saints and hole, the study's pardons, and the belfry's stars and meadow.
 - Beyond that, the game doesn't say which words it knows. A noun that it doesn't know gets "You see no such thing here." If the line has AND or THEN in it, it gets "One thing at a time, please." instead.
 - Examining a hiding place searches it, and what's found is taken at once.
 - An object is discovered once it has been in view, and stays discovered after a rewind. Hearing of it in a clue doesn't count.

@@ -71,11 +71,13 @@ These are tried in every situation that you can reach:
 - Whatever counts as being in view has been named in the text.
 - The words for a ruinous move, which don't go through the check above, name only things that were in view.
 - No shortest way out opens Maud's door, and nothing that's been used up comes back.
+- EXAMINE, SEARCH or TAKE gets the same answer for an object that you haven't discovered as for a made-up name. Situations that look alike are tried once.
 
 These are tried on examples and random games:
 - The names that the game has for each object. Every nudge and remark is compared with a separate list of names, which counts plurals too.
 - The map, and where each item is found.
-- What a line is understood as. The tests type back the commands in HELP and the narrator's words for each object, and reword the walks, waterings and uses of tools.
+- What a line is understood as. The tests type back the commands in HELP and the narrator's words for each object, and reword the walks, waterings and uses of tools. They try every verb after USE ... TO, TRY TO and I, before AND or THEN, on each piece of decoration and on wine that has gone.
+- That N means NO just after one of her questions, and north otherwise.
 - Her remarks on what you've tried. An obstacle that she says she heard you at has to have stopped you.
 - The wording, her clues, and her remarks on unexpected solutions.
 - Reading lines, and wrapping and printing the reply.
