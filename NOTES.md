@@ -1,19 +1,20 @@
 # Notes
 
 ## Open questions about the spec
-- Should asking for a liquid that the bottle doesn't hold be refused? A line that says BOTTLE acts on whatever is in it. So DRINK WATER FROM THE BOTTLE spends the wine, and DRINK THE WINE FROM THE BOTTLE drinks the water that has replaced it. Naming the bottle is taken as asking for that.
-- Are the pardons, the chimney and the meadow secrets? They're called scenery as soon as the player is in their room, though they're first mentioned on a closer look at the desk, the hearth and the window. They're taken not to be objects, so rule 7 doesn't cover them.
-- Should a few more wordings be understood? These are still denied with the thing in view: PRY THE CHEST OPEN WITH THE POKER (and so USE THE POKER TO PRY THE CHEST OPEN), TRY THE NAIL TO OPEN THE DOOR, LOOK UP THE CHIMNEY, EXAMINE A SAINT and DRINK FROM THE POOL WITH THE CUP.
+- Should other wordings make or withdraw the promise? Only FREE MAUD, RESCUE MAUD and LEAVE MAUD do, as whole commands. FREE HER, FREE MAUD WITH THE KEY and USE THE KEY TO FREE MAUD aren't understood, and LEAVE WITH MAUD is still a walk that needs a direction.
+- Should she warn against a move that would strand her again? After it's taken back, she warns against it only where it would leave no way out at all.
 
 ## Rules that must always hold
 1. If there's still a way out, doing what her plainest hints say gets me out.
-2. She tells me that I'm trapped when I really am, and never when I'm not.
+2. She tells me that I'm trapped when I really am, and never while I can get out alone, promise or not.
 3. The move that she blames is the one that ruined my escape, and her offer puts me back just before it, however long I've played on.
 4. Her first hint about each step never names an object that I haven't discovered.
 5. Each watering breaks through exactly one floor, which opens one route and closes another. Nothing else makes the beanstalk grow.
 6. A move that's refused costs me nothing.
-7. Guessing gives nothing away: EXAMINE, SEARCH or TAKE gets the same answer for an object that I haven't discovered as for a made-up name.
+7. Guessing gives nothing away: EXAMINE, SEARCH or TAKE gets the same answer for an object that I haven't discovered as for a made-up name. Decoration is no secret.
 8. However I word a command, the nail, the poker and the wine are spent only when I ask for that.
+9. If I've promised to free her and it can still be done, doing what her plainest hints say gets me out with her door open.
+10. She gives the notice only when she's really stranded. It names the move that did it, and her offer puts me back just before that move, however long I've played on.
 
 ## Other rules that a player would notice
 - The waterings seal the cell door with roots, bring down the stairs and plug the kitchen arch, in that order. Only the roots can be cleared. A fourth watering is refused, since no floor is left.
@@ -22,22 +23,28 @@
 - The nail and the poker each open one thing and break. Keys and the hatchet are kept.
 - The game picks a key that fits, or a vessel of water, if none is named. It spends the wine only if that's named, and the nail or the poker only if it's named or the verb is "pick" or "pry".
 - Once the wine has gone, a line that calls the bottle just WINE gets "The wine is all gone." and changes nothing, unless it's a command such as HINT or GO BACK, whose nouns don't matter. WINE BOTTLE still names it.
+- A line that would spend what's in the bottle but names the other liquid gets "That's not what's in the bottle." and changes nothing. WINE BOTTLE is just its name, but BOTTLE OF WINE and WATER BOTTLE each name a liquid.
 - DRINK FROM THE POOL gets "You drink from your hands. It's very cold." and changes nothing, whatever is carried. DRINK WATER, even there, is from a vessel.
 - Nothing can be dropped, and there's no limit on what's carried or on the number of moves.
 - An object answers to the narrator's words for it, such as THE GUARD'S COAT, but not to an adjective alone.
 - USE, a thing, TO and a command is that command WITH that thing. This is only so for the word USE, and not for PUT or TRY. TRY TO or I WANT TO in front of a command adds nothing.
+- A verb that ends in OPEN can be split around its object before WITH or USING, as in PRY THE CHEST OPEN WITH THE POKER.
 - I NEED A HINT, I WANT A HINT, I AM STUCK and I'M STUCK mean HINT. I means INVENTORY only by itself, and apart from I WANT TO, any other line that starts with I, I'D or the like isn't a known command. PLEASE and the articles don't count, here as elsewhere.
 - Decoration gets "That's only scenery. You won't need it." in its own room, with or without the narrator's adjectives, and is denied anywhere else. It's the cell's flagstone, the passage's vault and niche, the cistern's chamber and cracks, the kitchen's ashes and chimney, the chapel's saints and hole, the study's pardons, and the belfry's stars and meadow.
 - Beyond that, the game doesn't say which words it knows. A noun that it doesn't know gets "You see no such thing here." If the line has AND or THEN in it, it gets "One thing at a time, please." instead.
 - Examining a hiding place searches it, and what's found is taken at once.
 - An object is discovered once it has been in view, and stays discovered after a rewind. Hearing of it in a clue doesn't count.
-- Hints are about the next thing to do apart from walking. They go back to a nudge when that changes (even if it changes back before she's asked) or is done, and after a rewind.
-- She suggests one of the shortest ways out, and keeps to it while the player follows it.
+- Hints are about the next thing to do apart from walking. They go back to a nudge when that changes (even if it changes back before she's asked) or is done, after a rewind, and when a promise is made or withdrawn, but not when the command is merely repeated.
+- She suggests one of the shortest ways out, and keeps to it while the player follows it. While a promise can be kept, her hints and remarks follow one of the shortest that open her door.
 - She remarks on one failed attempt in each hint, unless what stopped it has gone, and offers a hint if a failure is repeated. Walking into a locked door and trying to open it bare-handed are the same attempt.
 - With a nudge, she warns against one move that was taken back, if it would still be ruinous.
 - She names a ruinous move at once, unasked, and again at each request for a hint.
-- REWIND works only after a ruin. YES accepts it then, and otherwise asks for a hint.
+- REWIND works after a ruin, or else while the player has promised and she's stranded. YES accepts it at any time after a ruin, or straight after her notice, and otherwise asks for a hint.
 - N means NO when the game's last answer asked "Shall we go back to the moment before?" or "Would you like a HINT?". At any other time it's north, and NORTH and GO N always are.
 - GO BACK means REWIND by itself or with a time, as in GO BACK TO THE MOMENT BEFORE. With a direction or a place, it's a walk.
-- Opening Maud's door changes the ending. No escape needs it, so she never suggests it.
+- Opening Maud's door changes the ending. No escape needs it, so she suggests it only after a promise.
+- FREE MAUD or RESCUE MAUD works in any room, and isn't a move. If the player is trapped, it's answered as HINT, and if her door is open, she thanks them. Otherwise it's a promise, which only LEAVE MAUD ends, and not a rewind.
+- While a promise can be kept and her door is shut, a step that would lead outside gets "You promised Maud." She doesn't count that as a failed attempt.
+- A move strands her if it leaves a way out, but no longer one with her door open. Her notice names that move at once, in place of any remark, if the player has promised, and at each FREE MAUD after it.
+- While she's stranded, her hints follow a shortest way out, the player may leave, and NO gets "As you like". A later ruin is announced and rewound first, and a second REWIND takes back the stranding move.
 - Nothing is saved. The game ends with exit code 0 on an escape, QUIT or the end of the input. The prompt is shown only on a terminal.
