@@ -478,3 +478,20 @@ test "whatever is carried, any drink from the pool is from the hands, and change
     }
   }
 }
+
+test "asking for the liquid that the bottle doesn't hold changes nothing" {
+  refusal = "That's not what's in the bottle."
+  var game = Game()
+  game.say(typed(to_kitchen) + ", search the cupboard")
+  before = game
+  line = each(
+    "drink water from the bottle",
+    "pour water from the bottle on the plant",
+    "use the bottle to drink water",
+  )
+  expect game.say(line) == refusal and game == before
+  expect game.say("drink the wine from the bottle").starts_with("You drink the bottle dry")
+  expect game.say("e, d, e, fill the bottle, drink the wine from the bottle") == refusal
+  expect game.say("drink the wine") == "The wine is all gone."
+  expect game.say("drink from the wine bottle").starts_with("You drink the bottle dry")
+}

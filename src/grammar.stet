@@ -205,6 +205,17 @@ fn verb_named(phrase: Str) -> Verb? {
   Verb.all.first_where(verb => verb.phrases.split(',').has(phrase))
 }
 
+// Whether the line says "wine" other than in the name "wine bottle". A Sentence can't tell, since
+// "pour the wine from the bottle" has the same nouns as "pour the wine bottle".
+pub fn names_wine(line: Str) -> Bool {
+  words = without("please", words_of(line))
+  for at, word in words {
+    if word == "wine" and words.get(at + 1) != "bottle" { return true }
+  }
+
+  false
+}
+
 pub fn direction_named(word: Str) -> Direction? {
   Direction.all.first_where(
     direction => word == direction.name or word == direction.name.first_bytes(1)

@@ -117,6 +117,7 @@ pub fn describe_confusion(confusion: Confusion) -> Text {
     :no_dropping => "You might need it, and your pockets are deep."
     :no_vessel => "You'd need to use something that you can carry water in."
     :no_wine => "The wine is all gone."
+    :wrong_liquid => "That's not what's in the bottle."
     :pointless => "That wouldn't do any good."
   }
 }

@@ -1,7 +1,7 @@
 // Works out what a typed line means in the player's situation. Nouns only match things that are in
 // view, so guessing at a name gives nothing away.
 import ./dungeon { Direction, Item, Lock, Room, Route, Vessel, opens }
-import ./grammar { Sentence, Verb, direction_named, read_sentence }
+import ./grammar { Sentence, Verb, direction_named, names_wine, read_sentence }
 import ./things { Thing, is_decoration, things_in_view }
 import ./world { Liquid, Move, World }
 
@@ -35,6 +35,7 @@ pub type Confusion =
   | no_dropping
   | no_vessel
   | no_wine
+  | wrong_liquid
   | pointless
 
 // What to type to make the move.
@@ -77,6 +78,12 @@ pub fn parse(line: Str, world: World, is_answer: Bool = false) -> Command {
     read_sentence(line, is_answer) is some(sentence) and spends_only_if_asked(move, sentence, world)
   }
 
+  // Whatever else it says, a line that asks for water never costs the player the wine.
+  claim if succeeds and result is :act(move) and world.liquid(:bottle) == :wine {
+    read_sentence(line, is_answer) is some(sentence)
+      and (world.after(move).liquid(:bottle) == :wine or not mentions(sentence, "water"))
+  }
+
   // Asking for a hint or a rewind is understood in every situation, and nothing else is taken for
   // it.
   claim if read_sentence(line, is_answer) is some(sentence) {
@@ -95,7 +102,21 @@ pub fn parse(line: Str, world: World, is_answer: Bool = false) -> Command {
   }
 
   sentence = read_sentence(line, is_answer) else fail Confusion.unknown_verb
-  Request { sentence, world }.command()
+  command = Request { sentence, world }.command()
+  if command is :act(move) and spent_from_bottle(move, world) is some(liquid) {
+    names_other = match liquid {
+      :wine => sentence.nouns().has("water")
+      :water => names_wine(line)
+    }
+
+    if names_other { fail Confusion.wrong_liquid }
+  }
+
+  command
+}
+
+fn spent_from_bottle(move: Move, world: World) -> Liquid? {
+  if world.after(move).liquid(:bottle) is none { world.liquid(:bottle) } else { none }
 }
 
 type Request { sentence: Sentence, world: World }

@@ -432,3 +432,50 @@ test "the wine's being gone doesn't stop a rewind, or excuse a name that isn't t
   expect parse("go back to before I drank the wine", world) == :rewind
   expect reading("examine the wine cellar", world) == denial
 }
+
+const wrong_liquid = "That's not what's in the bottle."
+
+// Each way to spend what's in the bottle, with LIQUID where the line names it.
+const spendings: List<(Text, Move)> = [
+  ("drink LIQUID from the bottle", :drink(:bottle)),
+  ("sip the LIQUID in the wine bottle", :drink(:bottle)),
+  ("drink the bottle of LIQUID", :drink(:bottle)),
+  ("use the bottle to drink LIQUID", :drink(:bottle)),
+  ("empty the LIQUID from the bottle", :empty(:bottle)),
+  ("pour out the LIQUID from the wine bottle", :empty(:bottle)),
+  ("pour the LIQUID from the bottle on the plant", :water(:bottle)),
+  ("pour LIQUID on the plant with the bottle", :water(:bottle)),
+  ("pour on the bottle of LIQUID", :water(:bottle)),
+  ("water the plant with LIQUID from the bottle", :water(:bottle)),
+]
+
+test "what's in the bottle is spent by its own name, and not by the other liquid's" {
+  (held, named) = (each(Liquid.all), each(Liquid.all))
+  var world = well_stocked(:cell)
+  world.liquids[Int(Vessel.bottle)] = held
+  world.height = 1
+  for (wording, move) in spendings {
+    line = wording.replace("LIQUID", named.name)
+    expected: Text = if named == held { "{Command.act(move)}" } else { wrong_liquid }
+    expect (line, reading(line, world)) == (line, expected)
+  }
+}
+
+test "neither WINE BOTTLE nor the verb WATER names a liquid" {
+  var world = well_stocked(:cell)
+  world.liquids[Int(Vessel.bottle)] = each(Liquid.all)
+  name = each("the bottle", "the wine bottle", "the cook's green WINE BOTTLE")
+  expect parse("drink from {name}", world) == :act(:drink(:bottle))
+  expect parse(each("water the bean with {name}", "use {name} to water the bean"), world)
+    == :act(:water(:bottle))
+}
+
+test "a line that wouldn't spend what's in the bottle keeps its answer, whichever liquid it names" {
+  var world = well_stocked(:cistern)
+  expect parse("water with water from the bottle", world) == :act(:water(:bottle))  // No plant.
+  expect parse("fill the bottle with water", world) == :act(:fill(:bottle))
+  world.liquids[Int(Vessel.bottle)] = none
+  expect parse("drink {each("wine", "water")} from the bottle", world) == :act(:drink(:bottle))
+  world.liquids[Int(Vessel.bottle)] = :water
+  expect parse("examine the bottle of wine", world) == :examine(:item(:bottle))
+}
