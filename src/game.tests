@@ -495,3 +495,10 @@ test "asking for the liquid that the bottle doesn't hold changes nothing" {
   expect game.say("drink the wine") == "The wine is all gone."
   expect game.say("drink from the wine bottle").starts_with("You drink the bottle dry")
 }
+
+test "the player can pry the chest open with the poker" {
+  var game = Game()
+  game.say(typed(to_kitchen) + ", take the poker, east")
+  line = each("pry the chest open with the poker", "use the poker to pry the chest open")
+  expect game.say(line).starts_with("You pry the chest open.")
+}

@@ -62,7 +62,7 @@ pub fn read_sentence(line: Str, is_answer: Bool = false) -> Sentence? {
   if command is ["i", _, ..] { return none }
   if is_answer and command is ["n", ..] { return Sentence { verb: :no } }
 
-  words = without_back(without_possessives(command))
+  words = with_open_rejoined(without_back(without_possessives(command)))
   (verb, rest) = try split_verb(words)
   prove every word in rest { is_preposition(word) or has_word(line, word) }
 
@@ -177,6 +177,16 @@ fn without_back(words: [Text]) -> List<Text> {
       .first_items(1)
       .all(word => times.words().has(word))
   if is_rewind { words } else { without("back", words) }
+}
+
+// Turns "pry the chest open with the poker" into "pry open the chest with the poker".
+fn with_open_rejoined(words: [Text]) -> List<Text> {
+  claim every word in result { words.has(word) }
+
+  [verb, ..] = words else return words
+  at = words.find("open") else return words
+  is_split = words.get(at + 1) is some("with" | "using") and verb_named("{verb} open") is not none
+  if is_split { [verb, words[at]] + words[1..at] + words[at + 1..] } else { words }
 }
 
 fn is_preposition(word: Str) -> Bool {

@@ -479,3 +479,27 @@ test "a line that wouldn't spend what's in the bottle keeps its answer, whicheve
   world.liquids[Int(Vessel.bottle)] = :water
   expect parse("examine the bottle of wine", world) == :examine(:item(:bottle))
 }
+
+test "a verb that ends in OPEN can be split around its object, before the tool" {
+  set_time_limit(120s)
+  var world = well_stocked(each(Room.cell, :gatehouse))
+  world.items[Int(Item.hatchet)] = :held
+  verb = each("pry", "prise", "force", "lever", "smash", "break")
+  for object in ["the chest", "the lock on the door", "the great gate", "it", "the unicorn"] {
+    for tool in ["the poker", "my hatchet", "the long nail", "my hands"] {
+      expected = reading("{verb} open {object} with {tool}", world)
+      for line in [
+        "{verb} {object} open with {tool}",
+        "{verb} {object} open using {tool}",
+        "use {tool} to {verb} {object} open",
+      ] {
+        expect (line, reading(line, world)) == (line, expected)
+      }
+    }
+  }
+}
+
+test "OPEN isn't joined to any other verb" {
+  line = each("pick the chest open with the nail", "cut the chest open with the poker")
+  expect reading(line, well_stocked(:gatehouse)) == denial
+}
