@@ -1,6 +1,7 @@
 // An escape in progress: the world, and what Maud knows about getting out of it.
 import ./planner {
-  a_move_saves_at_most_one, has_no_shorter_way, is_trapped, leads_out, plan_escape, stays_trapped,
+  a_move_saves_at_most_one, has_no_shorter_way, is_trapped, leads_out, plan_escape,
+  no_move_makes_a_way,
 }
 import ./world { Move, World }
 
@@ -11,15 +12,19 @@ pub type Outlook = hopeful(plan: List<Move>) | ruined(Ruin)
 
 pub type Escape { pub readonly world: World, pub readonly outlook: Outlook }
   // Her plan works, and she has one unless no plan would.
-  claim if @outlook is :hopeful(plan) { leads_out(@world, plan) } else { is_trapped(@world) }
+  claim if @outlook is :hopeful(plan) {
+    leads_out(@world, plan, :any_way)
+  } else {
+    is_trapped(@world)
+  }
   // There was a way out before the move that she blames, and none after it.
   claim if @outlook is :ruined(ruin) {
-    leads_out(ruin.before, ruin.plan) and is_trapped(ruin.before.after(ruin.move))
+    leads_out(ruin.before, ruin.plan, :any_way) and is_trapped(ruin.before.after(ruin.move))
   }
   // No way out is shorter than hers, or than the one that she'd go back to.
   claim match @outlook {
-    :hopeful(plan) => has_no_shorter_way(@world, plan.size)
-    :ruined(ruin) => has_no_shorter_way(ruin.before, ruin.plan.size)
+    :hopeful(plan) => has_no_shorter_way(@world, plan.size, :any_way)
+    :ruined(ruin) => has_no_shorter_way(ruin.before, ruin.plan.size, :any_way)
   }
 
 pub fn Escape.new() -> Escape {
@@ -37,6 +42,7 @@ pub fn Escape.next_step(self) -> Move? {
 }
 
 pub fn Escape.play(edit self, move: Move) {
+  require not @world.is_escaped()
   claim @world == (old @world).after(move)
 
   // While the player follows her plan she keeps to it, so it can't lead in a circle.
@@ -52,8 +58,11 @@ pub fn Escape.play(edit self, move: Move) {
   claim if old @outlook is :ruined(_) { @outlook == old @outlook }
 
   world = @world.after(move)
-  proof stays_trapped(@world, move)
-  proof if @outlook is :hopeful(plan) { a_move_saves_at_most_one(@world, move, plan.size) }
+  proof no_move_makes_a_way(@world, move, :any_way)
+  proof if @outlook is :hopeful(plan) {
+    a_move_saves_at_most_one(@world, move, plan.size, :any_way)
+  }
+
   outlook: Outlook = match @outlook {
     :ruined(_) => @outlook
     :hopeful(plan) if plan.first() == move => :hopeful(copy plan[1..])

@@ -3,22 +3,32 @@
 import ./dungeon { Direction, HidingPlace, Item, Lock, Vessel, opens }
 import ./world { Move, World }
 
-// Every move of the plan is allowed in its turn, and the player ends up outside.
-pub spec fn leads_out(world: World, plan: [Move]) -> Bool {
-  first = plan.first() else return world.is_escaped()
-  world.allows(first) and leads_out(world.after(first), plan[1..])
+// Which ways out count: all of them, or just those that leave Maud's door open.
+pub type Aim = any_way | with_maud
+
+pub fn Aim.is_met(self, world: World) -> Bool {
+  world.is_escaped() and (self == :any_way or world.is_open(:black_door))
+}
+
+// Every move of the plan is allowed in its turn, and the player ends up outside. The game ends
+// there, so a plan can't leave by one way and come back for Maud by another.
+pub spec fn leads_out(world: World, plan: [Move], aim: Aim) -> Bool {
+  first = plan.first() else return aim.is_met(world)
+  not world.is_escaped() and world.allows(first) and leads_out(world.after(first), plan[1..], aim)
 }
 
 // Unlike a list in code, this can be of any length.
 pub spec data AnyPlan { moves: List<Move> }
 
-pub spec fn is_trapped(world: World) -> Bool {
-  every plan: AnyPlan { not leads_out(world, plan.moves) }
+pub spec fn has_no_way(world: World, aim: Aim) -> Bool {
+  every plan: AnyPlan { not leads_out(world, plan.moves, aim) }
 }
 
-pub spec fn has_no_shorter_way(world: World, length: Int) -> Bool {
+pub spec fn is_trapped(world: World) -> Bool { has_no_way(world, :any_way) }
+
+pub spec fn has_no_shorter_way(world: World, length: Int, aim: Aim) -> Bool {
   every plan: AnyPlan {
-    if leads_out(world, plan.moves) { plan.moves.size >= length }
+    if leads_out(world, plan.moves, aim) { plan.moves.size >= length }
   }
 }
 
@@ -56,6 +66,7 @@ spec fn is_search_tree(nodes: [Node], start: World) -> Bool {
   every at, node in nodes {
     if node.origin is some((parent, move)) {
       parent < at
+        and not nodes[parent].world.is_escaped()
         and nodes[parent].world.allows(move)
         and nodes[parent].world.after(move) == node.world
         and nodes[parent].depth + 1 == node.depth
@@ -65,10 +76,10 @@ spec fn is_search_tree(nodes: [Node], start: World) -> Bool {
   }
 }
 
-// The player is inside in this world, and every world that's one move away is in the set.
-spec fn is_explored(world: World, seen: Set<World>) -> Bool {
-  not world.is_escaped() and every move: Move {
-    if world.allows(move) { seen.has(world.after(move)) }
+// The aim isn't met in this world, and every world that's one move away is in the set.
+spec fn is_explored(world: World, seen: Set<World>, aim: Aim) -> Bool {
+  not aim.is_met(world) and every move: Move {
+    if not world.is_escaped() and world.allows(move) { seen.has(world.after(move)) }
   }
 }
 
@@ -77,9 +88,9 @@ spec fn is_reached_within(world: World, depth: Int, nodes: [Node]) -> Bool {
 }
 
 // No move from the node gets anywhere sooner than the search did.
-spec fn has_no_shortcut(node: Node, nodes: [Node]) -> Bool {
-  not node.world.is_escaped() and every move: Move {
-    if node.world.allows(move) {
+spec fn has_no_shortcut(node: Node, nodes: [Node], aim: Aim) -> Bool {
+  not aim.is_met(node.world) and every move: Move {
+    if not node.world.is_escaped() and node.world.allows(move) {
       is_reached_within(node.world.after(move), node.depth + 1, nodes)
     }
   }
@@ -94,10 +105,10 @@ spec fn is_breadth_first(nodes: [Node], at: Int) -> Bool {
   }
 }
 
-// Returns one of the shortest ways out.
-pub fn plan_escape(start: World) -> List<Move>? {
-  claim if result is some(plan) { leads_out(start, plan) } else { is_trapped(start) }
-  claim if result is some(plan) { has_no_shorter_way(start, plan.size) }
+// Returns one of the shortest ways out that meet the aim.
+pub fn plan_escape(start: World, aim: Aim = :any_way) -> List<Move>? {
+  claim if result is some(plan) { leads_out(start, plan, aim) } else { has_no_way(start, aim) }
+  claim if result is some(plan) { has_no_shorter_way(start, plan.size, aim) }
 
   moves = possible_moves()
   var nodes: List<Node> = [Node { world: start, origin: none, depth: 0 }]
@@ -109,20 +120,25 @@ pub fn plan_escape(start: World) -> List<Move>? {
       any node in nodes { node.world == known }
     }
 
-    invariant every done in 0..at { is_explored(nodes[done].world, seen) }
+    invariant every done in 0..at { is_explored(nodes[done].world, seen, aim) }
     invariant is_breadth_first(nodes, at) and nodes.size > 0
-    invariant every done in 0..at { has_no_shortcut(nodes[done], nodes) }
+    invariant every done in 0..at { has_no_shortcut(nodes[done], nodes, aim) }
 
     world = nodes[at].world
     depth = nodes[at].depth
-    if world.is_escaped() {
+    if aim.is_met(world) {
       prove every plan: AnyPlan {
-        if leads_out(start, plan.moves) { plan.moves.size >= depth }
+        if leads_out(start, plan.moves, aim) { plan.moves.size >= depth }
       } by {
-        no_plan_is_shorter(nodes, at, 0, plan.moves)
+        no_plan_is_shorter(nodes, at, 0, plan.moves, aim)
       }
 
-      return path_to(nodes, at, start)
+      return path_to(nodes, at, start, aim)
+    }
+
+    if world.is_escaped() {
+      at += 1
+      continue
     }
 
     for tried, move in moves {
@@ -132,13 +148,13 @@ pub fn plan_escape(start: World) -> List<Move>? {
         any node in nodes { node.world == known }
       }
 
-      invariant every done in 0..at { is_explored(nodes[done].world, seen) }
+      invariant every done in 0..at { is_explored(nodes[done].world, seen, aim) }
       invariant every earlier in moves[..tried] {
         if world.allows(earlier) { seen.has(world.after(earlier)) }
       }
 
       invariant is_breadth_first(nodes, at)
-      invariant every done in 0..at { has_no_shortcut(nodes[done], nodes) }
+      invariant every done in 0..at { has_no_shortcut(nodes[done], nodes, aim) }
       invariant every earlier in moves[..tried] {
         if world.allows(earlier) { is_reached_within(world.after(earlier), depth + 1, nodes) }
       }
@@ -153,22 +169,22 @@ pub fn plan_escape(start: World) -> List<Move>? {
     at += 1
   }
 
-  prove every plan: AnyPlan { not leads_out(start, plan.moves) } by {
-    no_plan_leaves(seen, start, plan.moves)
+  prove every plan: AnyPlan { not leads_out(start, plan.moves, aim) } by {
+    no_plan_leaves(seen, start, plan.moves, aim)
   }
 
   none
 }
 
-fn path_to(nodes: [Node], exit: Size, start: World) -> List<Move> {
+fn path_to(nodes: [Node], exit: Size, start: World, aim: Aim) -> List<Move> {
   proved require is_search_tree(nodes, start)
     and exit < nodes.size
-    and nodes[exit].world.is_escaped()
-  claim leads_out(start, result) and result.size == nodes[exit].depth
+    and aim.is_met(nodes[exit].world)
+  claim leads_out(start, result, aim) and result.size == nodes[exit].depth
 
   var plan = List<Move>(), at = exit
   while nodes[at].origin is some((parent, move)) {
-    invariant at < nodes.size and leads_out(nodes[at].world, plan)
+    invariant at < nodes.size and leads_out(nodes[at].world, plan, aim)
 
     plan.insert(0, move)
     at = parent
@@ -177,50 +193,56 @@ fn path_to(nodes: [Node], exit: Size, start: World) -> List<Move> {
   plan
 }
 
-proof fn no_plan_leaves(seen: Set<World>, world: World, plan: [Move]) {
-  require seen.has(world), every known in seen { is_explored(known, seen) }
-  claim not leads_out(world, plan)
+proof fn no_plan_leaves(seen: Set<World>, world: World, plan: [Move], aim: Aim) {
+  require seen.has(world), every known in seen { is_explored(known, seen, aim) }
+  claim not leads_out(world, plan, aim)
 
-  if plan.first() is some(move) and world.allows(move) {
-    no_plan_leaves(seen, world.after(move), plan[1..])
+  if plan.first() is some(move) and not world.is_escaped() and world.allows(move) {
+    no_plan_leaves(seen, world.after(move), plan[1..], aim)
   }
 }
 
-// Each move goes at most one level deeper, and no node that's shallower than the exit is outside.
-proof fn no_plan_is_shorter(nodes: [Node], exit: Int, at: Int, plan: [Move]) {
+// Each move goes at most one level deeper, and no node that's shallower than the exit meets the
+// aim.
+proof fn no_plan_is_shorter(nodes: [Node], exit: Int, at: Int, plan: [Move], aim: Aim) {
   require 0 <= exit < nodes.size and 0 <= at < nodes.size and is_breadth_first(nodes, exit)
-  require every done in 0..exit { has_no_shortcut(nodes[done], nodes) }
-  claim if leads_out(nodes[at].world, plan) { nodes[at].depth + plan.size >= nodes[exit].depth }
+  require every done in 0..exit { has_no_shortcut(nodes[done], nodes, aim) }
+  claim if leads_out(nodes[at].world, plan, aim) {
+    nodes[at].depth + plan.size >= nodes[exit].depth
+  }
+
   decreases plan.size
 
   if at < exit and plan.first() is some(move) and nodes[at].world.allows(move) {
     world = nodes[at].world.after(move)
     if nodes.find_where(node => node.world == world and node.depth <= nodes[at].depth + 1)
         is some(next) {
-      no_plan_is_shorter(nodes, exit, next, plan[1..])
+      no_plan_is_shorter(nodes, exit, next, plan[1..], aim)
     }
   }
 }
 
-pub proof fn stays_trapped(world: World, move: Move) {
-  claim if is_trapped(world) { is_trapped(world.after(move)) }
+pub proof fn no_move_makes_a_way(world: World, move: Move, aim: Aim) {
+  require not world.is_escaped()
+  claim if has_no_way(world, aim) { has_no_way(world.after(move), aim) }
 
-  if is_trapped(world) and world.allows(move) {
-    prove every plan: AnyPlan { not leads_out(world.after(move), plan.moves) } by {
+  if has_no_way(world, aim) and world.allows(move) {
+    prove every plan: AnyPlan { not leads_out(world.after(move), plan.moves, aim) } by {
       longer = AnyPlan { moves: [move] + plan.moves }
       prove longer.moves[1..] == plan.moves
     }
   }
 }
 
-pub proof fn a_move_saves_at_most_one(world: World, move: Move, length: Int) {
-  claim if has_no_shorter_way(world, length) and world.allows(move) {
-    has_no_shorter_way(world.after(move), length - 1)
+pub proof fn a_move_saves_at_most_one(world: World, move: Move, length: Int, aim: Aim) {
+  require not world.is_escaped()
+  claim if has_no_shorter_way(world, length, aim) and world.allows(move) {
+    has_no_shorter_way(world.after(move), length - 1, aim)
   }
 
-  if has_no_shorter_way(world, length) and world.allows(move) {
+  if has_no_shorter_way(world, length, aim) and world.allows(move) {
     prove every plan: AnyPlan {
-      if leads_out(world.after(move), plan.moves) { plan.moves.size >= length - 1 }
+      if leads_out(world.after(move), plan.moves, aim) { plan.moves.size >= length - 1 }
     } by {
       longer = AnyPlan { moves: [move] + plan.moves }
       prove longer.moves[1..] == plan.moves

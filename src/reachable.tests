@@ -24,7 +24,8 @@ pub fn reachable_worlds() -> Set<World> {
 }
 
 // For each of the worlds, the fewest moves that get the player out, or none if no moves do.
-pub fn moves_to_escape(worlds: Set<World>) -> List<Int?> {
+// With `frees_maud`, her door has to be open by then.
+pub fn moves_to_escape(worlds: Set<World>, frees_maud: Bool = false) -> List<Int?> {
   moves = every_move()
   edges = worlds.map(world => {
     successors(world, moves).map(next => worlds.position(next) else panic("every world is listed"))
@@ -33,7 +34,9 @@ pub fn moves_to_escape(worlds: Set<World>) -> List<Int?> {
   backward = graph.Graph.of_lists(edges).reversed()
   var distances: List<Int?> = List.filled(worlds.size, none), queue = Deque<(Int, Int)>()
   for at in 0..worlds.size {
-    if worlds.key_at(at).is_escaped() { queue.push_back((at, 0)) }
+    world = worlds.key_at(at)
+    if frees_maud and not world.is_open(:black_door) { continue }
+    if world.is_escaped() { queue.push_back((at, 0)) }
   }
 
   while queue.pop_front() is some((at, distance)) {
