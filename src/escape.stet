@@ -1,53 +1,117 @@
-// An escape in progress: the world, and what Maud knows about getting out of it.
+// An escape in progress: the world, the player's promise, and what Maud knows about getting out.
 import ./planner {
-  a_move_saves_at_most_one, has_no_shorter_way, is_trapped, leads_out, plan_escape,
-  no_move_makes_a_way,
+  Aim, a_move_saves_at_most_one, has_no_shorter_way, has_no_way, is_trapped, leads_out,
+  no_move_makes_a_way, plan_escape,
 }
 import ./world { Move, World }
 
-// The move that ruined the escape, the world just before it, and a way out of that world.
+// The move that lost the last way to meet an aim, the world just before it, and a plan from there.
 pub data Ruin { move: Move, before: World, plan: List<Move> }
 
 pub type Outlook = hopeful(plan: List<Move>) | ruined(Ruin)
 
-pub type Escape { pub readonly world: World, pub readonly outlook: Outlook }
-  // Her plan works, and she has one unless no plan would.
-  claim if @outlook is :hopeful(plan) {
-    leads_out(@world, plan, :any_way)
-  } else {
-    is_trapped(@world)
+spec fn is_right(outlook: Outlook, world: World, aim: Aim) -> Bool {
+  match outlook {
+    // Her plan works, and none is shorter.
+    :hopeful(plan) => leads_out(world, plan, aim) and has_no_shorter_way(world, plan.size, aim)
+    // No plan would work. One did before the move that she blames, and none did after it.
+    :ruined(ruin) => has_no_way(world, aim)
+      and leads_out(ruin.before, ruin.plan, aim)
+      and has_no_shorter_way(ruin.before, ruin.plan.size, aim)
+      and has_no_way(ruin.before.after(ruin.move), aim)
+      and not ruin.before.is_escaped()
   }
-  // There was a way out before the move that she blames, and none after it.
-  claim if @outlook is :ruined(ruin) {
-    leads_out(ruin.before, ruin.plan, :any_way) and is_trapped(ruin.before.after(ruin.move))
+}
+
+fn Outlook.after(self, move: Move, world: World, aim: Aim) -> Outlook {
+  proved require is_right(self, world, aim) and not world.is_escaped()
+  claim is_right(result, world.after(move), aim)
+
+  proof no_move_makes_a_way(world, move, aim)
+  proof if self is :hopeful(plan) { a_move_saves_at_most_one(world, move, plan.size, aim) }
+  match self {
+    :ruined(_) => self
+    :hopeful(plan) if plan.first() == move => :hopeful(copy plan[1..])
+    :hopeful(plan) => match plan_escape(world.after(move), aim) {
+      some(new_plan) => :hopeful(new_plan)
+      none => :ruined(Ruin { move, before: world, plan })
+    }
   }
-  // No way out is shorter than hers, or than the one that she'd go back to.
-  claim match @outlook {
-    :hopeful(plan) => has_no_shorter_way(@world, plan.size, :any_way)
-    :ruined(ruin) => has_no_shorter_way(ruin.before, ruin.plan.size, :any_way)
-  }
+}
+
+// For a world that's known to have a way.
+fn hopeful_outlook(world: World, aim: Aim) -> Outlook {
+  :hopeful(
+    plan_escape(world, aim) else panic("the game starts, and rewinds to, where there's a way")
+  )
+}
+
+pub type Escape {
+  pub readonly world: World,
+  pub readonly outlook: Outlook,
+  // The outlook for getting out with her door open. She keeps it up before any promise, so that she
+  // can name the move that stranded her. While the player is trapped, it waits for the rewind.
+  pub readonly rescue: Outlook,
+  pub readonly has_promised: Bool = false,
+}
+  claim is_right(@outlook, @world, :any_way)
+  claim is_right(@rescue, if @outlook is :ruined(ruin) { ruin.before } else { @world }, :with_maud)
+
+// The player can still get out, but not with her door open.
+pub spec fn is_stranded(world: World) -> Bool {
+  not is_trapped(world) and has_no_way(world, :with_maud)
+}
 
 pub fn Escape.new() -> Escape {
   world = World {}
-  plan = plan_escape(world) else panic("the dungeon starts with a way out")
-  Escape { world, outlook: :hopeful(plan) }
+  Escape {
+    world,
+    outlook: hopeful_outlook(world, :any_way),
+    rescue: hopeful_outlook(world, :with_maud),
+  }
+}
+
+pub fn Escape.set_promise(edit self, has_promised: Bool) { @has_promised = has_promised }
+
+// The ways out that her hints are about.
+pub spec fn Escape.aim(self) -> Aim {
+  if @has_promised and not has_no_way(@world, :with_maud) { :with_maud } else { :any_way }
+}
+
+// The plan that her hints and remarks follow.
+pub fn Escape.plan(self) -> List<Move>? {
+  claim if result is some(plan) {
+    leads_out(@world, plan, @aim()) and has_no_shorter_way(@world, plan.size, @aim())
+  } else {
+    is_trapped(@world)
+  }
+
+  :hopeful(plan) = @outlook else return none
+  if @has_promised and @rescue is :hopeful(plan_for_two) { plan_for_two } else { plan }
+}
+
+// The move that stranded her, if that matters: the player has promised, and isn't trapped.
+pub fn Escape.stranding(self) -> Ruin? {
+  claim (result is not none) == (@has_promised and is_stranded(@world))
+
+  if @has_promised and @outlook is :hopeful(_) and @rescue is :ruined(ruin) { ruin } else { none }
 }
 
 // The move that her plainest hint gives.
 pub fn Escape.next_step(self) -> Move? {
   claim (result is none) == (@world.is_escaped() or is_trapped(@world))
-  claim if result is some(move) { @outlook is :hopeful(plan) and plan.first() == move }
+  claim if result is some(move) { @plan() is some(plan) and plan.first() == move }
 
-  if @outlook is :hopeful(plan) and not @world.is_escaped() { plan[0] } else { none }
+  if @plan() is some(plan) and not @world.is_escaped() { plan[0] } else { none }
 }
 
 pub fn Escape.play(edit self, move: Move) {
   require not @world.is_escaped()
-  claim @world == (old @world).after(move)
+  claim @world == (old @world).after(move) and @has_promised == old @has_promised
 
   // While the player follows her plan she keeps to it, so it can't lead in a circle.
-  claim if old @outlook is :hopeful(plan) and (old self).next_step() == move {
-    @outlook is :hopeful(rest) and rest == plan[1..]
+  claim if (old self).plan() is some(plan) and plan.first() == move {
+    @plan() is some(rest) and rest == plan[1..] and @aim() == (old self).aim()
   }
 
   // She blames the move that was just made, and goes on blaming that one.
@@ -57,43 +121,53 @@ pub fn Escape.play(edit self, move: Move) {
 
   claim if old @outlook is :ruined(_) { @outlook == old @outlook }
 
-  world = @world.after(move)
-  proof no_move_makes_a_way(@world, move, :any_way)
-  proof if @outlook is :hopeful(plan) {
-    a_move_saves_at_most_one(@world, move, plan.size, :any_way)
+  // The same goes for the move that strands her.
+  claim if old @rescue is :hopeful(_) and @rescue is :ruined(ruin) {
+    ruin.move == move and ruin.before == old @world and is_stranded(@world)
   }
 
-  outlook: Outlook = match @outlook {
-    :ruined(_) => @outlook
-    :hopeful(plan) if plan.first() == move => :hopeful(copy plan[1..])
-    :hopeful(plan) => match plan_escape(world) {
-      some(new_plan) => :hopeful(new_plan)
-      none => :ruined(Ruin { move, before: @world, plan })
-    }
-  }
+  claim if old @rescue is :ruined(_) { @rescue == old @rescue }
 
-  self = Escape { world, outlook }
+  outlook = @outlook.after(move, @world, :any_way)
+  rescue = if outlook is :hopeful(_) { @rescue.after(move, @world, :with_maud) } else { @rescue }
+  self = Escape { world: @world.after(move), outlook, rescue, has_promised: @has_promised }
 }
 
-// Returns to just before the ruinous move, if there was one.
-pub fn Escape.rewind(edit self) {
-  claim @outlook is :hopeful(_)
-  claim if old @outlook is :ruined(ruin) { @world == ruin.before } else { self == old self }
-
-  if @outlook is :ruined(ruin) {
-    self = Escape { world: ruin.before, outlook: :hopeful(ruin.plan) }
+// Returns to just before the ruinous move, or else the stranding one, and gives that move.
+pub fn Escape.rewind(edit self) -> ignorable Move? {
+  claim @outlook is :hopeful(_) and @has_promised == old @has_promised
+  claim if old @outlook is :ruined(ruin) {
+    result == ruin.move and @world == ruin.before and @rescue == old @rescue
+  } else if (old self).stranding() is some(stranding) {
+    result == stranding.move and @world == stranding.before and @rescue is :hopeful(_)
+  } else {
+    result is none and self == old self
   }
+
+  if @outlook is :ruined(Ruin { move, before, plan }) {
+    self = Escape { ..self, world: before, outlook: :hopeful(plan) }
+    return move
+  }
+
+  Ruin { move, before, plan } = try @stranding()
+  outlook = hopeful_outlook(before, :any_way)
+  self = Escape { ..self, world: before, outlook, rescue: :hopeful(plan) }
+  move
 }
 
 // Does only what she says, for as many moves as her plan has now. The game doesn't call this. It's
-// here to state the promise about her plainest hints, for any escape that's in progress.
+// here to state what her plainest hints achieve, for any escape that's in progress.
 pub fn Escape.follow_her_steps(edit self) {
   claim if not is_trapped(old @world) { @world.is_escaped() }
+  claim if old @has_promised and not has_no_way(old @world, :with_maud) {
+    @world.is_escaped() and @world.is_open(:black_door)
+  }
 
-  :hopeful(plan) = @outlook else return
+  plan = @plan() else return
   length = plan.size
+  spec aim = @aim()
   for done in 0..length {
-    invariant @outlook is :hopeful(rest) and rest.size == length - done
+    invariant @plan() is some(rest) and rest.size == length - done and @aim() == aim
 
     move = @next_step() else return
     @play(move)

@@ -1,4 +1,4 @@
-import ./walkthroughs { played, to_kitchen }
+import ./walkthroughs { fell_from_chapel, played, to_kitchen, to_last_watering }
 
 fn escape_after(moves: [Move]) -> Escape {
   var escape = Escape()
@@ -32,4 +32,39 @@ test "a second ruin has its own return" {
   escape.play(:eat_bean)
   escape.rewind()
   expect escape.world.holds(:cup) and escape.world.holds(:bean)
+}
+
+test "her steps open her door only after a promise" {
+  has_promised = each(false, true)
+  var escape = Escape()
+  escape.set_promise(has_promised)
+  escape.follow_her_steps()
+  expect escape.world.is_escaped() and escape.world.is_open(:black_door) == has_promised
+}
+
+test "a late promise finds the move that stranded her, and can then take it back" {
+  var escape = escape_after(to_last_watering + [:water(:bottle), :go(:up), :go(:up), :tie_rope])
+  expect escape.stranding() is none and escape.rewind() is none
+  escape.set_promise(true)
+  expect escape.next_step() == :go(:west)
+  expect escape.rewind() == :water(:bottle)
+  expect escape.world == played(to_last_watering)
+  escape.follow_her_steps()
+  expect escape.world.is_escaped() and escape.world.is_open(:black_door)
+}
+
+test "a ruin is taken back first, and then the move that stranded her" {
+  var escape = escape_after(to_last_watering + [:water(:bottle)] + fell_from_chapel)
+  escape.set_promise(true)
+  expect escape.stranding() is none
+  expect escape.rewind() == :chop_stalk
+  expect escape.rewind() == :water(:bottle)
+  expect escape.rewind() is none
+}
+
+test "a move that loses every way out at once doesn't count as stranding her" {
+  var escape = escape_after([:search(:straw), :eat_bean, :pick_up(:cup)])
+  escape.set_promise(true)
+  expect escape.rewind() == :eat_bean
+  expect escape.rewind() is none and escape.rescue is :hopeful(_)
 }

@@ -26,6 +26,22 @@ pub const by_drain: List<Move> = [Move.search(:bench)]
   + [:go(:down), :go(:down), :chop_roots, :open(:cell_door, :iron_key)]
   + [:go(:east), :go(:east), :open(:trapdoor, :hatchet), :go(:down)]
 
+// This leaves wine in the bottle, and the third watering would then strand Maud.
+pub const to_last_watering: List<Move> = to_kitchen
+  + [:go(:down), :search(:bench), :go(:up), :search(:cupboard)]
+  + [:go(:east), :open(:chest, :nail), :go(:west)]
+  + fetch_water
+  + [:water(:cup)]
+
+// From just after that watering, this fetches the hatchet and ruins the escape.
+pub const fell_from_chapel: List<Move> = [
+  Move.pick_up(:poker),
+  :go(:up),
+  :open(:oak_door, :poker),
+  :go(:east),
+  :pick_up(:hatchet),
+] + [:go(:west), :chop_stalk]
+
 // Makes the moves, each of which has to be allowed.
 pub fn played(moves: [Move], start: World = World {}) -> World {
   var world = start
