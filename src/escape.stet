@@ -1,7 +1,7 @@
 // An escape in progress: the world, the player's promise, and what Maud knows about getting out.
 import ./planner {
   Aim, a_move_saves_at_most_one, has_no_shorter_way, has_no_way, is_trapped, leads_out,
-  no_move_makes_a_way, plan_escape,
+  no_move_makes_a_way, plan_escape, way_back,
 }
 import ./world { Move, World }
 
@@ -12,20 +12,23 @@ pub type Outlook = hopeful(plan: List<Move>) | ruined(Ruin)
 
 spec fn is_right(outlook: Outlook, world: World, aim: Aim) -> Bool {
   match outlook {
-    // Her plan works, and none is shorter.
-    :hopeful(plan) => leads_out(world, plan, aim) and has_no_shorter_way(world, plan.size, aim)
+    :hopeful(plan) => leads_out(world, plan, aim)
     // No plan would work. One did before the move that she blames, and none did after it.
     :ruined(ruin) => has_no_way(world, aim)
-      and leads_out(ruin.before, ruin.plan, aim)
-      and has_no_shorter_way(ruin.before, ruin.plan.size, aim)
-      and has_no_way(ruin.before.after(ruin.move), aim)
       and not ruin.before.is_escaped()
+      and leads_out(ruin.before, ruin.plan, aim)
+      and has_no_way(ruin.before.after(ruin.move), aim)
   }
 }
 
 fn Outlook.after(self, move: Move, world: World, aim: Aim) -> Outlook {
   proved require is_right(self, world, aim) and not world.is_escaped()
   claim is_right(result, world.after(move), aim)
+  claim if self is :hopeful(plan)
+      and has_no_shorter_way(world, plan.size, aim)
+      and result is :hopeful(next) {
+    has_no_shorter_way(world.after(move), next.size, aim)
+  }
 
   proof no_move_makes_a_way(world, move, aim)
   proof if self is :hopeful(plan) { a_move_saves_at_most_one(world, move, plan.size, aim) }
@@ -41,9 +44,7 @@ fn Outlook.after(self, move: Move, world: World, aim: Aim) -> Outlook {
 
 // For a world that's known to have a way.
 fn hopeful_outlook(world: World, aim: Aim) -> Outlook {
-  :hopeful(
-    plan_escape(world, aim) else panic("the game starts, and rewinds to, where there's a way")
-  )
+  :hopeful(plan_escape(world, aim) else panic("there's a way from here"))
 }
 
 pub type Escape {
@@ -55,23 +56,45 @@ pub type Escape {
   pub readonly has_promised: Bool = false,
 }
   claim is_right(@outlook, @world, :any_way)
-  claim is_right(@rescue, if @outlook is :ruined(ruin) { ruin.before } else { @world }, :with_maud)
+  claim is_right(@rescue, last_with_hope(@world, @outlook), :with_maud)
+  // No way out is shorter than hers, or than the one that she'd go back to.
+  claim match @outlook {
+    :hopeful(plan) => has_no_shorter_way(@world, plan.size, :any_way)
+    :ruined(ruin) => has_no_shorter_way(ruin.before, ruin.plan.size, :any_way)
+  }
+  claim if @has_promised and @rescue is :hopeful(plan) {
+    has_no_shorter_way(last_with_hope(@world, @outlook), plan.size, :with_maud)
+  }
+
+fn last_with_hope(world: World, outlook: Outlook) -> World {
+  if outlook is :ruined(ruin) { ruin.before } else { world }
+}
 
 // The player can still get out, but not with her door open.
 pub spec fn is_stranded(world: World) -> Bool {
   not is_trapped(world) and has_no_way(world, :with_maud)
 }
 
-pub fn Escape.new() -> Escape {
-  world = World {}
+pub fn Escape.new() -> Escape { escape_from(World {}, has_promised: false) }
+
+fn escape_from(world: World, has_promised: Bool) -> Escape {
   Escape {
     world,
     outlook: hopeful_outlook(world, :any_way),
     rescue: hopeful_outlook(world, :with_maud),
+    has_promised,
   }
 }
 
-pub fn Escape.set_promise(edit self, has_promised: Bool) { @has_promised = has_promised }
+pub fn Escape.set_promise(edit self, has_promised: Bool) {
+  rescue = if has_promised and @rescue is :hopeful(_) {
+    hopeful_outlook(last_with_hope(@world, @outlook), :with_maud)
+  } else {
+    @rescue
+  }
+
+  self = Escape { ..self, rescue, has_promised }
+}
 
 // The ways out that her hints are about.
 pub spec fn Escape.aim(self) -> Aim {
@@ -129,8 +152,24 @@ pub fn Escape.play(edit self, move: Move) {
   claim if old @rescue is :ruined(_) { @rescue == old @rescue }
 
   outlook = @outlook.after(move, @world, :any_way)
-  rescue = if outlook is :hopeful(_) { @rescue.after(move, @world, :with_maud) } else { @rescue }
+  rescue = if outlook is :hopeful(_) { @rescue_after(move) } else { @rescue }
   self = Escape { world: @world.after(move), outlook, rescue, has_promised: @has_promised }
+}
+
+// Until the player promises, any plan will do to show that she isn't stranded. So a move that can
+// be undone, which most can, doesn't cost a second search.
+fn Escape.rescue_after(self, move: Move) -> Outlook {
+  proved require @outlook is :hopeful(_) and not @world.is_escaped()
+  claim is_right(result, @world.after(move), :with_maud)
+
+  if not @has_promised
+      and @rescue is :hopeful(plan)
+      and plan.first() != move
+      and way_back(@world, move) is some(back) {
+    return :hopeful([back] + plan)
+  }
+
+  @rescue.after(move, @world, :with_maud)
 }
 
 // Returns to just before the ruinous move, or else the stranding one, and gives that move.
@@ -149,10 +188,9 @@ pub fn Escape.rewind(edit self) -> ignorable Move? {
     return move
   }
 
-  Ruin { move, before, plan } = try @stranding()
-  outlook = hopeful_outlook(before, :any_way)
-  self = Escape { ..self, world: before, outlook, rescue: :hopeful(plan) }
-  move
+  stranding = try @stranding()
+  self = escape_from(stranding.before, has_promised: true)
+  stranding.move
 }
 
 // Does only what she says, for as many moves as her plan has now. The game doesn't call this. It's

@@ -68,3 +68,10 @@ test "a move that loses every way out at once doesn't count as stranding her" {
   expect escape.rewind() == :eat_bean
   expect escape.rewind() is none and escape.rescue is :hopeful(_)
 }
+
+test "a promise gets a shortest plan, however the player has wandered before it" {
+  wandering = to_kitchen + [:go(:east), :go(:down), :go(:east), :fill(:cup), :go(:west)]
+  var escape = escape_after(wandering + [:go(:east), :empty(:cup), :go(:west), :go(:up)])
+  escape.set_promise(true)
+  expect escape.plan() == plan_escape(escape.world, :with_maud)
+}

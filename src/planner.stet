@@ -176,6 +176,18 @@ pub fn plan_escape(start: World, aim: Aim = :any_way) -> List<Move>? {
   none
 }
 
+// A move that undoes the given one, as walking back does, if there is one.
+pub fn way_back(world: World, move: Move) -> Move? {
+  spec next = world.after(move)
+  claim if result is some(back) {
+    not next.is_escaped() and next.allows(back) and next.after(back) == world
+  }
+
+  moved = world.after(move)
+  if moved.is_escaped() { return none }
+  possible_moves().first_where(back => moved.allows(back) and moved.after(back) == world)
+}
+
 fn path_to(nodes: [Node], exit: Size, start: World, aim: Aim) -> List<Move> {
   proved require is_search_tree(nodes, start)
     and exit < nodes.size
