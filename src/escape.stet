@@ -120,6 +120,15 @@ pub fn Escape.stranding(self) -> Ruin? {
   if @has_promised and @outlook is :hopeful(_) and @rescue is :ruined(ruin) { ruin } else { none }
 }
 
+// Whether the move would take the player outside without her, when the promise could still be kept.
+pub fn Escape.would_break_promise(self, move: Move) -> Bool {
+  @has_promised
+    and @outlook is :hopeful(_)
+    and @rescue is :hopeful(_)
+    and not @world.is_open(:black_door)
+    and @world.after(move).is_escaped()
+}
+
 // The move that her plainest hint gives.
 pub fn Escape.next_step(self) -> Move? {
   claim (result is none) == (@world.is_escaped() or is_trapped(@world))

@@ -8,11 +8,11 @@ import ./narration {
   describe_confusion, describe_ending, describe_move, describe_obstacle, describe_refusal,
 }
 import ./parser { command_for, parse }
-import ./planner { is_trapped }
+import ./planner { has_no_way, is_trapped }
 import ./reactions { reaction }
 import ./scenes { describe_inventory, describe_room, describe_thing }
 import ./things { Thing, things_in_view }
-import ./world { Move }
+import ./world { Move, World }
 
 pub type Game {
   escape: Escape,
@@ -29,7 +29,7 @@ pub type Game {
   claim @maud.topic is none or @maud.topic == next_topic(@escape)
 
 pub spec fn next_topic(escape: Escape) -> Move? {
-  if escape.outlook is :hopeful(plan) { topic_of(plan) } else { none }
+  if escape.plan() is some(plan) { topic_of(plan) } else { none }
 }
 
 const introduction = """
@@ -53,6 +53,7 @@ const help = """
   - PLANT, WATER, FILL, EMPTY, EAT, DRINK, TIE or CHOP something
   - ask Maud for a HINT (H), and ask again for a plainer one
   - REWIND, if Maud says that a move has ruined your escape
+  - FREE MAUD, to promise that you'll open her door, or LEAVE MAUD
   - QUIT
   """
 
@@ -73,19 +74,28 @@ pub fn Game.opening(self) -> List<Text> {
 
 pub fn Game.is_over(self) -> Bool { @has_quit or @escape.world.is_escaped() }
 
-// What a line asks for. `other` covers a look, a line that isn't understood, and all the rest.
-pub spec type Intent = move(Move) | rewind | hint | quit | other
+// What a line asks for. `other` covers a look, a line that isn't understood, a step outside that
+// the promise rules out, and all the rest.
+pub spec type Intent = move(Move) | rewind | hint | promise | withdrawal | quit | other
 
 pub spec fn intent_of(line: Str, escape: Escape, is_answer: Bool) -> Intent {
   command = parse(line, escape.world, is_answer) catch _ { return :other }
   match command {
+    :act(move) if escape.aim() == :with_maud and leaves_her(escape.world.after(move)) => :other
     :act(move) => :move(move)
+    :free_maud if is_trapped(escape.world) => :hint
+    :free_maud if not escape.world.is_open(:black_door) => :promise
+    :leave_maud => :withdrawal
     :rewind => :rewind
     :hint => :hint
     :quit => :quit
     :yes => if is_trapped(escape.world) { :rewind } else { :hint }
     else => :other
   }
+}
+
+pub spec fn leaves_her(world: World) -> Bool {
+  world.room == :outside and not world.is_open(:black_door)
 }
 
 pub spec fn ends_topic(move: Move, before: Escape, after: Escape) -> Bool {
@@ -106,21 +116,42 @@ pub fn Game.respond(edit self, line: Str) -> List<Text> {
   spec intent = intent_of(line, before, old @has_asked)
   require not @is_over()
 
-  // Only a move that's allowed, or a rewind after a ruin, changes the dungeon or her plan.
+  // Only a move that's allowed or a rewind changes the dungeon, and only those or a change in the
+  // promise change her plan.
   claim match intent {
     :move(move) if before.world.allows(move) => @escape.world == before.world.after(move)
     :rewind if is_trapped(before.world) => before.outlook is :ruined(ruin)
       and @escape.world == ruin.before
       and not is_trapped(@escape.world)
+    :promise | :withdrawal => @escape.world == before.world
+      and @escape.outlook == before.outlook
+      and (@escape.has_promised != before.has_promised or @escape == before)
     else => @escape == before
+  }
+
+  // Nothing else makes or ends a promise, not even a rewind.
+  claim @escape.has_promised == match intent {
+    :promise => true
+    :withdrawal => false
+    else => before.has_promised
+  }
+
+  // A player who could keep the promise never ends up outside without her.
+  claim if before.has_promised and not has_no_way(before.world, :with_maud) {
+    not leaves_her(@escape.world)
   }
 
   // The game ends only if the player gets out or asks to stop.
   claim @is_over() == (@escape.world.room == :outside or intent is :quit)
 
   // Making the next move of her plan leaves the rest of it.
-  claim if before.outlook is :hopeful(plan) and intent is :move(move) and plan.first() == move {
-    @escape.outlook is :hopeful(rest) and rest == plan[1..]
+  claim if before.plan() is some(plan) and intent is :move(move) and plan.first() == move {
+    @escape.plan() is some(rest) and rest == plan[1..] and @escape.aim() == before.aim()
+  }
+
+  // The promise never stands in the way of that move.
+  claim if before.next_step() is some(step) and before.aim() == :with_maud {
+    not leaves_her(before.world.after(step))
   }
 
   // She blames the move that trapped the player, and goes on blaming it until a rewind.
@@ -135,13 +166,15 @@ pub fn Game.respond(edit self, line: Str) -> List<Text> {
     @escape.outlook is :ruined(ruin) and offers_rewind(result, ruin)
   }
 
-  // Her count of hints goes up when she's asked. It starts again after a rewind, and when the next
-  // step is done or changes, and at no other time.
+  // Her count of hints goes up when she's asked. It starts again after a rewind, when the next
+  // step is done or changes, and when a promise is made or withdrawn, and at no other time.
   spec hints_before = old @maud.hints_given()
   claim @maud.hints_given() == match intent {
     :hint if not is_trapped(before.world) => min(hints_before + 1, 3)
     :rewind if is_trapped(before.world) => 0
     :move(move) if before.world.allows(move) and ends_topic(move, before, @escape) => 0
+    :promise if not before.has_promised => 0
+    :withdrawal if before.has_promised => 0
     else => hints_before
   }
 
@@ -160,7 +193,7 @@ pub fn Game.respond(edit self, line: Str) -> List<Text> {
   }
 
   // From the third time of asking, the command that's printed is the next move of her plan.
-  claim if intent is :hint and before.outlook is :hopeful(plan) {
+  claim if intent is :hint and before.plan() is some(plan) {
     if hints_before >= 2 {
       result is [_, prompt] and prompt == prompt_for(plan[0])
     } else {
@@ -174,6 +207,9 @@ pub fn Game.respond(edit self, line: Str) -> List<Text> {
   }
 
   match command {
+    :act(move) if @escape.would_break_promise(move) => [
+      "You promised Maud. (Type LEAVE MAUD to go without her.)",
+    ]
     :act(move) => @act(move)
     :try_lock(lock) => @try_lock(lock)
     :drink_from_pool => ["You drink from your hands. It's very cold."]
@@ -187,6 +223,11 @@ pub fn Game.respond(edit self, line: Str) -> List<Text> {
       "\"Look around, then,\" says Maud. \"You can REWIND whenever you like.\"",
     ]
     :no => ["\"As you like,\" says Maud."]
+    :free_maud => @promise()
+    :leave_maud => {
+      @set_promise(false)
+      [maud_says("Quite right, dear. One of us should get out.")]
+    }
     :help => [help]
     :quit => {
       @has_quit = true
@@ -201,7 +242,7 @@ fn Game.look(self) -> Text { describe_room(@escape.world, @visited) }
 fn goal_of(escape: Escape) -> Move? {
   claim result == next_topic(escape)
 
-  :hopeful(plan) = escape.outlook else return none
+  plan = try escape.plan()
   if plan.is_empty() { none } else { next_goal(escape.world, plan).move }
 }
 
@@ -231,14 +272,33 @@ fn Game.act(edit self, move: Move) -> List<Text> {
   var reply: List<Text> = [describe_move(move, before.world) else @look()]
   match (before.outlook, @escape.outlook) {
     (:hopeful(_), :ruined(ruin)) => reply.extend(@offer_rewind(ruin))
-    (:hopeful(old_plan), :hopeful(new_plan)) => if reaction(move, old_plan, new_plan)
-        is some(words) {
+    (:hopeful(_), :hopeful(_)) => if remark_on(move, before, @escape) is some(words) {
       reply.push(maud_says(words))
     }
     (:ruined(_), _) => @moves_since_ruin += 1
   }
 
   reply
+}
+
+fn remark_on(move: Move, before: Escape, after: Escape) -> Text? {
+  reaction(move, try before.plan(), try after.plan())
+}
+
+fn Game.promise(edit self) -> List<Text> {
+  if @escape.outlook is :ruined(_) { return @hint() }
+  if @escape.world.is_open(:black_door) {
+    return [maud_says("You've seen to that already, bless you.")]
+  }
+
+  @set_promise(true)
+  [maud_says("Nobody has ever offered before. I'll plan for two.")]
+}
+
+fn Game.set_promise(edit self, has_promised: Bool) {
+  if @escape.has_promised == has_promised { return }
+  @maud.hear_change_of_heart()
+  @escape.set_promise(has_promised)
 }
 
 fn Game.try_lock(edit self, lock: Lock) -> List<Text> {
@@ -270,7 +330,8 @@ fn Game.hint(edit self) -> List<Text> {
   }
 
   match @escape.outlook {
-    :hopeful(plan) => {
+    :hopeful(_) => {
+      plan = @escape.plan() else panic("she has a plan unless the escape is ruined")
       hint = @maud.hint(@escape.world, plan, @discovered)
       proof if hints_before == 0 {
         sentences_keep_secrets(hint.sentences, @discovered)

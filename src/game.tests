@@ -271,7 +271,9 @@ test "S is short for south, as HELP says" {
 
 test "every command that HELP gives in capitals is understood" {
   in_capitals = help.words().filter(word => word == word.upper_ascii()).flat_map(words_of)
-  commands = in_capitals.filter(word => word is not "cup" | "with" | "on")
+  commands = in_capitals
+    .filter(word => word is not "cup" | "with" | "on")
+    .map(word => if word == "free" { "free maud" } else { word })
   expect commands.size > 25
   expect commands.filter(word => read_sentence(word) is none) == []
 }
@@ -501,4 +503,90 @@ test "the player can pry the chest open with the poker" {
   game.say(typed(to_kitchen) + ", take the poker, east")
   line = each("pry the chest open with the poker", "use the poker to pry the chest open")
   expect game.say(line).starts_with("You pry the chest open.")
+}
+
+const plans_for_two = "Maud says, \"Nobody has ever offered before. I'll plan for two.\""
+const lets_you_go = "Maud says, \"Quite right, dear. One of us should get out.\""
+const already_free = "Maud says, \"You've seen to that already, bless you.\""
+const held_back = "You promised Maud. (Type LEAVE MAUD to go without her.)"
+
+// The player has the iron key, and is one step from the way out.
+fn at_the_drain() -> Game {
+  var game = Game()
+  game.say(typed(by_drain[..by_drain.size - 1]))
+  game
+}
+
+test "a promise can be made, repeated and withdrawn, and isn't a move" {
+  var game = Game()
+  expect game.say("help").ends_with(
+    "your escape - FREE MAUD, to promise that you'll open her door, or LEAVE MAUD - QUIT"
+  )
+  expect game.say("leave Maud") == lets_you_go and game == Game()
+  expect game.say("free Maud") == plans_for_two
+  expect game.say("rewind").contains("There's nothing to take back")
+  expect game.say("I want to rescue Maud.") == plans_for_two
+  expect game.escape.has_promised and game.escape.world == World {}
+  expect game.say("leave Maud") == lets_you_go and not game.escape.has_promised
+}
+
+test "while the player is trapped, FREE MAUD is a hint, and a rewind leaves the promise as it was" {
+  has_promised = each(false, true)
+  var game = Game()
+  game.say("{if has_promised { "free Maud" } else { "look" }}, search straw, eat bean")
+  expect game.would_say("free Maud") == game.would_say("hint")
+  expect game.say("free Maud, yes").contains("You were just about to eat the bean.")
+  expect game.escape.has_promised == has_promised
+}
+
+test "once her door is open, there's no promise to make" {
+  var game = at_the_drain()
+  expect game.say("w, unlock black door, free Maud") == already_free
+  expect not game.escape.has_promised
+}
+
+test "a promise keeps the player inside, and her hints lead back to her door" {
+  var game = at_the_drain()
+  game.say("free Maud")
+  before = game
+  line = each("go down", "out", "go through the trapdoor")
+  expect game.say(line) == held_back and game.say(line) == held_back and game == before
+  expect game.say("hint")
+    == "Maud says, \"I keep thinking about the black door, and what you're carrying. "
+      + "You'll have to stretch your legs.\""
+  expect game.say("hint") == "Maud says, \"The iron key will open the black door, in the passage.\""
+  expect game.say("hint").ends_with("(Type: GO WEST)")
+  expect game.say("go west, hint").ends_with("(Type: OPEN THE BLACK DOOR WITH THE IRON KEY)")
+  expect game.say("open the black door with the iron key, free Maud") == already_free
+  expect game.say("go east, go down").contains("somebody taps on your wall")
+}
+
+test "a way out that's still shut is refused for that, and not for the promise" {
+  var game = Game()
+  expect game.say("free Maud, {typed(to_kitchen)}, e, e").starts_with("The gate won't budge.")
+}
+
+test "hints start again when a promise is made or withdrawn, but not when that's repeated" {
+  var game = at_the_drain()
+  expect game.say("hint").contains("Can you feel that draft?")
+  expect game.say("free Maud, hint").contains("I keep thinking about the black door")
+  expect game.say("free Maud, hint").contains("The iron key will open the black door")
+  expect game.say("leave Maud, hint").contains("Can you feel that draft?")
+  expect game.say("leave Maud, hint").contains("The way out is open, down from the cistern.")
+  expect game.say("go down").contains("whether you could have opened her door")
+}
+
+test "hints start again after a promise, even if the next step is the same" {
+  var game = Game()
+  first = game.say("hint")
+  expect game.say("hint, free Maud, hint") == first
+  expect game.say("hint, leave Maud, hint") == first
+}
+
+test "her remarks follow the plan for two" {
+  var game = at_the_drain()
+  game.say("w, open the black door with the hatchet")
+  expect game.would_say("hint").contains("That's the wrong tool. My plan doesn't need it.")
+  expect game.say("free Maud, hint")
+    .contains("That's the wrong tool. You're right that it matters.")
 }

@@ -2,7 +2,8 @@
 import ./dungeon { Direction }
 import ./words { has_word, words_of }
 
-pub table Verb | phrases: Str {
+// A verb with no phrases is only ever a whole command, which `read_sentence` spells out.
+pub table Verb | phrases: Str = "" {
   go           | "go,walk,run,enter,leave,exit,escape"
   climb        | "climb"
   look         | "look,l,examine,x,inspect,read,look around,exits"
@@ -26,6 +27,8 @@ pub table Verb | phrases: Str {
   inventory    | "inventory,inv,i"
   hint         | "hint,hints,h,ask,talk,listen,knock,stuck,maud"
   rewind       | "rewind,undo,go back"
+  free_maud
+  leave_maud
   yes          | "yes,y"
   no           | "no"
   help         | "help,commands"
@@ -60,6 +63,8 @@ pub fn read_sentence(line: Str, is_answer: Bool = false) -> Sentence? {
   }
 
   if command is ["i", _, ..] { return none }
+  if command is ["free" | "rescue", "maud"] { return Sentence { verb: :free_maud } }
+  if command is ["leave", "maud"] { return Sentence { verb: :leave_maud } }
   if is_answer and command is ["n", ..] { return Sentence { verb: :no } }
 
   words = with_open_rejoined(without_back(without_possessives(command)))
@@ -244,6 +249,6 @@ test read_sentence {
 }
 
 test "no phrase belongs to two verbs" {
-  verb = each(Verb.all)
+  verb = each(Verb.all.filter(verb => verb is not :free_maud | :leave_maud))
   for phrase in verb.phrases.split(',') { expect read_sentence(phrase) == Sentence { verb } }
 }

@@ -115,6 +115,9 @@ pub fn Maud.hear_move(edit self, move: Move, goal: Move?) {
   @unremarked.retain(attempt => not (attempt is :refused(tried, _) and tried == move))
 }
 
+// The player has made a promise, or withdrawn one.
+pub fn Maud.hear_change_of_heart(edit self) { @topic = none }
+
 pub fn Maud.hear_rewind(edit self, undone: Move) {
   @topic = none
   @regrets.push_unique(undone)

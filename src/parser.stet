@@ -14,6 +14,8 @@ pub type Command =
   | inventory
   | hint
   | rewind
+  | free_maud
+  | leave_maud
   | yes
   | no
   | help
@@ -85,11 +87,13 @@ pub fn parse(line: Str, world: World, is_answer: Bool = false) -> Command {
   }
 
   // Asking for a hint or a rewind is understood in every situation, and nothing else is taken for
-  // it.
+  // it. The same goes for making or withdrawing the promise.
   claim if read_sentence(line, is_answer) is some(sentence) {
     (succeeds and result == :hint) == (sentence.verb == :hint)
       and (succeeds and result == :rewind) == (sentence.verb == :rewind)
       and (succeeds and result == :yes) == (sentence.verb == :yes)
+      and (succeeds and result == :free_maud) == (sentence.verb == :free_maud)
+      and (succeeds and result == :leave_maud) == (sentence.verb == :leave_maud)
   } else {
     fails
   }
@@ -147,6 +151,8 @@ fn Request.command(self) -> Command {
     :inventory => :inventory
     :hint => :hint
     :rewind => :rewind
+    :free_maud => :free_maud
+    :leave_maud => :leave_maud
     :yes => :yes
     :no => :no
     :help => :help

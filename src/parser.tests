@@ -45,6 +45,12 @@ test "a tool that breaks is only used if the player asks for it" {
     == :act(:open(:cell_door, :nail))
 }
 
+fn verb_phrases() -> List<Text> {
+  Verb.all
+    .filter(verb => not verb.phrases.is_empty())
+    .flat_map(verb => verb.phrases.split(',').map(phrase => "{phrase}"))
+}
+
 // A player who holds the nail, the poker and the wine, and nothing that would do in their place.
 fn well_stocked(room: Room) -> World {
   var world = World { room, stalk: :growing }
@@ -66,7 +72,7 @@ test "with no tool named, only picking spends the nail, only prying the poker, a
   set_time_limit(120s)
   (room, lock) = each((Room.cell, "door"), (Room.gatehouse, "chest"))
   prying = ["pry", "prise", "force", "lever", "pry open", "prise open", "force open", "lever open"]
-  for phrase in Verb.all.flat_map(verb => verb.phrases.split(',').list()) {
+  for phrase in verb_phrases() {
     expected: List<Text> = if phrase == "pick" {
       ["nail"]
     } else if prying.has(phrase) and lock == "chest" {
@@ -277,7 +283,7 @@ test "in every view, a guess at an undiscovered object gets the same answer as a
 
 // Each verb by itself, with each of the objects, and with one that has a preposition.
 fn commands_about(objects: [Str]) -> List<Text> {
-  phrases = Verb.all.flat_map(verb => verb.phrases.split(',').list()) + ["east", "u", "out"]
+  phrases = verb_phrases() + ["east", "u", "out"]
   phrases.flat_map(
     phrase => ["{phrase}", "{phrase} water on the soil"]
       + objects.map(object => "{phrase} the {object}")
@@ -383,7 +389,7 @@ const decorations: List<(Text, Room, Text)> = [
 
 // Each verb with the noun as its object, and some with the noun as the tool or the target.
 fn commands_naming(noun: Str, world: World) -> List<Text> {
-  starts = Verb.all.flat_map(verb => verb.phrases.split(',').map(phrase => "{phrase}"))
+  starts = verb_phrases()
     + ["look at", "go to", "drink from", "water with", "pour water on", "chop the wall with"]
     + Lock.all.filter(lock => lock.is_in(world.room)).map(lock => "open the {lock.title} with")
     + Item.all.filter(item => world.holds(item)).map(item => "use the {item.title} on")
@@ -502,4 +508,24 @@ test "a verb that ends in OPEN can be split around its object, before the tool" 
 test "OPEN isn't joined to any other verb" {
   line = each("pick the chest open with the nail", "cut the chest open with the poker")
   expect reading(line, well_stocked(:gatehouse)) == denial
+}
+
+test "the promise is made or withdrawn from any room" {
+  world = World { room: each(Room.all) }
+  lead_in = each("", "please ", "try to ", "I want to ")
+  expect parse("{lead_in}{each("free Maud", "RESCUE MAUD!")}", world) == :free_maud
+  expect parse("{lead_in}leave Maud.", world) == :leave_maud
+}
+
+test "a line that only resembles those commands keeps its answer" {
+  passage = World { room: :passage }
+  expect parse(
+    each("free", "free the bean", "rescue me", "free Maud's door"),
+    passage,
+  ) fails :unknown_verb
+  expect parse(
+    each("leave", "leave with Maud", "leave Maud's door", "go to Maud"),
+    passage,
+  ) fails :needs_direction
+  expect parse("Maud", passage) == :hint
 }
