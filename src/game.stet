@@ -1,7 +1,7 @@
 // One sitting of the game, which answers each line with some paragraphs. It uses no ports.
 import ./attempts { Attempt, attempt_for }
 import ./dungeon { Lock, Room }
-import ./escape { Escape, Ruin }
+import ./escape { Escape, Ruin, is_stranded }
 import ./hints { keeps_secrets, next_goal, nudge, sentences_keep_secrets, topic_of }
 import ./maud { Hint, Maud }
 import ./narration {
@@ -14,6 +14,8 @@ import ./scenes { describe_inventory, describe_room, describe_thing }
 import ./things { Thing, things_in_view }
 import ./world { Move, World }
 
+pub type Offer = hint | rewind
+
 pub type Game {
   escape: Escape,
   maud: Maud = Maud(),
@@ -21,8 +23,8 @@ pub type Game {
   visited: Set<Room> = Set(),
   discovered: Set<Thing> = Set(),
   moves_since_ruin: Int = 0,
-  // Her last reply asked for a yes or a no, so N isn't north.
-  has_asked: Bool = false,
+  // What her last reply offered, if it asked for a yes or a no. N isn't north then.
+  offer: Offer? = none,
   has_quit: Bool = false,
 }
   // Any hints that she's counting are about the step that's next now.
@@ -78,8 +80,8 @@ pub fn Game.is_over(self) -> Bool { @has_quit or @escape.world.is_escaped() }
 // the promise rules out, and all the rest.
 pub spec type Intent = move(Move) | rewind | hint | promise | withdrawal | quit | other
 
-pub spec fn intent_of(line: Str, escape: Escape, is_answer: Bool) -> Intent {
-  command = parse(line, escape.world, is_answer) catch _ { return :other }
+pub spec fn intent_of(line: Str, escape: Escape, offer: Offer?) -> Intent {
+  command = parse(line, escape.world, offer is not none) catch _ { return :other }
   match command {
     :act(move) if escape.aim() == :with_maud and leaves_her(escape.world.after(move)) => :other
     :act(move) => :move(move)
@@ -89,7 +91,7 @@ pub spec fn intent_of(line: Str, escape: Escape, is_answer: Bool) -> Intent {
     :rewind => :rewind
     :hint => :hint
     :quit => :quit
-    :yes => if is_trapped(escape.world) { :rewind } else { :hint }
+    :yes => if is_trapped(escape.world) or offer == :rewind { :rewind } else { :hint }
     else => :other
   }
 }
@@ -113,7 +115,8 @@ pub spec fn is_first_hint(paragraph: Str, topic: Move, discovered: Set<Thing>) -
 
 pub fn Game.respond(edit self, line: Str) -> List<Text> {
   spec before = old @escape
-  spec intent = intent_of(line, before, old @has_asked)
+  spec intent = intent_of(line, before, old @offer)
+  spec can_undo_stranding = before.has_promised and is_stranded(before.world)
   require not @is_over()
 
   // Only a move that's allowed or a rewind changes the dungeon, and only those or a change in the
@@ -123,6 +126,9 @@ pub fn Game.respond(edit self, line: Str) -> List<Text> {
     :rewind if is_trapped(before.world) => before.outlook is :ruined(ruin)
       and @escape.world == ruin.before
       and not is_trapped(@escape.world)
+    :rewind if can_undo_stranding => before.rescue is :ruined(stranding)
+      and @escape.world == stranding.before
+      and not has_no_way(@escape.world, :with_maud)
     :promise | :withdrawal => @escape.world == before.world
       and @escape.outlook == before.outlook
       and (@escape.has_promised != before.has_promised or @escape == before)
@@ -166,12 +172,35 @@ pub fn Game.respond(edit self, line: Str) -> List<Text> {
     @escape.outlook is :ruined(ruin) and offers_rewind(result, ruin)
   }
 
+  // She remembers the move that stranded her, promise or not, until that move is taken back.
+  claim if not has_no_way(before.world, :with_maud) and is_stranded(@escape.world) {
+    @escape.rescue is :ruined(stranding)
+      and intent == :move(stranding.move)
+      and stranding.before == before.world
+  }
+
+  claim if before.rescue is :ruined(_) and not (intent is :rewind and can_undo_stranding) {
+    @escape.rescue == before.rescue
+  }
+
+  // Nor does a move that's made while the player is trapped, or the trapping one, get that blame.
+  claim if is_trapped(before.world) or is_trapped(@escape.world) {
+    (@escape.rescue is :ruined(_)) == (before.rescue is :ruined(_))
+  }
+
+  // A player who has promised gets her notice at once, and again at each FREE MAUD. YES accepts it.
+  claim if @escape.has_promised
+      and is_stranded(@escape.world)
+      and (not has_no_way(before.world, :with_maud) or intent is :promise) {
+    @escape.rescue is :ruined(stranding) and gives_notice(result, stranding) and @offer == :rewind
+  }
+
   // Her count of hints goes up when she's asked. It starts again after a rewind, when the next
   // step is done or changes, and when a promise is made or withdrawn, and at no other time.
   spec hints_before = old @maud.hints_given()
   claim @maud.hints_given() == match intent {
     :hint if not is_trapped(before.world) => min(hints_before + 1, 3)
-    :rewind if is_trapped(before.world) => 0
+    :rewind if is_trapped(before.world) or can_undo_stranding => 0
     :move(move) if before.world.allows(move) and ends_topic(move, before, @escape) => 0
     :promise if not before.has_promised => 0
     :withdrawal if before.has_promised => 0
@@ -201,8 +230,8 @@ pub fn Game.respond(edit self, line: Str) -> List<Text> {
     }
   }
 
-  is_answer = replace(edit @has_asked, false)
-  command = parse(line, @escape.world, is_answer) catch confusion {
+  offer = @offer.take()
+  command = parse(line, @escape.world, is_answer: offer is not none) catch confusion {
     return [describe_confusion(confusion)]
   }
 
@@ -217,7 +246,7 @@ pub fn Game.respond(edit self, line: Str) -> List<Text> {
     :look => [@look()]
     :inventory => [describe_inventory(@escape.world)]
     :rewind => @rewind()
-    :yes if @escape.outlook is :ruined(_) => @rewind()
+    :yes if @escape.outlook is :ruined(_) or offer == :rewind => @rewind()
     :hint | :yes => @hint()  // A hint is the only other thing that she offers.
     :no if @escape.outlook is :ruined(_) => [
       "\"Look around, then,\" says Maud. \"You can REWIND whenever you like.\"",
@@ -272,8 +301,12 @@ fn Game.act(edit self, move: Move) -> List<Text> {
   var reply: List<Text> = [describe_move(move, before.world) else @look()]
   match (before.outlook, @escape.outlook) {
     (:hopeful(_), :ruined(ruin)) => reply.extend(@offer_rewind(ruin))
-    (:hopeful(_), :hopeful(_)) => if remark_on(move, before, @escape) is some(words) {
-      reply.push(maud_says(words))
+    (:hopeful(_), :hopeful(_)) => {
+      if before.stranding() is none and @escape.stranding() is some(stranding) {
+        reply.extend(@give_notice(stranding))
+      } else if remark_on(move, before, @escape) is some(words) {
+        reply.push(maud_says(words))
+      }
     }
     (:ruined(_), _) => @moves_since_ruin += 1
   }
@@ -292,6 +325,7 @@ fn Game.promise(edit self) -> List<Text> {
   }
 
   @set_promise(true)
+  if @escape.stranding() is some(stranding) { return @give_notice(stranding) }
   [maud_says("Nobody has ever offered before. I'll plan for two.")]
 }
 
@@ -315,7 +349,7 @@ fn Game.rebuff(edit self, message: Str, attempt: Attempt) -> List<Text> {
   // After a ruin, "yes" means a rewind, so she mustn't offer anything else.
   if @escape.outlook is :ruined(_) { return [message] }
   offer = @maud.hear_attempt(attempt) else return [message]
-  @has_asked = true
+  @offer = :hint
   [message, maud_says(offer)]
 }
 
@@ -368,7 +402,7 @@ fn Game.offer_rewind(edit self, ruin: Ruin) -> List<Text> {
   proved require is_trapped(@escape.world)
   claim offers_rewind(result, ruin)
 
-  @has_asked = true
+  @offer = :rewind
   when: Text = if @moves_since_ruin == 0 { "just now" } else { "{@moves_since_ruin + 1} moves ago" }
   verdict = """
     Maud is quiet for a long moment. "I've been through it every way I can, and there's no way out.
@@ -379,17 +413,40 @@ fn Game.offer_rewind(edit self, ruin: Ruin) -> List<Text> {
   [verdict, rewind_prompt]
 }
 
+// The reply ends by naming the move that stranded her, and saying how to take it back.
+pub spec fn gives_notice(reply: [Text], stranding: Ruin) -> Bool {
+  reply is [.., notice, offer]
+    and notice.contains(command_for(stranding.move))
+    and offer == notice_prompt
+}
+
+const notice_prompt = "(Type YES or REWIND to go back, or carry on without her.)"
+
+fn Game.give_notice(edit self, stranding: Ruin) -> List<Text> {
+  // She never gives it while her door could still be opened, or to a player who's trapped.
+  proved require @escape.has_promised and is_stranded(@escape.world)
+  claim gives_notice(result, stranding)
+
+  @offer = :rewind
+  notice = """
+    Maud sighs. "You can still get out, but not with my door open. You could until you chose to
+    {command_for(stranding.move)}, in the {stranding.before.room.name}. Shall we go back to the
+    moment before?"
+    """
+
+  [notice, notice_prompt]
+}
+
 fn Game.rewind(edit self) -> List<Text> {
-  :ruined(ruin) = copy @escape.outlook else return [
+  undone = @escape.rewind() else return [
     "\"There's nothing to take back,\" says Maud. \"You can still get out from here.\"",
   ]
 
-  @escape.rewind()
   @moves_since_ruin = 0
-  @maud.hear_rewind(ruin.move)
+  @maud.hear_rewind(undone)
   [
     "Maud hums a tune backward, and the night unwinds. "
-      + "You were just about to {command_for(ruin.move)}.",
+      + "You were just about to {command_for(undone)}.",
     @look(),
   ]
 }

@@ -8,7 +8,9 @@ import ./reachable { every_move }
 import ./things { all_things }
 import ./words { words_of }
 import ./world { World }
-import ./walkthroughs { by_drain, by_gate, by_window, to_kitchen }
+import ./walkthroughs {
+  by_drain, by_gate, by_window, fell_from_chapel, to_kitchen, to_last_watering,
+}
 
 // Types commands that are separated by commas, and returns the last answer as one line.
 fn Game.say(edit self, commands: Str) -> ignorable Text {
@@ -589,4 +591,79 @@ test "her remarks follow the plan for two" {
   expect game.would_say("hint").contains("That's the wrong tool. My plan doesn't need it.")
   expect game.say("free Maud, hint")
     .contains("That's the wrong tool. You're right that it matters.")
+}
+
+const notice =
+  "Maud sighs. \"You can still get out, but not with my door open. You could until you "
+    + "chose to water the plant with the bottle, in the kitchen. Shall we go back to the moment "
+    + "before?\" (Type YES or REWIND to go back, or carry on without her.)"
+
+const unwound = "Maud hums a tune backward, and the night unwinds. You were just about to "
+const last_watering = "water the plant with the bottle"
+
+fn about_to_strand_her() -> Game {
+  var game = Game()
+  game.say(typed(to_last_watering))
+  game
+}
+
+test "after a promise, her notice follows the stranding move, and her offer takes it back" {
+  var game = about_to_strand_her()
+  expect game.say("free Maud") == plans_for_two
+  before = game.escape
+  expect game.say(last_watering).ends_with("plugs the kitchen arch. {notice}")
+  expect game.say(each("yes", "y", "rewind", "u, u, tie rope, no, hint, go back"))
+    .starts_with("{unwound}{last_watering}. KITCHEN.")
+  expect game.escape == before
+  expect game.say("rewind").contains("There's nothing to take back")
+}
+
+test "the player can turn her notice down, and then follow her hints out alone" {
+  var game = about_to_strand_her()
+  game.say("free Maud, {last_watering}")
+  expect game.say(each("n", "no")) == "\"As you like,\" says Maud."
+  expect game.say("yes").contains("A rope is only as good as what it's tied to.")
+  expect game.say("go up, go up, tie the rope to the beam, go west").contains("opened her door")
+}
+
+test "YES asks for a hint unless it comes straight after the notice" {
+  var game = about_to_strand_her()
+  game.say("free Maud, {last_watering}, {each("look", "dance", "up", "hint", "leave Maud")}")
+  expect game.would_say("yes") == game.would_say("hint")
+  expect game.say("d, d, e, e").contains("Would you like a HINT?")
+  expect game.would_say("yes") == game.would_say("hint")
+}
+
+test "with no promise she says nothing, and a later one gets the notice" {
+  var game = about_to_strand_her()
+  before = game.escape.world
+  expect game.say(last_watering).ends_with("plugs the kitchen arch.")
+  expect game.say("go up, go up, tie the rope, rewind").contains("There's nothing to take back")
+  expect game.say("free Maud") == notice and game.say("free Maud") == notice
+  expect game.say("leave Maud, rewind").contains("There's nothing to take back")
+  expect game.say("rescue Maud") == notice
+  expect game.say("go down, rewind").starts_with("{unwound}{last_watering}. KITCHEN.")
+  expect game.escape.world == before and game.say("free Maud") == plans_for_two
+}
+
+test "being trapped comes first, and a second rewind takes back the stranding move" {
+  var game = about_to_strand_her()
+  before = game.escape.world
+  verdict = game.say("free Maud, {last_watering}, {typed(fell_from_chapel)}")
+  expect verdict.contains(
+    "until you chose to chop down the beanstalk, in the chapel. That was just"
+  )
+  expect verdict.ends_with(game.say("free Maud"))
+  answer = game.say(each("rewind", "yes"))
+  expect answer.starts_with("{unwound}chop down the beanstalk. CHAPEL.")
+  expect not answer.contains("Maud sighs") and game.would_say("yes") == game.would_say("hint")
+  expect game.say("rewind").starts_with("{unwound}{last_watering}. KITCHEN.")
+  expect game.escape.world == before
+  expect game.say("rewind").contains("There's nothing to take back")
+}
+
+test "while she's stranded, Maud still remarks on a departure from the plan for one" {
+  var game = about_to_strand_her()
+  expect game.say("free Maud, {last_watering}, take poker, up, pry the oak door")
+    .ends_with("The poker, on the oak door! I hadn't planned on that. I can work with it.\"")
 }

@@ -15,7 +15,7 @@ pub type Maud {
   attempts: Set<Attempt> = Set(),
   // The attempts that she hasn't yet remarked on, oldest first.
   unremarked: List<Attempt> = [],
-  // The ruinous moves that the player has taken back.
+  // The moves that the player has taken back.
   regrets: List<Move> = [],
 }
 
