@@ -4,7 +4,7 @@ import ./giveaways { given_away }
 import ./grammar { read_sentence }
 import ./hints { clue }
 import ./planner { plan_escape }
-import ./reachable { every_move }
+import ./reachable { every_move, moves_to_escape, reachable_worlds }
 import ./things { all_things }
 import ./words { words_of }
 import ./world { World }
@@ -666,4 +666,102 @@ test "while she's stranded, Maud still remarks on a departure from the plan for 
   var game = about_to_strand_her()
   expect game.say("free Maud, {last_watering}, take poker, up, pry the oak door")
     .ends_with("The poker, on the oak door! I hadn't planned on that. I can work with it.\"")
+}
+
+// The fewest moves that get the player out of each world, going by a search backward from the
+// exits.
+type Atlas { worlds: Set<World>, alone: List<Int?>, with_her: List<Int?> }
+
+fn Atlas.new() -> Atlas {
+  worlds = reachable_worlds()
+  Atlas {
+    alone: moves_to_escape(worlds),
+    with_her: moves_to_escape(worlds, frees_maud: true),
+    worlds,
+  }
+}
+
+fn Atlas.distances(self, world: World) -> (Int?, Int?) {
+  at = @worlds.position(world) else panic("every world is listed")
+  (@alone[at], @with_her[at])
+}
+
+// The rules of the promise, written out plainly. It keeps every move that hasn't been taken back,
+// and looks through them for the one to blame.
+type Model { world: World = World {}, past: List<(World, Move)> = [], has_promised: Bool = false }
+
+// The position of the move that a rewind would take back.
+fn Model.blamed(self, atlas: Atlas) -> Int? {
+  match atlas.distances(@world) {
+    (none, _) => @past.find_last_where(((world, _)) => atlas.distances(world).0 is not none)
+    (_, none) if @has_promised =>
+      @past.find_last_where(((world, _)) => atlas.distances(world).1 is not none)
+    else => none
+  }
+}
+
+// Returns the move that her notice names, if the line should get one.
+fn Model.hear(edit self, line: Str, last_answer: Str, atlas: Atlas) -> (World, Move)? {
+  (alone, with_her) = atlas.distances(@world)
+  is_accepting = line == "yes" and (alone is none or last_answer.contains("Maud sighs"))
+  if line == "leave maud" {
+    @has_promised = false
+  } else if line == "free maud" {
+    if alone is none or @world.is_open(:black_door) { return none }
+    @has_promised = true
+    return @past[try @blamed(atlas)]
+  } else if line == "rewind" or is_accepting {
+    at = try @blamed(atlas)
+    @world = @past[at].0
+    @past.truncate(at)
+  } else if every_move().first_where(move => @world.allows(move) and command_for(move) == line)
+      is some(move) {
+    next = @world.after(move)
+    could_keep = @has_promised and with_her is not none
+    if could_keep and next.is_escaped() and not next.is_open(:black_door) { return none }
+    @past.push((@world, move))
+    @world = next
+    if could_keep and atlas.distances(next) is (some(_), none) { return @past.last() }
+  }
+
+  none
+}
+
+// Mostly follows the plan for one, which is the quickest way to strand her.
+fn Game.random_line(self, edit rng: random.Rng) -> Text {
+  asides = ["free maud", "free maud", "leave maud", "rewind", "yes", "yes", "hint", "no"]
+  if rng.below(4) == 0 { return asides[rng.below(asides.size)] }
+  if @escape.outlook is :hopeful(plan) and rng.below(3) > 0 { return command_for(plan[0]) }
+  move = rng.choice(every_move().filter(move => @escape.world.allows(move))) else return "rewind"
+  command_for(move)
+}
+
+test "in any game, the promise follows its rules, and her plainest hints keep it if they can" {
+  set_time_limit(300s)
+  atlas = Atlas()
+  var blamed_moves = Set<Move>()
+  for seed in 0..60 {
+    var game = Game(), model = Model {}, rng = random.new(u64(seed)), answer = ""
+    for _ in 0..rng.below(150) {
+      if game.is_over() { break }
+      line = game.random_line(edit rng)
+      blamed = model.hear(line, answer, atlas)
+      answer = game.say(line)
+      expect (seed, line, game.escape.world) == (seed, line, model.world)
+      expect (seed, answer, answer.contains("Maud sighs")) == (seed, answer, blamed is not none)
+      if answer.contains("no way out") { expect atlas.distances(model.world).0 is none }
+      if blamed is some((world, move)) {
+        expect answer.contains("you chose to {command_for(move)}, in the {world.room.name}.")
+        blamed_moves.add(move)
+      }
+    }
+
+    (some(alone), with_her) = atlas.distances(model.world) else continue
+    steps_for_two = if model.has_promised { with_her } else { none }
+    for _ in 0..(steps_for_two else alone) { game.obey() }
+    expect game.is_over() and (steps_for_two is none or game.escape.world.is_open(:black_door))
+  }
+
+  // The games really do strand her, and in more ways than one.
+  expect blamed_moves.size >= 3
 }
