@@ -11,6 +11,8 @@ pub data Ruin { move: Move, before: World, plan: List<Move> }
 pub type Outlook = hopeful(plan: List<Move>) | ruined(Ruin)
 
 spec fn is_right(outlook: Outlook, world: World, aim: Aim) -> Bool {
+  opaque
+
   match outlook {
     :hopeful(plan) => leads_out(world, plan, aim)
     // No plan would work. One did before the move that she blames, and none did after it.
@@ -57,6 +59,9 @@ pub type Escape {
 }
   claim is_right(@outlook, @world, :any_way)
   claim is_right(@rescue, last_with_hope(@world, @outlook), :with_maud)
+  // So she knows exactly when the player is trapped, and when her door can no longer be opened.
+  claim is_trapped(@world) == (@outlook is :ruined(_))
+  claim has_no_way(@world, :with_maud) == (@outlook is :ruined(_) or @rescue is :ruined(_))
   // No way out is shorter than hers, or than the one that she'd go back to.
   claim match @outlook {
     :hopeful(plan) => has_no_shorter_way(@world, plan.size, :any_way)
@@ -73,6 +78,10 @@ fn last_with_hope(world: World, outlook: Outlook) -> World {
 // The player can still get out, but not with her door open.
 pub spec fn is_stranded(world: World) -> Bool {
   not is_trapped(world) and has_no_way(world, :with_maud)
+}
+
+pub spec fn leaves_her(world: World) -> Bool {
+  world.room == :outside and not world.is_open(:black_door)
 }
 
 pub fn Escape.new() -> Escape { escape_from(World {}, has_promised: false) }
@@ -122,6 +131,8 @@ pub fn Escape.stranding(self) -> Ruin? {
 
 // Whether the move would take the player outside without her, when the promise could still be kept.
 pub fn Escape.would_break_promise(self, move: Move) -> Bool {
+  claim result == (@aim() == :with_maud and leaves_her(@world.after(move)))
+
   @has_promised
     and @outlook is :hopeful(_)
     and @rescue is :hopeful(_)
@@ -133,6 +144,9 @@ pub fn Escape.would_break_promise(self, move: Move) -> Bool {
 pub fn Escape.next_step(self) -> Move? {
   claim (result is none) == (@world.is_escaped() or is_trapped(@world))
   claim if result is some(move) { @plan() is some(plan) and plan.first() == move }
+
+  // Neither the dungeon nor the promise stands in its way.
+  claim if result is some(move) { @world.allows(move) and not @would_break_promise(move) }
 
   if @plan() is some(plan) and not @world.is_escaped() { plan[0] } else { none }
 }
@@ -161,6 +175,7 @@ pub fn Escape.play(edit self, move: Move) {
   claim if old @rescue is :ruined(_) { @rescue == old @rescue }
 
   outlook = @outlook.after(move, @world, :any_way)
+  prove (outlook is :ruined(_)) == is_trapped(@world.after(move))
   rescue = if outlook is :hopeful(_) { @rescue_after(move) } else { @rescue }
   self = Escape { world: @world.after(move), outlook, rescue, has_promised: @has_promised }
 }

@@ -1,18 +1,18 @@
 // One sitting of the game, which answers each line with some paragraphs. It uses no ports.
 import ./attempts { Attempt, attempt_for }
 import ./dungeon { Lock, Room }
-import ./escape { Escape, Ruin, is_stranded }
+import ./escape { Escape, Ruin, is_stranded, leaves_her }
 import ./hints { keeps_secrets, next_goal, nudge, sentences_keep_secrets, topic_of }
 import ./maud { Hint, Maud }
 import ./narration {
   describe_confusion, describe_ending, describe_move, describe_obstacle, describe_refusal,
 }
 import ./parser { command_for, parse }
-import ./planner { has_no_way, is_trapped }
+import ./planner { AnyPlan, has_no_way, is_trapped, leads_out }
 import ./reactions { reaction }
 import ./scenes { describe_inventory, describe_room, describe_thing }
 import ./things { Thing, things_in_view }
-import ./world { Move, World }
+import ./world { Move }
 
 pub type Offer = hint | rewind
 
@@ -96,10 +96,6 @@ pub spec fn intent_of(line: Str, escape: Escape, offer: Offer?) -> Intent {
   }
 }
 
-pub spec fn leaves_her(world: World) -> Bool {
-  world.room == :outside and not world.is_open(:black_door)
-}
-
 pub spec fn ends_topic(move: Move, before: Escape, after: Escape) -> Bool {
   next_topic(after) != next_topic(before) or move == next_topic(before) and move is not :go(_)
 }
@@ -155,11 +151,6 @@ pub fn Game.respond(edit self, line: Str) -> List<Text> {
     @escape.plan() is some(rest) and rest == plan[1..] and @escape.aim() == before.aim()
   }
 
-  // The promise never stands in the way of that move.
-  claim if before.next_step() is some(step) and before.aim() == :with_maud {
-    not leaves_her(before.world.after(step))
-  }
-
   // She blames the move that trapped the player, and goes on blaming it until a rewind.
   claim if not is_trapped(before.world) and is_trapped(@escape.world) {
     @escape.outlook is :ruined(ruin) and intent == :move(ruin.move) and ruin.before == before.world
@@ -173,19 +164,15 @@ pub fn Game.respond(edit self, line: Str) -> List<Text> {
   }
 
   // She remembers the move that stranded her, promise or not, until that move is taken back.
-  claim if not has_no_way(before.world, :with_maud) and is_stranded(@escape.world) {
-    @escape.rescue is :ruined(stranding)
-      and intent == :move(stranding.move)
+  claim if is_stranded(@escape.world) { @escape.rescue is :ruined(_) }
+  claim if before.rescue is :hopeful(_) and @escape.rescue is :ruined(stranding) {
+    intent == :move(stranding.move)
       and stranding.before == before.world
+      and is_stranded(@escape.world)
   }
 
   claim if before.rescue is :ruined(_) and not (intent is :rewind and can_undo_stranding) {
     @escape.rescue == before.rescue
-  }
-
-  // Nor does a move that's made while the player is trapped, or the trapping one, get that blame.
-  claim if is_trapped(before.world) or is_trapped(@escape.world) {
-    (@escape.rescue is :ruined(_)) == (before.rescue is :ruined(_))
   }
 
   // A player who has promised gets her notice at once, and again at each FREE MAUD. YES accepts it.
@@ -282,9 +269,13 @@ fn Game.take_in_surroundings(edit self) {
 
 fn Game.act(edit self, move: Move) -> List<Text> {
   spec is_made = (old @escape.world).allows(move)
+  proved require not @escape.would_break_promise(move)
   claim @escape.world == (old @escape.world).after(move)
   claim @maud.hints_given()
     == if is_made and ends_topic(move, old @escape, @escape) { 0 } else { old @maud.hints_given() }
+  claim if (old @escape).stranding() is none and @escape.stranding() is some(stranding) {
+    gives_notice(result, stranding) and @offer == :rewind
+  }
 
   before = @escape
   if before.world.refusal(move) is some(refusal) {
@@ -296,6 +287,10 @@ fn Game.act(edit self, move: Move) -> List<Text> {
   @escape.play(move)
   @maud.hear_move(move, goal_of(@escape))
   @take_in_surroundings()
+  prove if @escape.world.is_escaped() and @escape.world.is_open(:black_door) {
+    leads_out(@escape.world, AnyPlan { moves: [] }.moves, :with_maud)
+  }
+
   if @escape.world.is_escaped() { return describe_ending(before.world) }
 
   var reply: List<Text> = [describe_move(move, before.world) else @look()]
@@ -319,6 +314,10 @@ fn remark_on(move: Move, before: Escape, after: Escape) -> Text? {
 }
 
 fn Game.promise(edit self) -> List<Text> {
+  claim if not @escape.world.is_open(:black_door) and @escape.stranding() is some(stranding) {
+    gives_notice(result, stranding) and @offer == :rewind
+  }
+
   if @escape.outlook is :ruined(_) { return @hint() }
   if @escape.world.is_open(:black_door) {
     return [maud_says("You've seen to that already, bless you.")]
@@ -330,6 +329,9 @@ fn Game.promise(edit self) -> List<Text> {
 }
 
 fn Game.set_promise(edit self, has_promised: Bool) {
+  claim @maud.hints_given()
+    == if has_promised == old @escape.has_promised { old @maud.hints_given() } else { 0 }
+
   if @escape.has_promised == has_promised { return }
   @maud.hear_change_of_heart()
   @escape.set_promise(has_promised)
@@ -415,6 +417,7 @@ fn Game.offer_rewind(edit self, ruin: Ruin) -> List<Text> {
 
 // The reply ends by naming the move that stranded her, and saying how to take it back.
 pub spec fn gives_notice(reply: [Text], stranding: Ruin) -> Bool {
+  opaque
   reply is [.., notice, offer]
     and notice.contains(command_for(stranding.move))
     and offer == notice_prompt

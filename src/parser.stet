@@ -165,7 +165,10 @@ fn Request.asks_for_lost_wine(self) -> Bool {
   Sentence { verb, object, complement } = @sentence
 
   // These ignore their nouns, as in "go back to before I drank the wine".
-  if verb is :inventory | :hint | :rewind | :yes | :no | :help | :quit { return false }
+  if verb is :inventory | :hint | :rewind | :free_maud | :leave_maud | :yes | :no | :help | :quit {
+    return false
+  }
+
   @world.holds(:bottle)
     and @world.liquid(:bottle) != :wine
     and not @sentence.nouns().has("bottle")

@@ -24,7 +24,23 @@ pub spec fn has_no_way(world: World, aim: Aim) -> Bool {
   every plan: AnyPlan { not leads_out(world, plan.moves, aim) }
 }
 
-pub spec fn is_trapped(world: World) -> Bool { has_no_way(world, :any_way) }
+pub spec fn is_trapped(world: World) -> Bool {
+  claim if result { has_no_way(world, :with_maud) }
+
+  prove every plan: AnyPlan {
+    if leads_out(world, plan.moves, :with_maud) { leads_out(world, plan.moves, :any_way) }
+  } by {
+    a_way_with_maud_is_a_way(world, plan.moves)
+  }
+
+  has_no_way(world, :any_way)
+}
+
+proof fn a_way_with_maud_is_a_way(world: World, plan: [Move]) {
+  claim if leads_out(world, plan, :with_maud) { leads_out(world, plan, :any_way) }
+
+  if plan.first() is some(move) { a_way_with_maud_is_a_way(world.after(move), plan[1..]) }
+}
 
 pub spec fn has_no_shorter_way(world: World, length: Int, aim: Aim) -> Bool {
   every plan: AnyPlan {
