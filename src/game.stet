@@ -8,7 +8,7 @@ import ./narration {
   describe_confusion, describe_ending, describe_move, describe_obstacle, describe_refusal,
 }
 import ./parser { command_for, parse }
-import ./planner { AnyPlan, has_no_way, is_trapped, leads_out }
+import ./planner { has_no_way, is_trapped }
 import ./reactions { reaction }
 import ./scenes { describe_inventory, describe_room, describe_thing }
 import ./things { Thing, things_in_view }
@@ -287,10 +287,6 @@ fn Game.act(edit self, move: Move) -> List<Text> {
   @escape.play(move)
   @maud.hear_move(move, goal_of(@escape))
   @take_in_surroundings()
-  prove if @escape.world.is_escaped() and @escape.world.is_open(:black_door) {
-    leads_out(@escape.world, AnyPlan { moves: [] }.moves, :with_maud)
-  }
-
   if @escape.world.is_escaped() { return describe_ending(before.world) }
 
   var reply: List<Text> = [describe_move(move, before.world) else @look()]

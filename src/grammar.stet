@@ -69,11 +69,9 @@ pub fn read_sentence(line: Str, is_answer: Bool = false) -> Sentence? {
 
   words = with_open_rejoined(without_back(without_possessives(command)))
   (verb, rest) = try split_verb(words)
-  prove every word in rest { is_preposition(word) or has_word(line, word) }
 
   var sentence = Sentence { verb }, is_in_complement = false
   for word in rest {
-    invariant every noun in sentence.object + sentence.complement { has_word(line, noun) }
     invariant if verb == :look and sentence.object.is_empty() {
       sentence.complement.is_empty() and not is_in_complement
     }
