@@ -13,3 +13,23 @@ grep -q 'the tin cup, full of water' out
 # Nor does a command behind very many lead-ins.
 { yes 'I want to try to use the cup to' | head -n 50000 | tr '\n' ' '; printf 'take cup\n'; } | "$PROGRAM" > out
 grep -q 'You take the tin cup' out
+
+# Nor does a very long line that asks for the wrong liquid, or splits OPEN from its verb.
+{
+  printf '%s\n' 'search bench' 'pick lock' e u w 'take poker' 'search cupboard' e
+  printf 'drink '; yes 'water from the wine bottle' | head -n 50000 | tr '\n' ' '
+  printf '\npry '; yes 'the chest' | head -n 50000 | tr '\n' ' '; printf 'open with the poker\n'
+} | "$PROGRAM" > out
+grep -q "That's not what's in the bottle" out
+grep -q 'You pry the chest open' out
+
+# A promise that comes long after the move that stranded her still leads back to just before it.
+{
+  printf '%s\n' 'take cup' 'search straw' 'plant bean' 'water bean' u 'search cupboard' 'take poker'
+  printf '%s\n' e 'pry chest' d e 'fill cup' w u w 'water with cup' 'water with bottle'
+  yes 'up
+down' | head -n 2000
+  printf '%s\n' 'free Maud' yes
+} | "$PROGRAM" | tr '\n' ' ' > out
+grep -q 'You could until you chose to water the plant with the bottle, in the kitchen' out
+grep -q 'You were just about to water the plant with the bottle' out
