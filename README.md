@@ -4,6 +4,8 @@ A short text adventure for people who've never played one. You're in a cell with
 
 Maud, the prisoner next door, has no script. She plans from wherever you've got to, and each time you ask she gets plainer: a nudge, then a clue, then the exact command. She remarks on what you've tried. If a move ruins your escape, she names it and offers to take you back.
 
+The better ending needs her door open. Type `free Maud` to promise that, and she plans for two, stops you from leaving without her, and tells you if a move loses the chance. `leave Maud` withdraws the promise.
+
 ## Playing
 
     stet build
@@ -37,18 +39,25 @@ Type one command on each line. `help` lists them.
 These hold whenever the game answers. That it always does, without crashing or searching forever, is only tested. The proofs follow a line from the command that it's understood as to the paragraphs of the reply.
 
 **Getting out**
-- Maud has a plan exactly when some sequence of moves would get you out, and no way out is shorter than hers.
+- Maud has a plan exactly when some sequence of moves would get you out, and no way out is shorter than hers, unless she's planning for two (see below).
 - If you keep making the next move of her plan, you get out, in no more moves than the plan has.
 - From the third time that you ask about a step, the command that she prints is for that move. That typing it makes the move is only tested.
-- Only a move that's allowed, or a rewind after a ruin, changes the dungeon or her plan. LOOK, a hint, a refused move and a line that isn't understood change neither. (Examining a hiding place searches it, which is a move.)
+- Only a move that's allowed or a rewind changes the dungeon, and only those or a change in your promise change her plan. LOOK, a hint, a refused move and a line that isn't understood change neither. (Examining a hiding place searches it, which is a move.)
 - A line ends the game only if it gets you out or is understood as QUIT.
 
 **Being trapped**
-- When a move traps you, her reply names it and offers a rewind, and so does each hint until you rewind. She never makes that offer while there's a way out.
+- When a move traps you, her reply names it and offers a rewind, and so does each hint until you rewind. She never says that there's no way out while there is one, promise or not.
 - There was a way out just before that move, and none after it. However long you play on, REWIND or YES restores the dungeon as it was just before.
 
+**The promise**
+- FREE MAUD makes a promise unless you're trapped or her door is open, and LEAVE MAUD ends it. Nothing else does either, not even a rewind. Which words stand for those commands is only tested.
+- If you've promised and some way out leaves her door open, her plan is one of the shortest such ways, and following it gets you out with her door open. No line takes you outside with it shut. Once there's no such way, you can leave alone.
+- If you've promised, she gives her notice as soon as a move strands her, and again at each FREE MAUD unless you're trapped. She gives it only when you can get out, but not with her door open.
+- The notice names the move that did it, even if you promised later: there was a way out with her door open just before that move, and none after it.
+- However long you play on, REWIND restores the dungeon as it was just before that move, and so does YES straight after the notice. That's if your promise stands. If you're trapped too, the first rewind takes back the ruinous move, and she still remembers the stranding one.
+
 **First hints**
-- A hint is a first one if you haven't asked since the game began, since you last rewound, or since the next step was done or changed. Walking toward that step doesn't count as doing it.
+- A hint is a first one if you haven't asked since the game began, since you last rewound, since you made or withdrew a promise, or since the next step was done or changed. Walking toward that step doesn't count as doing it.
 - While there's a way out, a first hint always has a nudge in it, and no command to type after it. If you're trapped, she names the ruinous move instead.
 - No word of a first hint that has a nudge is a name for an object, unless you've discovered an object of that name. This is checked as you play (see below).
 - You discover what's in view at the start and after each move, and nothing else, and it stays discovered.
@@ -59,6 +68,7 @@ These hold whenever the game answers. That it always does, without crashing or s
 - A lock opens when you use a tool that fits it, and in no other way. The gate has to be oiled first. You can't walk through a shut lock or any other obstacle.
 - The nail and the poker break only by opening something. No move takes away a key, the hatchet, the cup or the bottle.
 - The nail is spent only if you type "nail" or the verb is PICK, the poker only if you type "poker" or the verb is PRY, and the wine only if you type "wine" or "bottle". Which words stand for those verbs is only tested.
+- The wine is never spent by a line that has "water" among its nouns.
 
 ## What's checked as you play
 - Each sentence of a first hint is checked against what you've discovered, and isn't said if it names anything else. It's proved that no sentence skips this check, and that the check finds every word.
@@ -70,7 +80,8 @@ These are tried in every situation that you can reach:
 - The words that she tells you to type are understood as the move that she meant.
 - Whatever counts as being in view has been named in the text.
 - The words for a ruinous move, which don't go through the check above, name only things that were in view.
-- No shortest way out opens Maud's door, and nothing that's been used up comes back.
+- No shortest way out opens Maud's door, so she suggests it only after a promise.
+- Nothing that's been used up comes back.
 - EXAMINE, SEARCH or TAKE gets the same answer for an object that you haven't discovered as for a made-up name. Situations that look alike are tried once.
 
 These are tried on examples and random games:
@@ -78,6 +89,8 @@ These are tried on examples and random games:
 - The map, and where each item is found.
 - What a line is understood as. The tests type back the commands in HELP and the narrator's words for each object, and reword the walks, waterings and uses of tools. They try every verb after USE ... TO, TRY TO and I, before AND or THEN, on each piece of decoration and on wine that has gone.
 - That N means NO just after one of her questions, and north otherwise.
+- That YES asks for a hint while she's stranded, except straight after her notice. Random games compare the promise, the notice and the rewinds with a plain model.
+- That asking for wine doesn't spend the water in the bottle, and that a verb can be split from its OPEN.
 - Her remarks on what you've tried. An obstacle that she says she heard you at has to have stopped you.
 - The wording, her clues, and her remarks on unexpected solutions.
 - Reading lines, and wrapping and printing the reply.
@@ -87,7 +100,7 @@ These are tried on examples and random games:
 |-|-|
 | dungeon, world | The map, and the rules for each move |
 | world_rules | Those rules stated a second time, as claims |
-| planner, escape | The search for a way out, and the record of a ruinous move |
+| planner, escape | The search for a way out, the promise, and the record of a ruinous or stranding move |
 | words, things, grammar, parser | From a typed line to a command |
 | scenes, narration | The narrator's words |
 | maud, hints, attempts, reactions | What Maud remembers and says |
