@@ -1,8 +1,8 @@
 # Notes
 
 ## Open questions about the spec
-- Should other wordings make or withdraw the promise? Only FREE MAUD, RESCUE MAUD and LEAVE MAUD do, as whole commands. FREE HER, FREE MAUD WITH THE KEY and USE THE KEY TO FREE MAUD aren't understood, and LEAVE WITH MAUD is still a walk that needs a direction.
-- Should she warn against a move that would strand her again? After it's taken back, she warns against it only where it would leave no way out at all.
+- Should she say where an undiscovered object is? The ticket on reminders makes no exception for one, but rule 7 outranks it, so it's denied like a made-up name. That goes for every verb, and not just the three that rule 7 lists, or OPEN THE HATCHET would give away what EXAMINE THE HATCHET mustn't.
+- Should she say where an item is once a rewind has put it back in its hiding place or the chest? It's denied, since it would be denied in that room too.
 
 ## Rules that must always hold
 1. If there's still a way out, doing what her plainest hints say gets me out.
@@ -15,6 +15,8 @@
 8. However I word a command, the nail, the poker and the wine are spent only when I ask for that.
 9. If I've promised to free her and it can still be done, doing what her plainest hints say gets me out with her door open.
 10. She gives the notice only when she's really stranded. It names the move that did it, and her offer puts me back just before that move, however long I've played on.
+11. When her reminder names a room, the object is really there now, even after a rewind.
+12. Her reminder costs me nothing: the dungeon, her plan and her next hint are as they were.
 
 ## Other rules that a player would notice
 - The waterings seal the cell door with roots, bring down the stairs and plug the kitchen arch, in that order. Only the roots can be cleared. A fourth watering is refused, since no floor is left.
@@ -31,19 +33,24 @@
 - A verb that ends in OPEN can be split around its object before WITH or USING, as in PRY THE CHEST OPEN WITH THE POKER.
 - I NEED A HINT, I WANT A HINT, I AM STUCK and I'M STUCK mean HINT. I means INVENTORY only by itself, and apart from I WANT TO, any other line that starts with I, I'D or the like isn't a known command. PLEASE and the articles don't count, here as elsewhere.
 - Decoration gets "That's only scenery. You won't need it." in its own room, with or without the narrator's adjectives, and is denied anywhere else. It's the cell's flagstone, the passage's vault and niche, the cistern's chamber and cracks, the kitchen's ashes and chimney, the chapel's saints and hole, the study's pardons, and the belfry's stars and meadow.
+- A name that would be denied, but fits a discovered object that can be seen in another room, gets her reminder: "You'll find the poker in the kitchen, dear." If it fits several, it gets "Do you mean". She does this even if the player is trapped or has promised, and it isn't a hint or a failed attempt.
+- For an object that spans several rooms, she gives the first that fits of the cell, the kitchen, the chapel and the passage. She doesn't ask whether it can still be reached.
+- The planted bean, the tied rope, the felled beanstalk and the fallen stairs can still be seen, so she says where they are. What's used up or gone is denied.
+- If a line has two names that aren't in view, the first that the game looks up decides the answer.
 - Beyond that, the game doesn't say which words it knows. A noun that it doesn't know gets "You see no such thing here." If the line has AND or THEN in it, it gets "One thing at a time, please." instead.
 - Examining a hiding place searches it, and what's found is taken at once.
 - An object is discovered once it has been in view, and stays discovered after a rewind. Hearing of it in a clue doesn't count.
 - Hints are about the next thing to do apart from walking. They go back to a nudge when that changes (even if it changes back before she's asked) or is done, after a rewind, and when a promise is made or withdrawn, but not when the command is merely repeated.
 - She suggests one of the shortest ways out, and keeps to it while the player follows it. While a promise can be kept, her hints and remarks follow one of the shortest that open her door.
 - She remarks on one failed attempt in each hint, unless what stopped it has gone, and offers a hint if a failure is repeated. Walking into a locked door and trying to open it bare-handed are the same attempt.
-- With a nudge, she warns against one move that was taken back, if it would still be ruinous.
+- With a nudge, she warns against one move that was taken back, if it would still be ruinous. She doesn't warn against one that would only strand her again.
 - She names a ruinous move at once, unasked, and again at each request for a hint.
 - REWIND works after a ruin, or else while the player has promised and she's stranded. YES accepts it at any time after a ruin, or straight after her notice, and otherwise asks for a hint.
 - N means NO when the game's last answer asked "Shall we go back to the moment before?" or "Would you like a HINT?". At any other time it's north, and NORTH and GO N always are.
 - GO BACK means REWIND by itself or with a time, as in GO BACK TO THE MOMENT BEFORE. With a direction or a place, it's a walk.
 - Opening Maud's door changes the ending. No escape needs it, so she suggests it only after a promise.
 - FREE MAUD or RESCUE MAUD works in any room, and isn't a move. If the player is trapped, it's answered as HINT, and if her door is open, she thanks them. Otherwise it's a promise, which only LEAVE MAUD ends, and not a rewind.
+- Only those three commands make or withdraw the promise. FREE HER and FREE MAUD WITH THE KEY aren't understood, and LEAVE WITH MAUD is a walk that needs a direction.
 - While a promise can be kept and her door is shut, a step that would lead outside gets "You promised Maud." She doesn't count that as a failed attempt.
 - A move strands her if it leaves a way out, but no longer one with her door open. Her notice names that move at once, in place of any remark, if the player has promised, and at each FREE MAUD after it.
 - While she's stranded, her hints follow a shortest way out, the player may leave, and NO gets "As you like". A later ruin is announced and rewound first, and a second REWIND takes back the stranding move.
