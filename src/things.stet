@@ -97,6 +97,13 @@ pub fn things_in_view(world: World) -> List<Thing> {
   all_things.filter(thing => is_in_view(thing, world))
 }
 
+// Where the player would have to go to see the thing, or none if it's in view, hidden or gone. One
+// that spans several rooms is put in the first of them.
+pub fn other_room_with(thing: Thing, world: World) -> Room? {
+  if is_in_view(thing, world) { return none }
+  Room.all.first_where(room => is_in_view(thing, World { ..world, room }))
+}
+
 fn is_in_view(thing: Thing, world: World) -> Bool {
   match thing {
     :item(:bean) if world.is_plant_here() and world.height == 0 => true
