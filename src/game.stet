@@ -7,9 +7,10 @@ import ./maud { Hint, Maud }
 import ./narration {
   describe_confusion, describe_ending, describe_move, describe_obstacle, describe_refusal,
 }
-import ./parser { command_for, parse }
+import ./parser { Confusion, command_for, parse }
 import ./planner { has_no_way, is_trapped }
 import ./reactions { reaction }
+import ./reminders { reminder }
 import ./scenes { describe_inventory, describe_room, describe_thing }
 import ./things { Thing, things_in_view }
 import ./world { Move }
@@ -219,7 +220,7 @@ pub fn Game.respond(edit self, line: Str) -> List<Text> {
 
   offer = @offer.take()
   command = parse(line, @escape.world, is_answer: offer is not none) catch confusion {
-    return [describe_confusion(confusion)]
+    return [@explain(confusion)]
   }
 
   match command {
@@ -250,6 +251,15 @@ pub fn Game.respond(edit self, line: Str) -> List<Text> {
       ["\"Another night, then,\" says Maud."]
     }
   }
+}
+
+fn Game.explain(self, confusion: Confusion) -> Text {
+  if confusion is :not_in_view(phrase)
+      and reminder(phrase, @escape.world, @discovered) is some(words) {
+    return words
+  }
+
+  describe_confusion(confusion)
 }
 
 fn Game.look(self) -> Text { describe_room(@escape.world, @visited) }

@@ -19,6 +19,10 @@ fn Game.say(edit self, commands: Str) -> ignorable Text {
   answer
 }
 
+const denial = "You see no such thing here."
+
+fn youll_find(what_and_where: Str) -> Text { "Maud says, \"You'll find {what_and_where}, dear.\"" }
+
 fn typed(moves: [Move]) -> Text { moves.map(move => command_for(move)).join(",") }
 
 test "each way out has its own ending" {
@@ -387,7 +391,7 @@ test "saying that you're stuck gets a hint, and only I by itself gets the invent
 }
 
 test "decoration is only scenery in its own room, and isn't seen from any other" {
-  (scenery, denial) = ("That's only scenery. You won't need it.", "You see no such thing here.")
+  scenery = "That's only scenery. You won't need it."
   var game = Game()
   expect game.say("examine the flagstone") == scenery
   expect game.say("examine the {each("ashes", "bean", "unicorn")}") == denial
@@ -463,7 +467,7 @@ test "the player can drink from the pool, and keeps the water in the cup" {
   expect game == before
   expect game.say("i") == "You're carrying: - the tin cup, full of water"
   expect game.say("look at the cracks") == "That's only scenery. You won't need it."
-  expect game.say("west, drink from the pool") == "You see no such thing here."
+  expect game.say("west, drink from the pool") == youll_find("the pool in the cistern")
 }
 
 test "whatever is carried, any drink from the pool is from the hands, and changes nothing" {
@@ -764,4 +768,88 @@ test "in any game, the promise follows its rules, and her plainest hints keep it
 
   // The games really do strand her, and in more ways than one.
   expect blamed_moves.size >= 3
+}
+
+test "she says where a thing is by its usual name, whatever the player calls it" {
+  var game = Game()
+  game.say(typed(to_kitchen) + ", down")
+  expect game.say("take the poker") == youll_find("the poker in the kitchen")
+  expect game.say("search the tall cupboard") == youll_find("the cupboard in the kitchen")
+  expect game.say("look at the fireplace") == youll_find("the hearth in the kitchen")
+  expect game.say("up, examine the hay") == youll_find("the straw in the cell")
+  expect game.say("take the poker, down, examine the poker").starts_with("Cheap, soft metal.")
+}
+
+test "she says where a tool or a target is, until it's used up" {
+  var game = Game()
+  game.say(typed(to_kitchen) + ", east")
+  expect game.say("open the chest with the poker") == youll_find("the poker in the kitchen")
+  game.say("west, take poker")
+  expect game.say("pry open the chest") == youll_find("the chest in the gatehouse")
+  expect game.say("go to the gate") == youll_find("the gate in the gatehouse")
+  expect game.say("east, open the chest with the poker").starts_with("You pry the chest open.")
+  expect game.say("west, take the poker") == denial
+  expect game.say("i") == "You're carrying: - the tin cup, empty - the rope"
+}
+
+test "she gives one room for a thing that spans several, even one that the player hasn't visited" {
+  var game = Game()
+  game.say(typed(to_kitchen) + ", search cupboard, east")
+  expect game.say("water the plant with the bottle") == youll_find("the beanstalk in the cell")
+  expect game.say("examine the roots") == youll_find("the roots in the cell")
+  expect game.say("open the cell door") == youll_find("the cell door in the cell")
+  expect game.say("west, down, examine the arch") == youll_find("the arch in the kitchen")
+  expect game.say("examine the stairs") == youll_find("the stairs in the passage")
+  expect game.say("i") == "You're carrying: - the tin cup, empty - the bottle, full of wine"
+}
+
+test "a name for several things elsewhere gets the usual question, and chopped roots are gone" {
+  var game = at_the_drain()
+  expect game.say("examine the oak door") == youll_find("the oak door in the chapel")
+  expect game.say("search the drawers") == youll_find("the desk in the study")
+  expect game.say("west, west, examine the roots") == denial
+  expect game.say("up, examine the door")
+    == "Do you mean the cell door or the black door or the oak door or the trapdoor? "
+      + "Type the whole command again with that name."
+  expect game.say("examine {each("the black", "Maud's")} door")
+    == youll_find("the black door in the passage")
+  expect game.say("examine the roots") == denial
+}
+
+test "a reminder isn't a hint or a failed attempt, and other answers stay as they were" {
+  var game = Game()
+  game.say(typed(to_kitchen) + ", down")
+  expect game.say("examine the chimney") == denial and game.say("take the unicorn") == denial
+  expect game.say("take the poker and the cupboard") == "One thing at a time, please."
+  expect game.say("examine the plant").starts_with("It has broken through 1 floor.")
+  expect game.say("pick the poker up") == youll_find("the poker in the kitchen")
+  expect game.say("hint")
+    == "Maud says, \"How that bench creaks! I wonder what's holding it together.\""
+  expect game.say("x poker, x poker") == youll_find("the poker in the kitchen")
+  expect game.say("hint")
+    == "Maud says, \"The nail that you need is hidden in the bench, in the cell. It's for the chest.\""
+}
+
+test "she reminds a player who's trapped or has promised, and goes by the dungeon after a rewind" {
+  var game = Game()
+  game.say("{each("look", "free Maud")}, take cup, search bench, pick the lock, east, west")
+  expect game.say("search straw, eat bean").contains("there's no way out")
+  expect game.say("take the flask") == youll_find("the oil flask in the passage")
+  expect game.say("east, take the flask, west, examine the flask").starts_with("There's enough")
+  expect game.say("rewind, examine the flask") == youll_find("the oil flask in the passage")
+  expect game.say("i") == "You're carrying: - the bean - the tin cup, full of water"
+}
+
+test "an item that a rewind has hidden again is denied, but its hiding place isn't" {
+  var game = Game()
+  game.say("search bench, pick lock, search straw, eat bean, e, u, search coat, rewind")
+  expect game.say("take the iron key") == denial
+  expect game.say("search the coat") == youll_find("the coat in the gatehouse")
+}
+
+test "she doesn't speak of what's undiscovered, whatever the verb, or offer it as a choice" {
+  var game = Game()
+  expect game.say(each("take poker", "x oak door", "open chest", "use hatchet on door")) == denial
+  expect game.say(typed(to_kitchen) + ", examine the door")
+    == youll_find("the cell door in the cell")
 }

@@ -28,7 +28,7 @@ pub type Confusion =
   | needs_tool
   | needs_direction
   | needs_name
-  | not_in_view
+  | not_in_view(phrase: List<Text>)
   | only_scenery
   | several_commands
   | ambiguous(List<Thing>)
@@ -176,7 +176,7 @@ fn Request.asks_for_lost_wine(self) -> Bool {
 }
 
 fn Request.is_wine(self, phrase: [Text]) -> Bool {
-  phrase.has("wine") and @describes(without_water(phrase), :item(:bottle))
+  phrase.has("wine") and describes(without_water(phrase), :item(:bottle), @world)
 }
 
 fn Request.object(self) -> Thing {
@@ -193,7 +193,7 @@ fn Request.thing(self, phrase: [Text]) -> Thing {
 
   if phrase is ["it"] { fail Confusion.needs_name }
   if phrase is ["maud" | "her"] { return :scenery(:wall) }
-  matches = things_in_view(@world).filter(thing => @describes(phrase, thing))
+  matches = things_in_view(@world).filter(thing => describes(phrase, thing, @world))
   match matches {
     [] => fail @why_unmatched(phrase)
     [thing] => thing
@@ -205,20 +205,20 @@ fn Request.thing(self, phrase: [Text]) -> Thing {
 fn Request.why_unmatched(self, phrase: [Text]) -> Confusion {
   if is_decoration(phrase, @world.room) { return :only_scenery }
   if @sentence.nouns().any(word => word is "and" | "then") { return :several_commands }
-  :not_in_view
+  :not_in_view(phrase)
 }
 
 // Adjectives may go with a name, but can't stand in for one.
-fn Request.describes(self, phrase: [Text], thing: Thing) -> Bool {
-  phrase.any(word => @names(word, thing))
-    and phrase.all(word => @names(word, thing) or thing.has_adjective(word))
+pub fn describes(phrase: [Text], thing: Thing, world: World) -> Bool {
+  phrase.any(word => names(word, thing, world))
+    and phrase.all(word => names(word, thing, world) or thing.has_adjective(word))
 }
 
-fn Request.names(self, word: Str, thing: Thing) -> Bool {
+fn names(word: Str, thing: Thing, world: World) -> Bool {
   match (word, thing) {
     ("bean", :scenery(:beanstalk)) | ("water", :scenery(:pool)) => true
     ("maud" | "mauds" | "her", :lock(:black_door)) => true
-    ("water", :item(item)) => item.vessel() is some(vessel) and @world.liquid(vessel) == :water
+    ("water", :item(item)) => item.vessel() is some(vessel) and world.liquid(vessel) == :water
     else => thing.answers_to(word)
   }
 }

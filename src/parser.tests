@@ -109,13 +109,13 @@ test "a hidden object gets the same answer as one that doesn't exist" {
   expect parse(
     each("take nail", "take unicorn", "open door with iron key"),
     World {},
-  ) fails :not_in_view
+  ) fails :not_in_view(_)
   expect parse("chop stalk", played(to_kitchen)) fails :needs_tool
 }
 
 test "an adjective is no name by itself, and has to suit its thing" {
-  expect parse(each("search the rickety", "search the lumpy bench"), World {}) fails :not_in_view
-  expect parse("open the chest with the long", well_stocked(:gatehouse)) fails :not_in_view
+  expect parse(each("search the rickety", "search the lumpy bench"), World {}) fails :not_in_view(_)
+  expect parse("open the chest with the long", well_stocked(:gatehouse)) fails :not_in_view(_)
 }
 
 test "the beanstalk drinks through its leaves, as its description says" {
@@ -351,7 +351,7 @@ test "a line with AND or THEN that has an answer of its own keeps it" {
   expect parse("go east and then up", World {}) == :act(:go(:east))
   expect parse("go back then", World {}) == :rewind
   expect parse("sing and dance", World {}) fails :unknown_verb
-  expect parse("take the sand", World {}) fails :not_in_view
+  expect parse("take the sand", World {}) fails :not_in_view(_)
 }
 
 test "a line that starts with I and goes on is unknown, unless it's one of the pleas for a hint" {

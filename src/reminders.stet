@@ -1,0 +1,26 @@
+// What Maud says when the player names something that's in another room.
+import ./dungeon { Room }
+import ./narration { describe_confusion }
+import ./parser { describes }
+import ./things { Thing, all_things, other_room_with }
+import ./world { World }
+
+// Returns none if she can't help. She only speaks of what the player has discovered, so that
+// guessing at a name gives nothing away.
+pub fn reminder(phrase: [Text], world: World, discovered: Set<Thing>) -> Text? {
+  matches = all_things.filter(thing => {
+    discovered.has(thing)
+      and other_room_with(thing, world) is not none
+      and describes(phrase, thing, world)
+  })
+
+  match matches {
+    [] => none
+    [thing] => directions(thing, other_room_with(thing, world) else panic("each match has a room"))
+    else => describe_confusion(:ambiguous(matches))
+  }
+}
+
+fn directions(thing: Thing, room: Room) -> Text {
+  "Maud says, \"You'll find the {thing.title()} in the {room.name}, dear.\""
+}
