@@ -1,6 +1,6 @@
 import random
 import ./dungeon { Direction }
-import ./giveaways { given_away }
+import ./giveaways { given_away, names_for }
 import ./grammar { read_sentence }
 import ./hints { clue }
 import ./planner { plan_escape }
@@ -852,4 +852,56 @@ test "she doesn't speak of what's undiscovered, whatever the verb, or offer it a
   expect game.say(each("take poker", "x oak door", "open chest", "use hatchet on door")) == denial
   expect game.say(typed(to_kitchen) + ", examine the door")
     == youll_find("the cell door in the cell")
+}
+
+// What the name would be taken for if the player stood in each room in turn, in the ticket's order.
+fn first_sighting(name: Str, world: World) -> (Thing, Room)? {
+  rooms = [Room.cell, :kitchen, :chapel, :passage, :cistern, :gatehouse, :study, :belfry]
+  for room in rooms {
+    command = parse("take the {name}", World { ..world, room }) catch confusion {
+      if confusion is :immovable(thing) { return (thing, room) }
+      continue
+    }
+
+    if command is :act(:pick_up(item)) { return (:item(item), room) }
+  }
+
+  none
+}
+
+test "in any game, a discovered thing is traced to where its name works, at no cost" (
+  seed: u64,
+  turns: u8,
+) {
+  set_time_limit(120s)
+  verbs = ["examine", "search", "take", "open", "use", "water", "chop", "drink from", "go through"]
+  var game = Game(), rng = random.new(seed)
+  if rng.below(2) == 0 { game.say("free Maud") }
+  for _ in 0..turns {
+    game.wander(edit rng)
+    if game.is_over() { return }
+    if rng.below(4) == 0 { game.say("hint") }
+
+    names = names_for(all_things[rng.below(all_things.size)])
+    name = names[rng.below(names.size)]
+    line = "{verbs[rng.below(verbs.size)]} the {name}"
+    is_denied = {
+      _ = parse(line, game.escape.world)
+      false
+    } catch confusion {
+      confusion is :not_in_view(_)
+    }
+
+    if not is_denied { continue }
+
+    expected: Text = match first_sighting(name, game.escape.world) {
+      some((thing, room)) if game.discovered.has(thing) =>
+        youll_find("the {thing.title()} in the {room.name}")
+      else => denial
+    }
+
+    before = game
+    expect (line, game.say(line)) == (line, expected)
+    expect game == Game { ..before, offer: none }
+  }
 }

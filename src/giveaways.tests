@@ -37,6 +37,11 @@ pub table giveaways(thing: Thing) -> Str {
   :scenery(:window)        => "window"
 }
 
+// The names that are the thing's alone, except that the beanstalk answers to BEAN too.
+pub fn names_for(thing: Thing) -> List<Text> {
+  giveaways(thing).words().map(word => "{word}") + ["{thing.title()}"]
+}
+
 // Unlike the game, this counts a plural too.
 pub fn given_away(text: Str) -> List<Thing> {
   var spaced = ""

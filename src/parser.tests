@@ -1,7 +1,7 @@
-import ./giveaways { giveaways }
+import ./giveaways { names_for }
 import ./narration { describe_confusion }
 import ./things { all_things }
-import ./reachable { every_move, reachable_worlds }
+import ./reachable { every_move, every_view, reachable_worlds }
 import ./walkthroughs { by_drain, by_gate, by_window, fetch_water, played, to_kitchen }
 
 test "in every situation, the words for each allowed move are understood as that move" {
@@ -255,12 +255,6 @@ fn reading(line: Str, world: World) -> Text {
 
 const denial = "You see no such thing here."
 
-// One of the reachable situations for each room, set of things in view and filling of the vessels.
-fn every_view() -> List<World> {
-  worlds = reachable_worlds().keys().filter(world => not world.is_escaped())
-  Map.of(worlds, world => ((world.room, things_in_view(world), world.liquids), world)).values()
-}
-
 test "in every view, a guess at an undiscovered object gets the same answer as a made-up name" {
   set_time_limit(300s)
   for world in every_view() {
@@ -273,7 +267,7 @@ test "in every view, a guess at an undiscovered object gets the same answer as a
 
     for (verb, ending) in [("examine", ""), ("search", ""), ("take", ""), ("take", " and run")] {
       made_up = reading("{verb} the unicorn{ending}", world)
-      for name in unseen.flat_map(thing => giveaways(thing).words().list() + [thing.title()]) {
+      for name in unseen.flat_map(thing => names_for(thing)) {
         line = "{verb} the {name}{ending}"
         expect (line, reading(line, world)) == (line, made_up)
       }

@@ -1,6 +1,7 @@
 // Lists every situation that a player can get into, without any help from the planner.
 import graph
 import ./dungeon { Direction, HidingPlace, Item, Lock, Vessel }
+import ./things { things_in_view }
 import ./world { Move, World }
 
 // This includes the moves that never work.
@@ -21,6 +22,12 @@ pub fn every_move() -> List<Move> {
 pub fn reachable_worlds() -> Set<World> {
   moves = every_move()
   graph.reachable([World {}], world => successors(world, moves))
+}
+
+// One of the reachable situations for each room, set of things in view and filling of the vessels.
+pub fn every_view() -> List<World> {
+  worlds = reachable_worlds().keys().filter(world => not world.is_escaped())
+  Map.of(worlds, world => ((world.room, things_in_view(world), world.liquids), world)).values()
 }
 
 // For each of the worlds, the fewest moves that get the player out, or none if no moves do.
