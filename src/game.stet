@@ -97,6 +97,15 @@ pub spec fn intent_of(line: Str, escape: Escape, offer: Offer?) -> Intent {
   }
 }
 
+// The name that the line would be denied for, if it fits nothing in view.
+pub spec fn unseen_name(line: Str, escape: Escape, offer: Offer?) -> [Text]? {
+  _ = parse(line, escape.world, offer is not none) catch confusion {
+    return if confusion is :not_in_view(phrase) { phrase } else { none }
+  }
+
+  none
+}
+
 pub spec fn ends_topic(move: Move, before: Escape, after: Escape) -> Bool {
   next_topic(after) != next_topic(before) or move == next_topic(before) and move is not :go(_)
 }
@@ -216,6 +225,15 @@ pub fn Game.respond(edit self, line: Str) -> List<Text> {
     } else {
       result.size == 1
     }
+  }
+
+  // A name that isn't in view gets her reminder if she has one. Like any other answer, it ends her
+  // last question, but nothing else changes.
+  claim if unseen_name(line, before, old @offer) is some(phrase) {
+    identical(self, Game { ..old self, offer: none })
+      and result is [answer]
+      and answer
+        == (reminder(phrase, @escape.world, @discovered) else "You see no such thing here.")
   }
 
   offer = @offer.take()

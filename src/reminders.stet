@@ -2,12 +2,37 @@
 import ./dungeon { Room }
 import ./narration { describe_confusion }
 import ./parser { describes }
-import ./things { Thing, all_things, other_room_with }
+import ./things { Thing, all_things, other_room_with, place_of, things_in_view }
 import ./world { World }
+
+// The answer to a name that fits nothing in view, or none if it's to be denied.
+pub spec fn is_right_reminder(
+  answer: Text?,
+  phrase: [Text],
+  world: World,
+  discovered: Set<Thing>,
+) -> Bool {
+  opaque
+
+  elsewhere = all_things.filter(thing => {
+    discovered.has(thing)
+      and not things_in_view(world).has(thing)
+      and place_of(thing, world) is not none
+      and describes(phrase, thing, world)
+  })
+
+  match elsewhere {
+    [] => answer is none
+    [thing] => place_of(thing, world) is some(room) and answer == directions(thing, room)
+    else => answer == describe_confusion(:ambiguous(elsewhere))
+  }
+}
 
 // Returns none if she can't help. She only speaks of what the player has discovered, so that
 // guessing at a name gives nothing away.
 pub fn reminder(phrase: [Text], world: World, discovered: Set<Thing>) -> Text? {
+  claim is_right_reminder(result, phrase, world, discovered)
+
   matches = all_things.filter(thing => {
     discovered.has(thing)
       and other_room_with(thing, world) is not none

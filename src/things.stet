@@ -97,9 +97,37 @@ pub fn things_in_view(world: World) -> List<Thing> {
   all_things.filter(thing => is_in_view(thing, world))
 }
 
+// Where a thing is to be found if it isn't being carried, stated apart from the rules on what's in
+// view. One that spans several rooms counts as in the cell, or else the kitchen, chapel or passage.
+pub spec fn place_of(thing: Thing, world: World) -> Room? {
+  match thing {
+    :item(:bean) if world.stalk == :growing and world.height == 0 => :cell
+    :item(:rope) if world.is_rope_tied() => :belfry
+    :item(item) => if world.is_untouched(item) { item.lies_in } else { none }
+    :scenery(:beanstalk) if world.height == 0 => none
+    :scenery(:roots) if world.height == 0 or world.are_roots_cut => none
+    :hiding_place(:straw | :bench) | :lock(:cell_door) => :cell
+    :scenery(:wall | :soil | :beanstalk | :roots) => :cell
+    :hiding_place(:cupboard) | :scenery(:hearth | :arch) => :kitchen
+    :lock(:oak_door) | :scenery(:altar) => :chapel
+    :lock(:black_door) | :scenery(:stairs) => :passage
+    :lock(:trapdoor) | :scenery(:pool) => :cistern
+    :hiding_place(:coat) | :lock(:chest | :gate) => :gatehouse
+    :hiding_place(:desk) => :study
+    :scenery(:beam | :window) => :belfry
+  }
+}
+
 // Where the player would have to go to see the thing, or none if it's in view, hidden or gone. One
 // that spans several rooms is put in the first of them.
 pub fn other_room_with(thing: Thing, world: World) -> Room? {
+  claim result == if things_in_view(world).has(thing) { none } else { place_of(thing, world) }
+
+  // Nobody is sent to the room that they're in, or to one where they wouldn't see the thing.
+  claim if result is some(room) {
+    room != world.room and things_in_view(World { ..world, room }).has(thing)
+  }
+
   if is_in_view(thing, world) { return none }
   Room.all.first_where(room => is_in_view(thing, World { ..world, room }))
 }
