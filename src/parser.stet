@@ -210,8 +210,8 @@ fn Request.why_unmatched(self, phrase: [Text]) -> Confusion {
 
 // Adjectives may go with a name, but can't stand in for one.
 pub fn describes(phrase: [Text], thing: Thing, world: World) -> Bool {
-  phrase.any(word => names(word, thing, world))
-    and phrase.all(word => names(word, thing, world) or thing.has_adjective(word))
+  phrase.all(word => names(word, thing, world) or thing.has_adjective(word))
+    and phrase.any(word => names(word, thing, world))
 }
 
 fn names(word: Str, thing: Thing, world: World) -> Bool {

@@ -23,6 +23,13 @@ grep -q 'You take the tin cup' out
 grep -q "That's not what's in the bottle" out
 grep -q 'You pry the chest open' out
 
+# Nor does a very long name for something in another room.
+{
+  printf '%s\n' 'search bench' 'pick lock' e u w e
+  printf 'open the chest with '; yes 'the poker' | head -n 500000 | tr '\n' ' '; printf '\n'
+} | "$PROGRAM" > out
+grep -q "You'll find the poker in the kitchen, dear" out
+
 # A promise that comes long after the move that stranded her still leads back to just before it.
 {
   printf '%s\n' 'take cup' 'search straw' 'plant bean' 'water bean' u 'search cupboard' 'take poker'
