@@ -2,7 +2,7 @@
 
 A short text adventure for people who've never played one. You're in a cell with a cup of water, and somewhere there's a bean. Each time you water it, it breaks through another floor of the tower, which opens one route and closes another. There are three ways out, and several ways to lose them all.
 
-Maud, the prisoner next door, has no script. She plans from wherever you've got to, and each time you ask she gets plainer: a nudge, then a clue, then the exact command. She remarks on what you've tried. If a move ruins your escape, she names it and offers to take you back.
+Maud, the prisoner next door, has no script. She plans from wherever you've got to, and each time you ask she gets plainer: a nudge, then a clue, then the exact command. She remarks on what you've tried. If a move ruins your escape, she names it and offers to take you back. If you name something that you've seen but that's in another room, she reminds you where it is.
 
 The better ending needs her door open. Type `free Maud` to promise that, and she plans for two, stops you from leaving without her, and tells you if a move loses the chance. `leave Maud` withdraws the promise.
 
@@ -62,6 +62,11 @@ These hold whenever the game answers. That it always does, without crashing or s
 - No word of a first hint that has a nudge is a name for an object, unless you've discovered an object of that name. This is checked as you play (see below).
 - You discover what's in view at the start and after each move, and nothing else, and it stays discovered.
 
+**Reminders**
+- A name that fits nothing in view, and would be denied, gets her reminder if it fits just one object that you've discovered and could now see in another room. If it fits several, you're asked which of those you mean, and if none, it's denied. Which words fit an object is only tested.
+- The room that she names isn't the one that you're in, and you'd see the object if you stood there now, even after a rewind. For one that spans several rooms, it's the first of the cell, the kitchen, the chapel and the passage.
+- Her reminder changes nothing: not the dungeon, her plan, what she remembers or what you've discovered. Like any other answer, it ends a question that she has just asked, so YES and N no longer answer that.
+
 **The dungeon**
 - Each watering makes the beanstalk one floor taller, and no other move changes its height.
 - Each watering opens one route, seals another, and leaves the rest alone. The first seals the cell door whether or not you've unlocked it. Nothing clears a seal, apart from chopping the roots.
@@ -82,12 +87,13 @@ These are tried in every situation that you can reach:
 - The words for a ruinous move, which don't go through the check above, name only things that were in view.
 - No shortest way out opens Maud's door, so she suggests it only after a promise.
 - Nothing that's been used up comes back.
-- EXAMINE, SEARCH or TAKE gets the same answer for an object that you haven't discovered as for a made-up name. Situations that look alike are tried once.
+- EXAMINE, SEARCH or TAKE gets the same answer for an object that you haven't discovered as for a made-up name. She has no reminder for it either, even if you've discovered the rest. Situations that look alike are tried once.
 
 These are tried on examples and random games:
 - The names that the game has for each object. Every nudge and remark is compared with a separate list of names, which counts plurals too.
 - The map, and where each item is found.
 - What a line is understood as. The tests type back the commands in HELP and the narrator's words for each object, and reword the walks, waterings and uses of tools. They try every verb after USE ... TO, TRY TO and I, before AND or THEN, on each piece of decoration and on wine that has gone.
+- That an object in another room answers to the same names as when it's in view.
 - That N means NO just after one of her questions, and north otherwise.
 - That YES asks for a hint while she's stranded, except straight after her notice. Random games compare the promise, the notice and the rewinds with a plain model.
 - That asking for wine doesn't spend the water in the bottle, and that a verb can be split from its OPEN.
@@ -103,5 +109,5 @@ These are tried on examples and random games:
 | planner, escape | The search for a way out, the promise, and the record of a ruinous or stranding move |
 | words, things, grammar, parser | From a typed line to a command |
 | scenes, narration | The narrator's words |
-| maud, hints, attempts, reactions | What Maud remembers and says |
+| maud, hints, attempts, reactions, reminders | What Maud remembers and says |
 | game, main | One sitting, and the terminal |
