@@ -36,13 +36,15 @@ Type one command on each line. `help` lists them.
     (Type YES or REWIND to go back, or carry on exploring.)
 
 ## What's proved
-These hold whenever the game answers. That it always does, without crashing or searching forever, is only tested. The proofs follow a line from the command that it's understood as to the paragraphs of the reply.
+These hold whenever the game answers. That it always does, without crashing or searching forever, is only tested. Two things that the rules rely on aren't proved either:
+- Which command and which objects your words are taken to mean. REVIEWS.md has some lines that are misread.
+- The wording of the reply. Where a rule says that Maud names a move, an object or a room, it's proved that she picks the right one, and only tested that her words for it are right.
 
 **Getting out**
-- Maud has a plan exactly when some sequence of moves would get you out, and no way out is shorter than hers, unless she's planning for two (see below).
+- Maud has a plan exactly when there's still a way out. It's one of the shortest, unless you've promised to free her (see below).
 - If you keep making the next move of her plan, you get out, in no more moves than the plan has.
-- From the third time that you ask about a step, the command that she prints is for that move. That typing it makes the move is only tested.
-- Only a move that's allowed or a rewind changes the dungeon, and only those or a change in your promise change her plan. LOOK, a hint, a refused move and a line that isn't understood change neither. (Examining a hiding place searches it, which is a move.)
+- From the third time that you ask about a step, she prints the command for the next move of her plan. That typing it makes the move is only tested.
+- The dungeon changes only when you make a move or rewind. Her plan changes only then, or when you make or withdraw a promise. LOOK, a hint, a refused move and a line that isn't understood change neither. (Examining a hiding place searches it, which is a move.)
 - A line ends the game only if it gets you out or is understood as QUIT.
 
 **Being trapped**
@@ -50,30 +52,30 @@ These hold whenever the game answers. That it always does, without crashing or s
 - There was a way out just before that move, and none after it. However long you play on, REWIND or YES restores the dungeon as it was just before.
 
 **The promise**
-- FREE MAUD makes a promise unless you're trapped or her door is open, and LEAVE MAUD ends it. Nothing else does either, not even a rewind. Which words stand for those commands is only tested.
+- FREE MAUD makes a promise unless you're trapped or her door is open, and LEAVE MAUD ends it. Nothing else makes or ends one, not even a rewind.
 - If you've promised and some way out leaves her door open, her plan is one of the shortest such ways, and following it gets you out with her door open. No line takes you outside with it shut. Once there's no such way, you can leave alone.
-- If you've promised, she gives her notice as soon as a move strands her, and again at each FREE MAUD unless you're trapped. She gives it only when you can get out, but not with her door open.
-- The notice names the move that did it, even if you promised later: there was a way out with her door open just before that move, and none after it.
-- However long you play on, REWIND restores the dungeon as it was just before that move, and so does YES straight after the notice. That's if your promise stands. If you're trapped too, the first rewind takes back the ruinous move, and she still remembers the stranding one.
+- She's *stranded* when you can still get out, but not with her door open. If you've promised, she tells you as soon as that happens, and again at each FREE MAUD. She never says so when she isn't stranded.
+- That notice names the move that did it, even if you promised later: there was a way out with her door open just before that move, and none after it.
+- While your promise stands, REWIND restores the dungeon as it was just before that move, however long you've played on. So does YES, straight after the notice. If you've since been trapped, the first rewind takes back the move that trapped you, and a second the one that stranded her.
 
 **First hints**
 - A hint is a first one if you haven't asked since the game began, since you last rewound, since you made or withdrew a promise, or since the next step was done or changed. Walking toward that step doesn't count as doing it.
 - While there's a way out, a first hint always has a nudge in it, and no command to type after it. If you're trapped, she names the ruinous move instead.
-- No word of a first hint that has a nudge is a name for an object, unless you've discovered an object of that name. This is checked as you play (see below).
+- While there's a way out, a first hint names no object unless you've discovered one of that name. This is checked as you play (see below).
 - You discover what's in view at the start and after each move, and nothing else, and it stays discovered.
 
 **Reminders**
-- A name that fits nothing in view, and would be denied, gets her reminder if it fits just one object that you've discovered and could now see in another room. If it fits several, you're asked which of those you mean, and if none, it's denied. Which words fit an object is only tested.
-- The room that she names isn't the one that you're in, and you'd see the object if you stood there now, even after a rewind. For one that spans several rooms, it's the first of the cell, the kitchen, the chapel and the passage.
+- Before the game answers "You see no such thing here", it tries the name on the objects that you've discovered and could now see in another room. If one fits, she says where it is. If several do, you're asked which you mean.
+- The room that she names isn't the one that you're in, and you'd see the object if you stood there now, even after a rewind. You may no longer be able to get there. For an object that spans several rooms, it's the first of the cell, the kitchen, the chapel and the passage.
 - Her reminder changes nothing: not the dungeon, her plan, what she remembers or what you've discovered. Like any other answer, it ends a question that she has just asked, so YES and N no longer answer that.
 
 **The dungeon**
 - Each watering makes the beanstalk one floor taller, and no other move changes its height.
 - Each watering opens one route, seals another, and leaves the rest alone. The first seals the cell door whether or not you've unlocked it. Nothing clears a seal, apart from chopping the roots.
-- A lock opens when you use a tool that fits it, and in no other way. The gate has to be oiled first. You can't walk through a shut lock or any other obstacle.
+- A lock opens when you use a tool that fits it, and in no other way. The gate has to be oiled first, and any roots cleared from the cell door. You can't walk through a shut lock or any other obstacle.
 - The nail and the poker break only by opening something. No move takes away a key, the hatchet, the cup or the bottle.
-- The nail is spent only if you type "nail" or the verb is PICK, the poker only if you type "poker" or the verb is PRY, and the wine only if you type "wine" or "bottle". Which words stand for those verbs is only tested.
-- The wine is never spent by a line that has "water" among its nouns.
+- The nail, the poker and the wine should be spent only when you ask for that. Only part of this is proved: the nail needs the word "nail" or the verb PICK, the poker needs "poker" or the verb PRY (which FORCE, LEVER and PRISE also mean), and the wine needs "wine" or "bottle". A line can name one without asking to spend it, and PUT THE BOTTLE ON THE GROUND can cost you the wine.
+- A line that has "water" as a noun, such as DRINK WATER FROM THE BOTTLE, never spends the wine.
 
 ## What's checked as you play
 - Each sentence of a first hint is checked against what you've discovered, and isn't said if it names anything else. It's proved that no sentence skips this check, and that the check finds every word.
