@@ -44,3 +44,55 @@ These may be deliberate, but each could hurt a player.
 - A reminder can name a room that's lost for now or for good. START, `east, down, up, west, water with wine, east, take oil` sends the player to the passage, behind the rubble and the roots.
 - OPEN MAUD'S CELL and OPEN MAUD'S CELL DOOR get "You see no such thing here." from a player who stands at her door with the key. OPEN HER DOOR works.
 - Outside rule 7's three verbs, a guess can give an object away. As a first line, POUR FLASK ON STRAW is denied, while POUR XYZZY ON STRAW "wouldn't do any good".
+
+## 2027-01-08, at 3f693fb
+The code hasn't changed since the review above, so its bugs stand and aren't repeated. I read the code again, and played the built program where that review hadn't:
+- 200 random games, 198 of them finished on her hints, half with a promise. Each clue named the move, the room and the purpose that then came true, and "stretch your legs" was said exactly when a walk came first.
+- By hand: wordings of walks and of GO BACK, two commands on a line, the narrator's own phrases, doing a thing twice, and the ending after the beanstalk is felled.
+- A real terminal (a blank line, the arrow keys, Ctrl-D), an operand, and a full disk as output.
+
+I found no panic, and nothing wrong with her plans, clues or reminders. Again the bugs are in what a line is taken to mean, and in the wording.
+
+START is as above. TOP is START, `take poker, east, pry chest, down, east, fill cup, west, up, west, water with cup, water with wine, up, up`, which leaves the player in the belfry with the rope.
+
+### Bugs, worst first
+1. **A walk that starts GO BACK ONE is taken for a rewind.**
+   - Input: TOP, `free Maud, no, tie rope, go back one floor`. The last line can also be `go back one room` or `go back one step down`.
+   - Right: a walk to the chapel, or "Say which way". NOTES.md says that GO BACK with a direction or a place is a walk, and the player has just declined the rewind.
+   - Got: "the night unwinds". Every move since the third watering is lost, and can't be had back. A trapped player who's exploring gets the same.
+2. **In the belfry, mentioning the rope overrides the way that's named.**
+   - Input: TOP, `tie rope, go down the beanstalk and leave the rope`. Or TOP, `climb down the beanstalk with the rope, hint`.
+   - Right: the player goes down to the chapel, since the line names both that direction and that route.
+   - Got: "You go down the rope", and the game ends without Maud. The second input gets "It's fifty feet down", and then "I heard you at the window." So does GO DOWN TO GET THE ROPE, from a player who came up without it. The review above lists LEAVE THE ROPE, which names no other way.
+3. **Of two walks on a line, the second is made and the first is skipped.**
+   - Input: START, `go through the arch and then down`.
+   - Right: the gatehouse, as GO EAST AND THEN UP makes its first walk, or else "One thing at a time, please."
+   - Got: the cell, which is on neither walk. In the cistern with the trapdoor open, GO TO THE PASSAGE AND THEN DOWN ends the game.
+4. **The nail or the poker is spent by a line that says to use something else.**
+   - Input: START, `take poker, east, pry the chest with my back`. Or `search bench, pick the lock with my back`.
+   - Right: nothing changes, as with PRY THE CHEST WITH MY SHOULDER (rule 8).
+   - Got: "The poker bends double", with no rewind, and "the nail snaps".
+5. **GO BACK with most times is denied.**
+   - Input: `search straw, eat bean, search bench, go back two moves`. The last line can also be `go back a few moves` or `go back to the point before I ate the bean`.
+   - Right: a rewind. NOTES.md says that GO BACK with a time means REWIND, and GO BACK ONE MOVE and GO BACK 2 MOVES both work.
+   - Got: "You see no such thing here."
+6. **A player with a full cup is told that they need something to carry water in.**
+   - Input: `take cup, search straw, plant bean, water the bean in the soil`.
+   - Right: the bean is watered. NOTES.md says that the game picks a vessel of water if none is named.
+   - Got: "You'd need to use something that you can carry water in." Adding WITH THE CUP gets "You see no such thing here."
+7. **Things in view are denied when they're called by the narrator's words.**
+   - Input: START, `east, down, east, fill the empty cup`. Or START, `take poker, water with wine, up, pry the oak door to the east`. Or `examine the dead beanstalk`, after felling it.
+   - Right: the command is carried out. NOTES.md says that an object answers to the narrator's words, which are "the tin cup, empty" (Maud says "An empty cup"), "an oak door to the east" and "The dead beanstalk".
+   - Got: "You see no such thing here."
+8. **The felled beanstalk is called absent, and then alive.**
+   - Input: `search bench`, TOP, `down, pick door, east, take hatchet, west, up, chop beanstalk, chop beanstalk, tie rope, west`.
+   - Right: the second chop says that it's done already, and the ending fits a beanstalk that "withers from top to bottom".
+   - Got: "That isn't here.", though LOOK shows it. The ending has "bean leaves nodding from every window".
+
+### For the owner to decide
+- FREE MAUD while trapped makes no promise, and nothing says so. After `search straw, eat bean, free Maud, yes`, her hints lead out and leave her behind with no warning. NOTES.md has it this way.
+- The left arrow key counts as the word D. On a terminal, typing GO EATS, pressing it twice to mend the slip and pressing Enter goes down. Over the open trapdoor, that ends the game.
+- CHOP THE TRAPDOOR OPEN gets "You see no such thing here.", though the game's own answer to CHOP THE TRAPDOOR is "You chop the trapdoor open." So do FILL THE CUP UP WITH WATER, SEARCH UNDER THE BENCH, LOOK OUT OF THE WINDOW and GO THROUGH THE OPEN DOOR. A newcomer may conclude that the thing isn't there.
+- CUT SOME LEAVES fells the whole beanstalk, and so does PUT THE HATCHET ON THE BEANSTALK. FILL THE CUP WITH WINE, in the cistern, fills it from the pool.
+- After PLANT BEAN twice, she says "I heard you try to plant the bean. My plan doesn't call for that.", though the planting was her plan. TIE ROPE twice does the same.
+- Once roots have sealed a cell door that was unlocked, EXAMINE says only "You've already opened the cell door." A player with the iron key who then tries to open it gets no remark in the next hint, though the roots are still there.
