@@ -1,8 +1,7 @@
 # Notes
 
 ## Open questions about the spec
-- Should she say where an undiscovered object is? The ticket on reminders makes no exception for one, but rule 7 outranks it, so it's denied like a made-up name. That goes for every verb, and not just the three that rule 7 lists, or OPEN THE HATCHET would give away what EXAMINE THE HATCHET mustn't.
-- Should she say where an item is once a rewind has put it back in its hiding place or the chest? It's denied, since it would be denied in that room too.
+None.
 
 ## Rules that must always hold
 1. If there's still a way out, doing what her plainest hints say gets me out.
@@ -17,13 +16,15 @@
 10. She gives the notice only when she's really stranded. It names the move that did it, and her offer puts me back just before that move, however long I've played on.
 11. When her reminder names a room, the object is really there now, even after a rewind.
 12. Her reminder costs me nothing: the dungeon, her plan and her next hint are as they were.
+13. A walk takes me outside only when it names the way out.
+14. A line that asks for a walk never rewinds the game.
 
 ## Other rules that a player would notice
 - The waterings seal the cell door with roots, bring down the stairs and plug the kitchen arch, in that order. Only the roots can be cleared. A fourth watering is refused, since no floor is left.
 - The roots count as closing the cell door, even if it's still locked.
 - The beanstalk can be watered from any room that it reaches, with water or wine.
 - The nail and the poker each open one thing and break. Keys and the hatchet are kept.
-- The game picks a key that fits, or a vessel of water, if none is named. It spends the wine only if that's named, and the nail or the poker only if it's named or the verb is "pick" or "pry".
+- The game picks a key that fits, or a vessel of water, if none is named. It spends the wine only if that's named, and the nail or the poker only if it's named or the verb is "pick" or "pry". FORCE means PRY, and so asks for the poker.
 - Once the wine has gone, a line that calls the bottle just WINE gets "The wine is all gone." and changes nothing, unless it's a command such as HINT or GO BACK, whose nouns don't matter. WINE BOTTLE still names it.
 - A line that would spend what's in the bottle but names the other liquid gets "That's not what's in the bottle." and changes nothing. WINE BOTTLE is just its name, but BOTTLE OF WINE and WATER BOTTLE each name a liquid.
 - DRINK FROM THE POOL gets "You drink from your hands. It's very cold." and changes nothing, whatever is carried. DRINK WATER, even there, is from a vessel.
@@ -34,6 +35,7 @@
 - I NEED A HINT, I WANT A HINT, I AM STUCK and I'M STUCK mean HINT. I means INVENTORY only by itself, and apart from I WANT TO, any other line that starts with I, I'D or the like isn't a known command. PLEASE and the articles don't count, here as elsewhere.
 - Decoration gets "That's only scenery. You won't need it." in its own room, with or without the narrator's adjectives, and is denied anywhere else. It's the cell's flagstone, the passage's vault and niche, the cistern's chamber and cracks, the kitchen's ashes and chimney, the chapel's saints and hole, the study's pardons, and the belfry's stars and meadow.
 - A name that would be denied, but fits a discovered object that can be seen in another room, gets her reminder: "You'll find the poker in the kitchen, dear." If it fits several, it gets "Do you mean". She does this even if the player is trapped or has promised, and it isn't a hint or a failed attempt.
+- She never places an undiscovered object, whatever the verb, and an item that a rewind has hidden again is denied.
 - For an object that spans several rooms, she gives the first that fits of the cell, the kitchen, the chapel and the passage. She doesn't ask whether it can still be reached.
 - The planted bean, the tied rope, the felled beanstalk and the fallen stairs can still be seen, so she says where they are. What's used up or gone is denied.
 - If a line has two names that aren't in view, the first that the game looks up decides the answer.
