@@ -905,3 +905,46 @@ test "in any game, a discovered thing is traced to where its name works, at no c
     expect game == Game { ..before, offer: none }
   }
 }
+
+// These leave the player in the kitchen with the wine, and in the belfry with the rope.
+const to_wine = "take cup, search straw, plant bean, water bean, up, search cupboard"
+
+const to_belfry = "{to_wine}, take poker, east, pry chest, down, east, fill cup, west, up, west, "
+  + "water with cup, water with wine, up, up"
+
+const one_at_a_time = "One thing at a time, please."
+const which_way = "Say which way: NORTH, SOUTH, EAST, WEST, UP or DOWN."
+
+// The line gets the answer and changes nothing, not even what she has heard the player try.
+fn Game.expect_refusal(self, line: Str, answer: Str) {
+  var game = copy self
+  expect (line, game.say(line)) == (line, answer)
+  expect game == Game { ..self, offer: none }
+}
+
+test "mentioning the rope or the window doesn't end the game" {
+  var game = Game()
+  expect game.say("{to_belfry}, climb down the beanstalk with the rope").starts_with("CHAPEL.")
+  game.say("up, tie rope")
+  game.expect_refusal("go down the beanstalk and leave the rope", one_at_a_time)
+  for line in ["go to the window", "go away from the window", "leave the rope"] {
+    game.expect_refusal(line, which_way)
+  }
+
+  for line in ["climb down the beanstalk with the rope", "go down to get the rope"] {
+    expect game.would_say(line).starts_with("CHAPEL.")
+  }
+
+  for line in ["climb down the rope", "climb out of the window"] {
+    expect game.would_say(line).ends_with("*** You have escaped. ***")
+  }
+}
+
+test "neither of two walks on a line is made" {
+  var game = Game()
+  game.say(to_wine)
+  game.expect_refusal(
+    each("go through the arch and then down", "go east and then up"),
+    one_at_a_time,
+  )
+}
