@@ -523,3 +523,87 @@ test "a line that only resembles those commands keeps its answer" {
   ) fails :needs_direction
   expect parse("Maud", passage) == :hint
 }
+
+const which_way = "Say which way: NORTH, SOUTH, EAST, WEST, UP or DOWN."
+
+// The rope is tied, and every lock is open.
+fn wide_open(room: Room) -> World {
+  var world = World { room, stalk: :growing, height: 3, opened: [true; Lock.all.size] }
+  world.items[Int(Item.rope)] = :used_up
+  world
+}
+
+fn walk_verbs() -> List<Text> {
+  Verb.go.phrases.split(',').map(verb => "{verb}") + ["climb", "go back", "climb back"]
+}
+
+fn walks(direction: Direction) -> Text { "{Command.act(:go(direction))}" }
+
+test "any walk with AND or THEN in it is asked for one thing at a time" {
+  set_time_limit(120s)
+  world = wide_open(each(Room.cell, :cistern, :gatehouse, :belfry))
+  ways = ["down", "e", "out", "to the passage", "through the arch", "down the rope", "to the stars"]
+  for start in walk_verbs() + ["up", "w", "out"] {
+    for way in ways {
+      for line in ["{start} {way} and look", "{start} {way} then", "{start} west and then {way}"] {
+        expect (line, reading(line, world)) == (line, "One thing at a time, please.")
+      }
+    }
+  }
+}
+
+const ways_out_of_the_belfry = ["the rope", "my coil of rope", "the open window", "window"]
+
+test "the rope or the window is the way only for a walk that climbs it or goes by it" {
+  set_time_limit(120s)
+  world = wide_open(:belfry)
+  (verb, name) = (each(walk_verbs()), each(ways_out_of_the_belfry))
+  for link in ["down", "through", "out of", "out", "by", "using", "down by", "out through"] {
+    line = "{verb} {link} {name}"
+    expect (line, reading(line, world)) == (line, walks(:west))
+  }
+
+  line = "{verb} {name}"
+  expect (line, reading(line, world))
+    == (line, if verb.starts_with("climb") { walks(:west) } else { which_way })
+}
+
+test "any other walk that mentions the rope or the window goes the way that it names" {
+  set_time_limit(120s)
+  world = wide_open(:belfry)
+  (verb, name) = (each("go", "leave", "climb", "go back"), each(ways_out_of_the_belfry))
+  ways: List<(Text, Text)> = [
+    ("", which_way),
+    ("up", walks(:up)),
+    ("down", walks(:down)),
+    ("down the bean stalk", walks(:down)),
+    ("to the chapel", walks(:down)),
+    ("west", walks(:west)),
+    ("outside", walks(:west)),
+  ]
+
+  for (way, expected) in ways {
+    for link in ["to", "with", "away from", "past", "to get", "without using", "but not by"] {
+      line = "{verb} {way} {link} {name}"
+      expect (line, reading(line, world)) == (line, expected)
+    }
+  }
+}
+
+test "a walk that names the beanstalk or the chapel goes down, whatever it says of the rope" {
+  set_time_limit(120s)
+  world = wide_open(:belfry)
+  (verb, name) = (each("go", "climb"), each(ways_out_of_the_belfry))
+  for way in ["the beanstalk", "down the vine", "by the plant", "to the chapel"] {
+    for link in ["down", "through", "out of", "by", "using"] {
+      for line in ["{verb} {way} {link} {name}", "{verb} {link} {name} {way}"] {
+        expect (line, reading(line, world)) == (line, walks(:down))
+      }
+    }
+  }
+}
+
+test "USE THE ROPE TO and a walk goes using the rope" {
+  line = "use the rope to {each("go down", "climb down", "escape", "go back")}"
+  expect parse(line, wide_open(:belfry)) == :act(:go(:west))
+}
