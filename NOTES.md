@@ -30,7 +30,7 @@ None.
 - DRINK FROM THE POOL gets "You drink from your hands. It's very cold." and changes nothing, whatever is carried. DRINK WATER, even there, is from a vessel.
 - Nothing can be dropped, and there's no limit on what's carried or on the number of moves.
 - An object answers to the narrator's words for it, such as THE GUARD'S COAT, but not to an adjective alone.
-- USE, a thing, TO and a command is that command WITH that thing. This is only so for the word USE, and not for PUT or TRY. TRY TO or I WANT TO in front of a command adds nothing.
+- USE, a thing, TO and a command is that command USING that thing, which is the same as WITH except in a walk by the rope. This is only so for the word USE, and not for PUT or TRY. TRY TO or I WANT TO in front of a command adds nothing.
 - A verb that ends in OPEN can be split around its object before WITH or USING, as in PRY THE CHEST OPEN WITH THE POKER.
 - I NEED A HINT, I WANT A HINT, I AM STUCK and I'M STUCK mean HINT. I means INVENTORY only by itself, and apart from I WANT TO, any other line that starts with I, I'D or the like isn't a known command. PLEASE and the articles don't count, here as elsewhere.
 - Decoration gets "That's only scenery. You won't need it." in its own room, with or without the narrator's adjectives, and is denied anywhere else. It's the cell's flagstone, the passage's vault and niche, the cistern's chamber and cracks, the kitchen's ashes and chimney, the chapel's saints and hole, the study's pardons, and the belfry's stars and meadow.
@@ -49,6 +49,8 @@ None.
 - She names a ruinous move at once, unasked, and again at each request for a hint.
 - REWIND works after a ruin, or else while the player has promised and she's stranded. YES accepts it at any time after a ruin, or straight after her notice, and otherwise asks for a hint.
 - N means NO when the game's last answer asked "Shall we go back to the moment before?" or "Would you like a HINT?". At any other time it's north, and NORTH and GO N always are.
+- Any walk with AND or THEN in it gets "One thing at a time, please."
+- The rope or the window is the way only if the player climbs it, or goes down, through, out of, by or using it, and names neither the beanstalk nor the chapel. Otherwise they go the way that's named, or get "Say which way". So USE THE ROPE TO GO DOWN leads outside, and GO DOWN WITH THE ROPE and GO DOWN WITHOUT USING THE ROPE lead to the chapel.
 - GO BACK means REWIND by itself or with a time, as in GO BACK TO THE MOMENT BEFORE. With a direction or a place, it's a walk.
 - Opening Maud's door changes the ending. No escape needs it, so she suggests it only after a promise.
 - FREE MAUD or RESCUE MAUD works in any room, and isn't a move. If the player is trapped, it's answered as HINT, and if her door is open, she thanks them. Otherwise it's a promise, which only LEAVE MAUD ends, and not a rewind.

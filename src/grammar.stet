@@ -36,11 +36,19 @@ pub table Verb | phrases: Str = "" {
 }
 
 // In "open the oak door with the nail", the object is "oak door" and the complement is "nail".
-pub data Sentence { verb: Verb, object: List<Text> = [], complement: List<Text> = [] }
+pub data Sentence {
+  verb: Verb,
+  object: List<Text> = [],
+  complement: List<Text> = [],
+  // The whole command, for the rules that depend on its prepositions or articles.
+  words: List<Text> = [],
+}
 
 pub fn Sentence.nouns(self) -> List<Text> { @object + @complement }
 
-const fillers = "the a an my your his its their some of please"
+pub fn Sentence.has_conjunction(self) -> Bool { @words.any(word => word is "and" | "then") }
+
+pub const fillers = "the a an my your his its their some of please"
 
 // Returns none if the line starts with neither a verb nor a direction. `is_answer` says that the
 // player has just been asked for a yes or a no.
@@ -55,7 +63,8 @@ pub fn read_sentence(line: Str, is_answer: Bool = false) -> Sentence? {
     sentence.complement.is_empty()
   }
 
-  command = without(fillers, plain_command(without("please", words_of(line))))
+  words = plain_command(without("please", words_of(line)))
+  command = without(fillers, words)
 
   // "I" is short for the inventory only by itself.
   if command is ["i", "need" | "want", "hint"] | ["i", "am" | "m", "stuck"] {
@@ -67,10 +76,10 @@ pub fn read_sentence(line: Str, is_answer: Bool = false) -> Sentence? {
   if command is ["leave", "maud"] { return Sentence { verb: :leave_maud } }
   if is_answer and command is ["n", ..] { return Sentence { verb: :no } }
 
-  words = with_open_rejoined(without_back(without_possessives(command)))
-  (verb, rest) = try split_verb(words)
+  tidied = with_open_rejoined(without_back(without_possessives(command)))
+  (verb, rest) = try split_verb(tidied)
 
-  var sentence = Sentence { verb }, is_in_complement = false
+  var sentence = Sentence { verb, words }, is_in_complement = false
   for word in rest {
     invariant if verb == :look and sentence.object.is_empty() {
       sentence.complement.is_empty() and not is_in_complement
@@ -89,13 +98,14 @@ pub fn read_sentence(line: Str, is_answer: Bool = false) -> Sentence? {
   if verb is :pour | :empty
       and sentence.object.is_empty()
       and sentence.complement.any(word => word is "water" | "wine" | "oil") {
-    return Sentence { verb, object: sentence.complement }
+    return Sentence { verb, object: sentence.complement, words }
   }
 
   sentence
 }
 
-// Drops "try to" and "I want to", and turns "use the nail to open it" into "open it with the nail".
+// Drops "try to" and "I want to", and turns "use the nail to open it" into "open it using the
+// nail".
 fn plain_command(words: [Text]) -> List<Text> {
   claim every word in result { is_preposition(word) or words.has(word) }
 
@@ -108,7 +118,7 @@ fn plain_command(words: [Text]) -> List<Text> {
       ["try", "to", _, ..] => rest = rest[2..]
       ["i", "want", "to", _, ..] => rest = rest[3..]
       ["use", ..] if split_purpose(rest[1..]) is some((tool, command)) => {
-        tools.push("with")
+        tools.push("using")
         tools.extend(tool)
         rest = command
       }
@@ -153,7 +163,7 @@ fn Sentence.has_complement_after(self, preposition: Str) -> Bool {
   }
 }
 
-fn without(unwanted: Str, words: [Text]) -> List<Text> {
+pub fn without(unwanted: Str, words: [Text]) -> List<Text> {
   claim every word in result { words.has(word) }
 
   words.filter(word => not unwanted.words().has(word))
@@ -235,18 +245,31 @@ pub fn direction_named(word: Str) -> Direction? {
   )
 }
 
-test read_sentence {
-  "Open the oak door with my nail." => Sentence { verb: :open, object: ["oak", "door"], complement: ["nail"] }
-  "pick up the cup"                 => Sentence { verb: :get, object: ["cup"], complement: [] }
-  "pick the cup up"                 => Sentence { verb: :get, object: ["cup"], complement: [] }
-  "pick lock"                       => Sentence { verb: :pick, object: ["lock"], complement: [] }
-  "look at the heap of straw"       => Sentence { verb: :look, object: ["heap", "straw"], complement: [] }
-  "u"                               => Sentence { verb: :go, object: ["u"], complement: [] }
-  "dance"                           => none
-  ""                                => none
+test "a line is split into its verb, object and complement" {
+  cases: List<(Text, Verb, Text, Text)> = [
+    ("Open the oak door with my nail.", :open, "oak door", "nail"),
+    ("pick up the cup", :get, "cup", ""),
+    ("pick the cup up", :get, "cup", ""),
+    ("pick lock", :pick, "lock", ""),
+    ("look at the heap of straw", :look, "heap straw", ""),
+    ("u", :go, "u", ""),
+  ]
+
+  for (line, verb, object, complement) in cases {
+    expect read_sentence(line) == Sentence {
+      verb,
+      object: words_of(object),
+      complement: words_of(complement),
+      words: words_of(line),
+    }
+  }
+
+  expect read_sentence(each("dance", "")) is none
 }
 
 test "no phrase belongs to two verbs" {
   verb = each(Verb.all.filter(verb => verb is not :free_maud | :leave_maud))
-  for phrase in verb.phrases.split(',') { expect read_sentence(phrase) == Sentence { verb } }
+  for phrase in verb.phrases.split(',') {
+    expect read_sentence(phrase) == Sentence { verb, words: words_of(phrase) }
+  }
 }

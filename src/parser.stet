@@ -3,6 +3,7 @@
 import ./dungeon { Direction, Item, Lock, Room, Route, Vessel, opens }
 import ./grammar { Sentence, Verb, direction_named, names_wine, read_sentence }
 import ./things { Thing, is_decoration, things_in_view }
+import ./walks { goes_by_rope }
 import ./world { Liquid, Move, World }
 
 pub type Command =
@@ -128,6 +129,10 @@ type Request { sentence: Sentence, world: World }
 fn Request.command(self) -> Command {
   claim if succeeds and result is :act(move) { spends_only_if_asked(move, @sentence, @world) }
 
+  if @sentence.verb is :go | :climb and @sentence.has_conjunction() {
+    fail Confusion.several_commands
+  }
+
   if @asks_for_lost_wine() { fail Confusion.no_wine }
   match @sentence.verb {
     :climb if @sentence.object.is_empty() => :act(:go(:up))
@@ -162,7 +167,7 @@ fn Request.command(self) -> Command {
 
 // Whether the sentence calls the bottle just "wine", after the wine has gone.
 fn Request.asks_for_lost_wine(self) -> Bool {
-  Sentence { verb, object, complement } = @sentence
+  Sentence { verb, object, complement, .. } = @sentence
 
   // These ignore their nouns, as in "go back to before I drank the wine".
   if verb is :inventory | :hint | :rewind | :free_maud | :leave_maud | :yes | :no | :help | :quit {
@@ -204,7 +209,7 @@ fn Request.thing(self, phrase: [Text]) -> Thing {
 // Why a phrase matches nothing. This mustn't depend on whether it names something out of view.
 fn Request.why_unmatched(self, phrase: [Text]) -> Confusion {
   if is_decoration(phrase, @world.room) { return :only_scenery }
-  if @sentence.nouns().any(word => word is "and" | "then") { return :several_commands }
+  if @sentence.has_conjunction() { return :several_commands }
   :not_in_view(phrase)
 }
 
@@ -311,7 +316,7 @@ fn is_waterable(thing: Thing) -> Bool {
 }
 
 fn Request.pouring(self) -> Command {
-  Sentence { verb, object, complement } = @sentence
+  Sentence { verb, object, complement, .. } = @sentence
   if object.any(word => Thing.item(:oil).answers_to(word)) { return @general_use() }
   if not complement.is_empty() or verb == :pour and @world.is_plant_here() {
     return @watering(plant: complement, source: object)
@@ -359,8 +364,17 @@ fn Request.pairing(self, item: Item, target: Thing) -> Command {
 fn Request.direction(self) -> Direction? {
   room = @world.room
   words = @sentence.nouns()
-  if room == :belfry and words.any(word => word is "rope" | "window") { return :west }
-  if words.filter_map(word => direction_named(word)).first() is some(direction) { return direction }
+  named = words.filter_map(word => direction_named(word)).first()
+  if room == :belfry and words.any(word => word is "rope" | "window") {
+    if words.any(word => word == "chapel" or names(word, :scenery(:beanstalk), @world)) {
+      return named else :down
+    }
+
+    if goes_by_rope(@sentence) { return :west }
+    return if named is none and words[0] is "out" | "outside" { :west } else { named }
+  }
+
+  if named is not none { return named }
 
   destination: Room? = match words {
     [] => return none

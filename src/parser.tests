@@ -342,7 +342,6 @@ test "no line with AND or THEN in it is denied" {
 }
 
 test "a line with AND or THEN that has an answer of its own keeps it" {
-  expect parse("go east and then up", World {}) == :act(:go(:east))
   expect parse("go back then", World {}) == :rewind
   expect parse("sing and dance", World {}) fails :unknown_verb
   expect parse("take the sand", World {}) fails :not_in_view(_)
