@@ -606,3 +606,58 @@ test "USE THE ROPE TO and a walk goes using the rope" {
   line = "use the rope to {each("go down", "climb down", "escape", "go back")}"
   expect parse(line, wide_open(:belfry)) == :act(:go(:west))
 }
+
+// Each room with a way out, the direction of that way, and another way from the room.
+const exits: List<(Room, Direction, Text)> = [
+  (:cistern, :down, "the passage"),
+  (:gatehouse, :east, "the kitchen"),
+  (:gatehouse, :east, "the stairs"),
+  (:belfry, :west, "the chapel"),
+  (:belfry, :west, "the beanstalk"),
+]
+
+test "a walk that turns from a way out, or names another way too, doesn't take it" {
+  (room, way, other) = each(exits)
+  verb = each("go", "run", "climb", "go back")
+  for rest in [
+    "{way.name} to {other}",
+    "to {other}, {way.name}",
+    "{way.name} or north",
+    "away from the {way.name}",
+    "anywhere but {way.name}",
+    "on, not {way.name}",
+  ] {
+    line = "{verb} {rest}"
+    expect (line, reading(line, wide_open(room))) == (line, which_way)
+  }
+}
+
+test "a walk away from the gate, the trapdoor or the west window doesn't take it" {
+  (room, name) =
+    each((Room.gatehouse, "great gate"), (Room.cistern, "trapdoor"), (Room.belfry, "west window"))
+  expect reading("{each("leave", "run from")} the {name}", wide_open(room)) == which_way
+  expect reading("go through the {name}", wide_open(room)).starts_with("act(go(")
+}
+
+// The left arrow key sends an escape, a bracket and a D.
+test "a stray letter doesn't stand for a way out" {
+  line = each("\u{1b}[D", "go eats\u{1b}[D\u{1b}[D", "go where I'd be safe")
+  expect reading(line, wide_open(:cistern)) == which_way
+}
+
+test "a walk that plainly names a way out takes it" {
+  (room, way, _) = each(exits)
+  letter = way.name.first_bytes(1)
+  for line in [
+    "{letter.upper_ascii()}!",
+    "go {letter}, quickly",
+    "run away {way.name}",
+    "leave {way.name}",
+    "go {way.name} without Maud",
+    "go {way.name} from the {room.name}",
+    "go out",
+    "go outside",
+  ] {
+    expect (line, reading(line, wide_open(room))) == (line, walks(way))
+  }
+}
