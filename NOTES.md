@@ -1,7 +1,7 @@
 # Notes
 
 ## Open questions about the spec
-None.
+- Should GO TO THE GATE or GO TO THE TRAPDOOR take the player through it, once it's open? Each still does, and ends the game. They name the way out, as rule 13 asks, and the stricter rule on wording was given only for the rope and the window.
 
 ## Rules that must always hold
 1. If there's still a way out, doing what her plainest hints say gets me out.
@@ -51,6 +51,7 @@ None.
 - N means NO when the game's last answer asked "Shall we go back to the moment before?" or "Would you like a HINT?". At any other time it's north, and NORTH and GO N always are.
 - Any walk with AND or THEN in it gets "One thing at a time, please."
 - The rope or the window is the way only if the player climbs it, or goes down, through, out of, by or using it, and names neither the beanstalk nor the chapel. Otherwise they go the way that's named, or get "Say which way". So USE THE ROPE TO GO DOWN leads outside, and GO DOWN WITH THE ROPE and GO DOWN WITHOUT USING THE ROPE lead to the chapel.
+- A step that would lead outside gets "Say which way" if the line names another way or room too (GO DOWN TO THE PASSAGE, in the cistern), turns from the way out (RUN FROM THE GATE, LEAVE THE GATE), or has only a stray letter for it (the D in I'D, or the left arrow key).
 - GO BACK means REWIND by itself or with a time, as in GO BACK TO THE MOMENT BEFORE. With a direction or a place, it's a walk.
 - Opening Maud's door changes the ending. No escape needs it, so she suggests it only after a promise.
 - FREE MAUD or RESCUE MAUD works in any room, and isn't a move. If the player is trapped, it's answered as HINT, and if her door is open, she thanks them. Otherwise it's a promise, which only LEAVE MAUD ends, and not a rewind.

@@ -3,7 +3,7 @@
 import ./dungeon { Direction, Item, Lock, Room, Route, Vessel, opens }
 import ./grammar { Sentence, Verb, direction_named, names_wine, read_sentence }
 import ./things { Thing, is_decoration, things_in_view }
-import ./walks { goes_by_rope }
+import ./walks { goes_by_rope, names_way_out }
 import ./world { Liquid, Move, World }
 
 pub type Command =
@@ -108,16 +108,28 @@ pub fn parse(line: Str, world: World, is_answer: Bool = false) -> Command {
 
   sentence = read_sentence(line, is_answer) else fail Confusion.unknown_verb
   command = Request { sentence, world }.command()
-  if command is :act(move) and spent_from_bottle(move, world) is some(liquid) {
-    names_other = match liquid {
-      :wine => sentence.nouns().has("water")
-      :water => names_wine(line)
-    }
-
-    if names_other { fail Confusion.wrong_liquid }
+  if command is :act(move) and objection(move, line, sentence, world) is some(confusion) {
+    fail confusion
   }
 
   command
+}
+
+// Takes a second look at the line before a move that can't be taken back.
+fn objection(move: Move, line: Str, sentence: Sentence, world: World) -> Confusion? {
+  if move is :go(direction)
+      and world.allows(move)
+      and world.after(move).is_escaped()
+      and not names_way_out(line, sentence, world.room, direction) {
+    return :needs_direction
+  }
+
+  names_other = match try spent_from_bottle(move, world) {
+    :wine => sentence.nouns().has("water")
+    :water => names_wine(line)
+  }
+
+  if names_other { :wrong_liquid } else { none }
 }
 
 fn spent_from_bottle(move: Move, world: World) -> Liquid? {

@@ -1,18 +1,54 @@
 // Whether a walk asks for a way out. That step ends the game, so a mention isn't enough.
-import ./grammar { Sentence, fillers, without }
+import ./dungeon { Direction, Room }
+import ./grammar { Sentence, direction_named, fillers, without }
+import ./things { Thing }
+
+const qualifiers = "back this that coil long good hemp tied open west belfry"
 
 // Whether the player climbs the rope or the window, or goes down, through, out of, by or using it.
 pub fn goes_by_rope(sentence: Sentence) -> Bool {
-  words =
-    without("{fillers} back this that coil long good hemp tied open west belfry", sentence.words)
-  asked = before_aside(words)
-  for at in 1..asked.size {
-    is_way = asked[at - 1] is "climb" | "down" | "through" | "out" | "by" | "using"
-      or asked[at - 1] == "up" and sentence.verb == :climb
-    if is_way and asked[at] is "rope" | "window" { return true }
+  words = without("{fillers} {qualifiers}", before_aside(sentence.words))
+  for at in 1..words.size {
+    is_way = words[at - 1] is "climb" | "down" | "through" | "out" | "by" | "using"
+      or words[at - 1] == "up" and sentence.verb == :climb
+    if is_way and words[at] is "rope" | "window" { return true }
   }
 
   false
+}
+
+// Whether the walk names the way out, which lies in `direction` from the room, and no other way.
+pub fn names_way_out(line: Str, sentence: Sentence, room: Room, direction: Direction) -> Bool {
+  nouns = sentence.nouns()
+  if nouns.any(word => is_elsewhere_inside(word, room)) { return false }
+  if room == :belfry and goes_by_rope(sentence) { return true }
+  if nouns.filter_map(word => direction_named(word)).any(other => other != direction) {
+    return false
+  }
+
+  words = before_aside(sentence.words)
+  is_leaving_it = words.first() == "leave" and not words.any(word => word is "through" | "using")
+  for at, word in words {
+    if word == "from" { return false }
+    if word is "out" | "outside" { return true }
+    if word == direction.name and words.get(at + 1) != "window" { return true }
+    if word == "gate" or Thing.lock(:trapdoor).answers_to(word) { return not is_leaving_it }
+  }
+
+  letter = direction.name.first_bytes(1)
+  words.has(letter) and stands_alone(letter, line)
+}
+
+fn is_elsewhere_inside(word: Str, room: Room) -> Bool {
+  word is "beanstalk" | "stalk" | "vine" | "stairs" | "arch"
+    or Room.from_name(word) is some(other) and other != room and other != :outside
+}
+
+const punctuation = ascii_set(".,;:!?\"'()")
+
+// A D is also what's left of "I'd", and of the left arrow key.
+fn stands_alone(letter: Str, line: Str) -> Bool {
+  line.words().any(word => word.trim_chars(punctuation).equals_no_case_ascii(letter))
 }
 
 // Leaves out what isn't being asked for, as in "go down but not by the rope" and "go look out of
