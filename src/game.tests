@@ -948,3 +948,31 @@ test "neither of two walks on a line is made" {
     one_at_a_time,
   )
 }
+
+const deep_pockets = "You might need it, and your pockets are deep."
+
+test "putting something down doesn't spend it" {
+  var game = Game()
+  game.say("search bench")
+  game.expect_refusal("put the nail on the door", deep_pockets)
+  expect game.would_say("put the nail in the lock").starts_with("You pick the lock")
+  game.say("take cup, search straw, plant bean")
+  for line in ["put the cup on the ground", "put the cup in the soil"] {
+    game.expect_refusal(line, deep_pockets)
+  }
+
+  expect game.say("put some water on the plant").starts_with("You empty the cup")
+  game.say("up, search cupboard, take poker, down")
+  for rest in ["bottle on the ground", "wine on the ground", "bottle on the beanstalk"] {
+    game.expect_refusal("put the {rest}", deep_pockets)
+  }
+
+  expect game.would_say("put some wine on the plant").starts_with("You empty the bottle")
+  game.say("up, east")
+  for rest in ["poker on the chest", "nail on the chest", "poker in the chest"] {
+    game.expect_refusal("put the {rest}", deep_pockets)
+  }
+
+  expect game.say("use the poker on the chest").starts_with("You pry the chest open.")
+  expect game.say("down, east, put the cup in the pool") == "You fill the cup from the pool."
+}
