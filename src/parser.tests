@@ -661,3 +661,78 @@ test "a walk that plainly names a way out takes it" {
     expect (line, reading(line, wide_open(room))) == (line, walks(way))
   }
 }
+
+const deep_pockets = "You might need it, and your pockets are deep."
+
+fn fully_stocked(room: Room) -> World {
+  var world = World { room, stalk: :growing, height: 1, items: [:held; Item.all.size] }
+  world.items[Int(Item.bean)] = :used_up
+  world
+}
+
+// Whether typing the line would empty a vessel, break a tool or swing the hatchet.
+fn is_costly(line: Str, world: World) -> Bool {
+  command = parse(line, world) catch _ { return false }
+  :act(move) = command else return false
+  next = world.after(move)
+  Vessel.all.any(vessel => world.liquid(vessel) is not none and next.liquid(vessel) is none)
+    or [Item.nail, :poker].any(item => not next.holds(item))
+    or move.tool() == :hatchet and next != world
+}
+
+test "to PUT a thing anywhere is to USE it there, unless that would empty, break or swing it" {
+  set_time_limit(120s)
+  var world = fully_stocked(each(Room.cell, :cistern, :gatehouse, :chapel))
+  if each(false, true) { world.liquids = [none, :water] }
+  places =
+    things_in_view(world).filter(thing => thing is not :item(_)).map(thing => "{thing.title()}")
+  names = Item.all.map(item => "the {item.title}") + [
+    "mug", "the cup of water", "my wine", "wine bottle", "the bottle of wine", "the water bottle",
+    "axe",
+  ]
+  for name in names {
+    for place in places + ["ground", "bean"] {
+      for link in ["on", "into"] {
+        used = "use {name} {link} the {place}"
+        line = "put {name} {link} the {place}"
+        expected: Text = if is_costly(used, world) { deep_pockets } else { reading(used, world) }
+        expect (line, reading(line, world)) == (line, expected)
+      }
+    }
+  }
+}
+
+test "only the nail is spent by being PUT in a lock, and only IN it" {
+  world = fully_stocked(:chapel)
+  lock = each("the lock", "the oak door's lock", "the lock on the door")
+  expect parse("put the nail {each("in", "into")} {lock}", world) == :act(:open(:oak_door, :nail))
+  for line in ["put the nail on {lock}", "put the poker in {lock}", "put {lock} in the nail"] {
+    expect (line, reading(line, world)) == (line, deep_pockets)
+  }
+}
+
+test "PUT pours a liquid, unless its name could mean the vessel" {
+  world = fully_stocked(:cell)
+  (liquid, vessel) = each(("water", Vessel.cup), ("wine", Vessel.bottle))
+  for rest in [
+    "some {liquid} on the plant",
+    "{liquid} on the plant",
+    "some {liquid} on the ground",
+    "some of the {liquid} in the soil",
+    "the {liquid} from the {vessel.name} on the ground",
+  ] {
+    expect (rest, parse("try to put {rest}", world)) == (rest, :act(:water(vessel)))
+  }
+
+  for rest in [
+    "{liquid} on ground",
+    "the {liquid} on the ground",
+    "the wine on the plant",
+    "{vessel.name} on some leaves",
+  ] {
+    expect (rest, reading("try to put {rest}", world)) == (rest, deep_pockets)
+  }
+
+  expect parse(each("put the water on the plant", "insert the cup in the soil"), world)
+    == :act(:water(:cup))
+}
