@@ -30,6 +30,8 @@
 - DRINK FROM THE POOL gets "You drink from your hands. It's very cold." and changes nothing, whatever is carried. DRINK WATER, even there, is from a vessel.
 - Nothing can be dropped, and there's no limit on what's carried or on the number of moves.
 - An object answers to the narrator's words for it, such as THE GUARD'S COAT, but not to an adjective alone.
+- PUT means USE, but where that would empty the cup or the bottle, break the nail or the poker, or swing the hatchet, it gets "You might need it, and your pockets are deep." The exceptions are the nail IN a LOCK, and a liquid.
+- After PUT, SOME WATER, SOME WINE, and either FROM a vessel are liquids. So are plain WATER, THE WATER and plain WINE, except on the GROUND. THE WINE is the bottle.
 - USE, a thing, TO and a command is that command USING that thing, which is the same as WITH except in a walk by the rope. This is only so for the word USE, and not for PUT or TRY. TRY TO or I WANT TO in front of a command adds nothing.
 - A verb that ends in OPEN can be split around its object before WITH or USING, as in PRY THE CHEST OPEN WITH THE POKER.
 - I NEED A HINT, I WANT A HINT, I AM STUCK and I'M STUCK mean HINT. I means INVENTORY only by itself, and apart from I WANT TO, any other line that starts with I, I'D or the like isn't a known command. PLEASE and the articles don't count, here as elsewhere.

@@ -48,6 +48,26 @@ pub fn Sentence.nouns(self) -> List<Text> { @object + @complement }
 
 pub fn Sentence.has_conjunction(self) -> Bool { @words.any(word => word is "and" | "then") }
 
+// PUT is a word for USE, but it can also mean setting a thing down.
+pub fn Sentence.is_put(self) -> Bool { @verb == :use and @words.has("put") }
+
+pub fn Sentence.puts_in_lock(self) -> Bool {
+  @complement.has("lock") and @words.first_where(is_preposition) is some("in" | "into")
+}
+
+// Whether what's put is surely a liquid. "The wine" is also a name for the bottle, and so is
+// anything that's put "on the ground".
+pub fn Sentence.puts_liquid(self) -> Bool {
+  match @words {
+    ["put", "some", ..]
+      | ["put", "the", "water" | "wine", "from", ..]
+      | ["put", "water" | "wine", "from", ..] => true
+    _ if @complement.has("ground") => false
+    ["put", "wine", ..] => @object is ["wine"]
+    else => @object is ["water"]
+  }
+}
+
 pub const fillers = "the a an my your his its their some of please"
 
 // Returns none if the line starts with neither a verb nor a direction. `is_answer` says that the

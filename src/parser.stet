@@ -124,12 +124,28 @@ fn objection(move: Move, line: Str, sentence: Sentence, world: World) -> Confusi
     return :needs_direction
   }
 
-  names_other = match try spent_from_bottle(move, world) {
-    :wine => sentence.nouns().has("water")
-    :water => names_wine(line)
+  names_other = match spent_from_bottle(move, world) {
+    some(:wine) => sentence.nouns().has("water")
+    some(:water) => names_wine(line)
+    none => false
   }
 
-  if names_other { :wrong_liquid } else { none }
+  if names_other { return :wrong_liquid }
+  if sentence.is_put() and world.allows(move) and only_sets_down(sentence, move) {
+    return :no_dropping
+  }
+
+  none
+}
+
+// Whether the move would empty, break or swing something that a PUT may only mean to set down.
+fn only_sets_down(sentence: Sentence, move: Move) -> Bool {
+  match move {
+    :water(_) => not sentence.puts_liquid()
+    :open(_, :nail) => not sentence.puts_in_lock()
+    :open(_, :poker | :hatchet) | :chop_roots | :chop_stalk => true
+    else => false
+  }
 }
 
 fn spent_from_bottle(move: Move, world: World) -> Liquid? {

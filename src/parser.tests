@@ -706,7 +706,7 @@ test "only the nail is spent by being PUT in a lock, and only IN it" {
   world = fully_stocked(:chapel)
   lock = each("the lock", "the oak door's lock", "the lock on the door")
   expect parse("put the nail {each("in", "into")} {lock}", world) == :act(:open(:oak_door, :nail))
-  for line in ["put the nail on {lock}", "put the poker in {lock}", "put {lock} in the nail"] {
+  for line in ["put the nail on {lock}", "put the poker in {lock}", "put the door on the nail"] {
     expect (line, reading(line, world)) == (line, deep_pockets)
   }
 }
