@@ -976,3 +976,18 @@ test "putting something down doesn't spend it" {
   expect game.say("use the poker on the chest").starts_with("You pry the chest open.")
   expect game.say("down, east, put the cup in the pool") == "You fill the cup from the pool."
 }
+
+test "pouring into the wine bottle doesn't pour the wine out" {
+  var game = Game()
+  game.say("{to_wine}, {each("look", "east")}")
+  for rest in [
+    "some into the wine bottle",
+    "some in the wine bottle",
+    "into the wine bottle",
+    "into the wine",
+  ] {
+    game.expect_refusal("pour {rest}", "That wouldn't do any good.")
+  }
+
+  expect game.say("west, pour the wine bottle on the plant").starts_with("You empty the bottle")
+}
