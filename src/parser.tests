@@ -736,3 +736,21 @@ test "PUT pours a liquid, unless its name could mean the vessel" {
   expect parse(each("put the water on the plant", "insert the cup in the soil"), world)
     == :act(:water(:cup))
 }
+
+test "a vessel isn't emptied by pouring something into it, whatever it's called" {
+  set_time_limit(120s)
+  world = fully_stocked(each(Room.cell, :gatehouse))
+  verb = each("pour", "pour out", "empty", "spill", "try to pour")
+  bottles: List<Text> = ["bottle", "wine bottle", "bottle of wine", "cook's green wine bottle"]
+  for name in bottles + ["wine", "cup", "cup of water", "water", "oil flask"] {
+    for link in [
+      "into", "to", "some into", "some in", "some on", "some over", "it in", "back into",
+    ] {
+      line = "{verb} {link} the {name}"
+      expect (line, reading(line, world)) == (line, "That wouldn't do any good.")
+    }
+  }
+
+  for name in bottles { expect parse("{verb} in the {name}", world) fails :pointless }
+  expect parse("{verb} {each("on", "onto", "over")} the wine bottle", world) fails :pointless
+}
