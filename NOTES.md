@@ -30,6 +30,7 @@
 - DRINK FROM THE POOL gets "You drink from your hands. It's very cold." and changes nothing, whatever is carried. DRINK WATER, even there, is from a vessel.
 - Nothing can be dropped, and there's no limit on what's carried or on the number of moves.
 - An object answers to the narrator's words for it, such as THE GUARD'S COAT, but not to an adjective alone.
+- Pouring into a vessel, by any name, gets "That wouldn't do any good." POUR ON, OVER or IN THE WINE (or WATER) pours that liquid, but not with SOME before the preposition, or with IN and the word BOTTLE.
 - PUT means USE, but where that would empty the cup or the bottle, break the nail or the poker, or swing the hatchet, it gets "You might need it, and your pockets are deep." The exceptions are the nail IN a LOCK, and a liquid.
 - After PUT, SOME WATER, SOME WINE, and either FROM a vessel are liquids. So are plain WATER, THE WATER and plain WINE, except on the GROUND. THE WINE is the bottle.
 - USE, a thing, TO and a command is that command USING that thing, which is the same as WITH except in a walk by the rope. This is only so for the word USE, and not for PUT or TRY. TRY TO or I WANT TO in front of a command adds nothing.

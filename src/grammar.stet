@@ -114,14 +114,22 @@ pub fn read_sentence(line: Str, is_answer: Bool = false) -> Sentence? {
     }
   }
 
-  // In "pour on the water", the preposition belongs to the verb after all.
-  if verb is :pour | :empty
-      and sentence.object.is_empty()
-      and sentence.complement.any(word => word is "water" | "wine" | "oil") {
+  if verb is :pour | :empty and sentence.object.is_empty() and sentence.pours_complement(line) {
     return Sentence { verb, object: sentence.complement, words }
   }
 
   sentence
+}
+
+// In "pour on the water", the preposition belongs to the verb after all. In "pour some on the wine"
+// and "pour into the wine bottle", it says where to pour.
+fn Sentence.pours_complement(self, line: Str) -> Bool {
+  at = @words.find_where(is_preposition) else return false
+  is_part_of_verb =
+    @words[at] is "on" | "over" or @words[at] == "in" and not @complement.has("bottle")
+  is_part_of_verb
+    and not @words[..at].has("some")
+    and (@complement.any(word => word is "water" | "oil") or names_wine(line))
 }
 
 // Drops "try to" and "I want to", and turns "use the nail to open it" into "open it using the
