@@ -991,3 +991,11 @@ test "pouring into the wine bottle doesn't pour the wine out" {
 
   expect game.say("west, pour the wine bottle on the plant").starts_with("You empty the bottle")
 }
+
+test "going back one floor is a walk, even when there's a move to take back" {
+  var game = Game()
+  game.say("{to_belfry}, free Maud, no, tie rope")
+  game.expect_refusal(each("go back one floor", "go back one room"), which_way)
+  expect game.say("go back one step down").starts_with("CHAPEL.")
+  expect game.say("go back to when I was in the kitchen").starts_with("{unwound}{last_watering}.")
+}
