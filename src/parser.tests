@@ -754,3 +754,58 @@ test "a vessel isn't emptied by pouring something into it, whatever it's called"
   for name in bottles { expect parse("{verb} in the {name}", world) fails :pointless }
   expect parse("{verb} {each("on", "onto", "over")} the wine bottle", world) fails :pointless
 }
+
+const how_far: List<Text> = [
+  "", "one", "one step", "just one move", "two moves", "a few turns", "now", "in time", "a moment",
+]
+
+test "a direction or a place makes GO BACK a walk, whatever time it gives too" {
+  set_time_limit(120s)
+  world = wide_open(:kitchen)
+  ways: List<(Text, Text)> = [
+    ("down", walks(:down)),
+    ("u", walks(:up)),
+    ("to the east", walks(:east)),
+    ("to the cell", walks(:down)),
+    ("through the arch", walks(:east)),
+    ("up the beanstalk", walks(:up)),
+    ("to the cupboard", which_way),
+    ("outside", which_way),
+    ("out", which_way),
+    ("one floor", which_way),
+    ("one room", which_way),
+    ("one level", which_way),
+    ("one floor to the chapel", walks(:up)),
+    ("down before the guard comes", walks(:down)),
+    ("then west", "One thing at a time, please."),
+  ]
+
+  for distance in how_far {
+    for (way, expected) in ways {
+      line = "go back {distance} {way}"
+      expect (line, reading(line, world)) == (line, expected)
+    }
+  }
+}
+
+test "GO BACK with a word that may be a place doesn't rewind" {
+  expect reading(
+    "go back {each("in", "through", "one")}{each(" there", " hall", " door")}",
+    World {},
+  ) != "rewind"
+  expect reading("go back {each("in", "through")}", World {}) == which_way
+}
+
+test "GO BACK with only a time is a rewind, whatever follows BEFORE or WHEN" {
+  time = each(how_far)
+  for rest in [
+    "",
+    "to the moment I ate the bean",
+    "to when I was in the kitchen",
+    "to just before I went up one floor",
+    "to the point before I went east and then down",
+  ] {
+    line = "go back {time} {rest}"
+    expect (line, reading(line, wide_open(:kitchen))) == (line, "rewind")
+  }
+}
