@@ -55,7 +55,8 @@
 - Any walk with AND or THEN in it gets "One thing at a time, please."
 - The rope or the window is the way only if the player climbs it, or goes down, through, out of, by or using it, and names neither the beanstalk nor the chapel. Otherwise they go the way that's named, or get "Say which way". So USE THE ROPE TO GO DOWN leads outside, and GO DOWN WITH THE ROPE and GO DOWN WITHOUT USING THE ROPE lead to the chapel.
 - A step that would lead outside gets "Say which way" if the line names another way or room too (GO DOWN TO THE PASSAGE, in the cistern), turns from the way out (RUN FROM THE GATE, LEAVE THE GATE), or has only a stray letter for it (the D in I'D, or the left arrow key).
-- GO BACK means REWIND by itself or with a time, as in GO BACK TO THE MOMENT BEFORE. With a direction or a place, it's a walk.
+- GO BACK means REWIND by itself or with only a time, as in GO BACK TWO MOVES or GO BACK TO THE MOMENT BEFORE. A direction or a place makes it a walk, unless that follows BEFORE or WHEN. So does a noun that isn't a known time, as in GO BACK ONE LANDING.
+- In a walk with BACK, how far adds nothing: GO BACK ONE STEP DOWN goes down, and GO BACK ONE FLOOR gets "Say which way".
 - Opening Maud's door changes the ending. No escape needs it, so she suggests it only after a promise.
 - FREE MAUD or RESCUE MAUD works in any room, and isn't a move. If the player is trapped, it's answered as HINT, and if her door is open, she thanks them. Otherwise it's a promise, which only LEAVE MAUD ends, and not a rewind.
 - Only those three commands make or withdraw the promise. FREE HER and FREE MAUD WITH THE KEY aren't understood, and LEAVE WITH MAUD is a walk that needs a direction.

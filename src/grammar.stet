@@ -1,5 +1,6 @@
 // Splits a typed line into a verb and up to two noun phrases, without looking at the world.
-import ./dungeon { Direction }
+import ./dungeon { Direction, Room }
+import ./things { all_things }
 import ./words { has_word, words_of }
 
 // A verb with no phrases is only ever a whole command, which `read_sentence` spells out.
@@ -205,19 +206,54 @@ fn without_possessives(words: [Text]) -> List<Text> {
   without("s", words[..words.size - 1]) + [last]
 }
 
-const times = "moment before when time now then just one step move moves"
-
-// "Go back" is how Maud words a rewind, and means that by itself or with a time. Anywhere else,
-// "back" adds nothing, so "go back west" is a walk.
+// "Go back" is how Maud words a rewind, and means that by itself or with only a time. Anywhere
+// else, "back" adds nothing, so "go back west" is a walk.
 fn without_back(words: [Text]) -> List<Text> {
   claim every word in result { words.has(word) }
 
-  is_rewind = words is ["go", "back", ..]
-    and words[2..]
-      .filter(word => not is_preposition(word))
-      .first_items(1)
-      .all(word => times.words().has(word))
+  is_rewind = words is ["go", "back", ..] and is_time(words[2..]) and not names_place(words[2..])
   if is_rewind { words } else { without("back", words) }
+}
+
+// An amount can lead up to a time or a distance, as in "just one move" and "just one floor".
+const amounts = "just now then step point last previous few couple several "
+  + "one two three four five six seven eight nine ten"
+
+const times = "before when after earlier time moment moments move moves turn turns minute minutes"
+const distances = "floor floors room rooms level levels storey flight little bit"
+
+// A word that isn't known to be a time may be a place. With no noun, "go back in" is a walk.
+fn is_time(words: [Text]) -> Bool {
+  match without(amounts, words).first_where(word => not is_preposition(word)) {
+    some(noun) => times.words().has(noun)
+    none => not words.any(is_preposition) or words is ["to", .., "now" | "then"]
+  }
+}
+
+// What follows BEFORE or WHEN describes the time. So does a thing in "the moment I'd eaten the
+// bean".
+fn names_place(words: [Text]) -> Bool {
+  var is_in_clause = false
+  for word in words {
+    if word is "before" | "when" { return false }
+    if word == "i" { is_in_clause = true }
+    if Direction.from_name(word) is not none or Room.from_name(word) is not none { return true }
+    if not is_in_clause and may_be_place(word) { return true }
+  }
+
+  false
+}
+
+fn may_be_place(word: Str) -> Bool {
+  direction_named(word) is not none
+    or word is "out" | "upstairs" | "downstairs"
+    or distances.words().has(word)
+    or all_things.any(thing => thing.answers_to(word))
+}
+
+// The nouns that say which way a walk goes. "Go back one floor" has none.
+pub fn Sentence.way(self) -> List<Text> {
+  if @words.has("back") { without("{amounts} {times} {distances}", @nouns()) } else { @nouns() }
 }
 
 // Turns "pry the chest open with the poker" into "pry open the chest with the poker".

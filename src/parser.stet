@@ -391,7 +391,7 @@ fn Request.pairing(self, item: Item, target: Thing) -> Command {
 // The player may name a direction, the next room, or the thing to climb or go through.
 fn Request.direction(self) -> Direction? {
   room = @world.room
-  words = @sentence.nouns()
+  words = @sentence.way()
   named = words.filter_map(word => direction_named(word)).first()
   if room == :belfry and words.any(word => word is "rope" | "window") {
     if words.any(word => word == "chapel" or names(word, :scenery(:beanstalk), @world)) {

@@ -626,6 +626,7 @@ test "a walk that turns from a way out, or names another way too, doesn't take i
     "away from the {way.name}",
     "anywhere but {way.name}",
     "on, not {way.name}",
+    "to the moment I went {way.name}",
   ] {
     line = "{verb} {rest}"
     expect (line, reading(line, wide_open(room))) == (line, which_way)
@@ -800,7 +801,7 @@ test "GO BACK with only a time is a rewind, whatever follows BEFORE or WHEN" {
   time = each(how_far)
   for rest in [
     "",
-    "to the moment I ate the bean",
+    "to the moment I'd eaten the bean",
     "to when I was in the kitchen",
     "to just before I went up one floor",
     "to the point before I went east and then down",

@@ -51,11 +51,11 @@ fn stands_alone(letter: Str, line: Str) -> Bool {
   line.words().any(word => word.trim_chars(punctuation).equals_no_case_ascii(letter))
 }
 
-// Leaves out what isn't being asked for, as in "go down but not by the rope" and "go look out of
-// the window". The "t" is what's left of "don't".
+// Leaves out what isn't being asked for, as in "go down but not by the rope", "go look out of the
+// window" and "go back to the moment I went down". The "t" is what's left of "don't".
 fn before_aside(words: [Text]) -> [Text] {
   for at, word in words {
-    if word is "not" | "t" | "but" | "instead" | "rather" | "look" { return words[..at] }
+    if word is "not" | "t" | "but" | "instead" | "rather" | "look" | "i" { return words[..at] }
     if word == "without" and words.get(at + 1) is not some("maud" | "her") { return words[..at] }
   }
 
