@@ -999,3 +999,12 @@ test "going back one floor is a walk, even when there's a move to take back" {
   expect game.say("go back one step down").starts_with("CHAPEL.")
   expect game.say("go back to when I was in the kitchen").starts_with("{unwound}{last_watering}.")
 }
+
+test "the nail and the poker aren't spent by a player who says to use their back" {
+  var game = Game()
+  game.say("search bench")
+  game.expect_refusal("pick the lock with my back", denial)
+  game.say("{to_wine}, take poker, east")
+  game.expect_refusal("pry the chest with my back", denial)
+  expect game.say("force the chest").starts_with("You pry the chest open.")
+}
