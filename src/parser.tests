@@ -810,3 +810,56 @@ test "GO BACK with only a time is a rewind, whatever follows BEFORE or WHEN" {
     expect (line, reading(line, wide_open(:kitchen))) == (line, "rewind")
   }
 }
+
+test "any command WITH MY BACK gets the answer that it does WITH MY SHOULDER" {
+  set_time_limit(120s)
+  world = fully_stocked(each(Room.cell, :gatehouse))
+  ending = each("with my back", "using back", "with my back to the wall", "open with the back")
+  for command in commands_about(["door", "chest", "plant"]) {
+    line = "{command} {ending}"
+    expect (line, reading(line, world))
+      == (line, reading("{command} {ending.replace("back", "shoulder")}", world))
+  }
+}
+
+// The tools are every kind of word that the grammar drops, and some that it can't read at all.
+test "a line that says WITH or USING spends only what it names" {
+  set_time_limit(120s)
+  world = well_stocked(each(Room.cell, :gatehouse))
+  tool =
+    each("", "my", "some of the", "back", "the back of it", "please", "in", "'s", "3", "\u{1f511}")
+  for verb in verb_phrases() {
+    for line in [
+      "{verb} the door with {tool}",
+      "{verb} the chest using {tool}",
+      "{verb} with {tool} the chest",
+    ] {
+      expect (line, spent_by(line, world)) == (line, [])
+    }
+  }
+}
+
+test "the nail, the poker or the wine isn't taken for the tool just because it comes second" {
+  set_time_limit(120s)
+  (room, object, name) = each(
+    (Room.gatehouse, "chest", "nail"),
+    (Room.gatehouse, "chest", "poker"),
+    (Room.cell, "soil", "bottle"),
+  )
+  world = well_stocked(room)
+
+  // USE THE CHEST ON THE POKER asks for it, in the other order.
+  for verb in verb_phrases().filter(verb => verb is not "use" | "insert" | "try") {
+    for link in ["for", "on", "in", "at", "to", "over", "around"] {
+      line = "{verb} the {object} {link} the {name}"
+      expect (line, spent_by(line, world)) == (line, [])
+    }
+  }
+}
+
+test "the back of a tool is the tool, and BACK adds nothing after other prepositions" {
+  world = fully_stocked(:gatehouse)
+  expect parse("hit the chest with the back of the hatchet", world) == :act(:open(:chest, :hatchet))
+  expect parse(each("pry back the chest", "pry the chest at the back"), world)
+    == :act(:open(:chest, :poker))
+}
