@@ -25,6 +25,7 @@
 - The beanstalk can be watered from any room that it reaches, with water or wine.
 - The nail and the poker each open one thing and break. Keys and the hatchet are kept.
 - The game picks a key that fits, or a vessel of water, if none is named. It spends the wine only if that's named, and the nail or the poker only if it's named or the verb is "pick" or "pry". FORCE means PRY, and so asks for the poker.
+- PICK or PRY with WITH or USING spends only a tool that's named, so WITH MY BACK is denied like WITH MY SHOULDER, and so is WITH and nothing. OPEN THE CHEST FOR THE NAIL and WATER THE BEAN IN THE BOTTLE don't name it as the tool, and get "That wouldn't do any good."
 - Once the wine has gone, a line that calls the bottle just WINE gets "The wine is all gone." and changes nothing, unless it's a command such as HINT or GO BACK, whose nouns don't matter. WINE BOTTLE still names it.
 - A line that would spend what's in the bottle but names the other liquid gets "That's not what's in the bottle." and changes nothing. WINE BOTTLE is just its name, but BOTTLE OF WINE and WATER BOTTLE each name a liquid.
 - DRINK FROM THE POOL gets "You drink from your hands. It's very cold." and changes nothing, whatever is carried. DRINK WATER, even there, is from a vessel.

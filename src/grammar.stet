@@ -49,6 +49,8 @@ pub fn Sentence.nouns(self) -> List<Text> { @object + @complement }
 
 pub fn Sentence.has_conjunction(self) -> Bool { @words.any(word => word is "and" | "then") }
 
+pub fn Sentence.says_with(self) -> Bool { @words.any(word => word is "with" | "using") }
+
 // PUT is a word for USE, but it can also mean setting a thing down.
 pub fn Sentence.is_put(self) -> Bool { @verb == :use and @words.has("put") }
 
@@ -96,8 +98,9 @@ pub fn read_sentence(line: Str, is_answer: Bool = false) -> Sentence? {
   if command is ["free" | "rescue", "maud"] { return Sentence { verb: :free_maud } }
   if command is ["leave", "maud"] { return Sentence { verb: :leave_maud } }
   if is_answer and command is ["n", ..] { return Sentence { verb: :no } }
+  if is_rewind(without_possessives(command)) { return Sentence { verb: :rewind, words } }
 
-  tidied = with_open_rejoined(without_back(without_possessives(command)))
+  tidied = with_open_rejoined(without_back(without_possessives(words)))
   (verb, rest) = try split_verb(tidied)
 
   var sentence = Sentence { verb, words }, is_in_complement = false
@@ -206,13 +209,23 @@ fn without_possessives(words: [Text]) -> List<Text> {
   without("s", words[..words.size - 1]) + [last]
 }
 
-// "Go back" is how Maud words a rewind, and means that by itself or with only a time. Anywhere
-// else, "back" adds nothing, so "go back west" is a walk.
+// "Go back" is how Maud words a rewind, and means that by itself or with only a time.
+fn is_rewind(words: [Text]) -> Bool {
+  words is ["go", "back", ..] and is_time(words[2..]) and not names_place(words[2..])
+}
+
+// Drops the fillers, and "back" where it adds nothing, as in "go back west" and "with the back of
+// the hatchet". In "with my back", it's the tool.
 fn without_back(words: [Text]) -> List<Text> {
   claim every word in result { words.has(word) }
 
-  is_rewind = words is ["go", "back", ..] and is_time(words[2..]) and not names_place(words[2..])
-  if is_rewind { words } else { without("back", words) }
+  var kept = List<Text>()
+  for at, word in words {
+    is_tool = kept.last() is some("with" | "using") and words.get(at + 1) != "of"
+    if not fillers.words().has(word) and (word != "back" or is_tool) { kept.push(word) }
+  }
+
+  kept
 }
 
 // An amount can lead up to a time or a distance, as in "just one move" and "just one floor".
@@ -271,7 +284,8 @@ fn is_preposition(word: Str) -> Bool {
     or word is "at" | "over" | "around" | "through" | "for"
 }
 
-// A verb of two words may be split around its object, as in "pick the cup up".
+// A verb of two words may be split around its object, as in "pick the cup up". "Go back" can't be,
+// since "go west with my back" is a walk.
 fn split_verb(words: [Text]) -> (Verb, [Text])? {
   claim if result is some((_, rest)) {
     every word in rest { words.has(word) }
@@ -282,7 +296,9 @@ fn split_verb(words: [Text]) -> (Verb, [Text])? {
   if words.size >= 2 {
     last = words.size - 1
     if verb_named("{first} {words[1]}") is some(verb) { return (verb, words[2..]) }
-    if verb_named("{first} {words[last]}") is some(verb) { return (verb, words[1..last]) }
+    if verb_named("{first} {words[last]}") is some(verb) and verb != :rewind {
+      return (verb, words[1..last])
+    }
   }
 
   (try verb_named(first), words[1..])

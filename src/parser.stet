@@ -117,22 +117,32 @@ pub fn parse(line: Str, world: World, is_answer: Bool = false) -> Command {
 
 // Takes a second look at the line before a move that can't be taken back.
 fn objection(move: Move, line: Str, sentence: Sentence, world: World) -> Confusion? {
+  if not world.allows(move) { return none }
   if move is :go(direction)
-      and world.allows(move)
       and world.after(move).is_escaped()
       and not names_way_out(line, sentence, world.room, direction) {
     return :needs_direction
   }
 
-  names_other = match spent_from_bottle(move, world) {
-    some(:wine) => sentence.nouns().has("water")
-    some(:water) => names_wine(line)
-    none => false
+  liquid = spent_from_bottle(move, world)
+  if liquid == :wine and sentence.nouns().has("water") { return :wrong_liquid }
+  if liquid == :water and names_wine(line) { return :wrong_liquid }
+  if sentence.is_put() and only_sets_down(sentence, move) { return :no_dropping }
+
+  if move is :open(_, :nail | :poker) and sentence.verb != :use {
+    // "Pick the lock with" names something else, even if it's nothing that can be read.
+    if sentence.complement.is_empty() and sentence.says_with() { return :not_in_view([]) }
+
+    // "Open the chest for the nail" doesn't say to use it.
+    if not sentence.complement.is_empty() and not sentence.says_with() { return :pointless }
   }
 
-  if names_other { return :wrong_liquid }
-  if sentence.is_put() and world.allows(move) and only_sets_down(sentence, move) {
-    return :no_dropping
+  // Nor does "water the bean in the bottle".
+  if liquid == :wine
+      and sentence.verb == :water
+      and not sentence.says_with()
+      and not sentence.words.has("from") {
+    return :pointless
   }
 
   none
