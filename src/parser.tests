@@ -610,6 +610,7 @@ test "USE THE ROPE TO and a walk goes using the rope" {
 // Each room with a way out, the direction of that way, and another way from the room.
 const exits: List<(Room, Direction, Text)> = [
   (:cistern, :down, "the passage"),
+  (:cistern, :down, "the steps"),
   (:gatehouse, :east, "the kitchen"),
   (:gatehouse, :east, "the stairs"),
   (:belfry, :west, "the chapel"),
@@ -638,6 +639,15 @@ test "a walk away from the gate, the trapdoor or the west window doesn't take it
     each((Room.gatehouse, "great gate"), (Room.cistern, "trapdoor"), (Room.belfry, "west window"))
   expect reading("{each("leave", "run from")} the {name}", wide_open(room)) == which_way
   expect reading("go through the {name}", wide_open(room)).starts_with("act(go(")
+}
+
+test "a walk out of the room isn't a walk outside" {
+  expect reading("go back out of the room", wide_open(each(Room.cistern, :gatehouse, :belfry)))
+    == which_way
+  expect reading(
+    each("go out of the room with the rope", "go out to the window"),
+    wide_open(:belfry),
+  ) == which_way
 }
 
 // The left arrow key sends an escape, a bracket and a D.

@@ -1,7 +1,7 @@
 // Whether a walk asks for a way out. That step ends the game, so a mention isn't enough.
 import ./dungeon { Direction, Room }
 import ./grammar { Sentence, direction_named, fillers, without }
-import ./things { Thing }
+import ./things { Scenery, Thing }
 
 const qualifiers = "back this that coil long good hemp tied open west belfry"
 
@@ -30,8 +30,11 @@ pub fn names_way_out(line: Str, sentence: Sentence, room: Room, direction: Direc
   is_leaving_it = words.first() == "leave" and not words.any(word => word is "through" | "using")
   for at, word in words {
     if word == "from" { return false }
-    if word is "out" | "outside" { return true }
-    if word == direction.name and words.get(at + 1) != "window" { return true }
+
+    // "Out of the room" and "the west window" don't say to go outside.
+    next = words.get(at + 1)
+    if word == "outside" or word == "out" and next is not some("of" | "to") { return true }
+    if word == direction.name and next != "window" { return true }
     if word == "gate" or Thing.lock(:trapdoor).answers_to(word) { return not is_leaving_it }
   }
 
@@ -40,7 +43,7 @@ pub fn names_way_out(line: Str, sentence: Sentence, room: Room, direction: Direc
 }
 
 fn is_elsewhere_inside(word: Str, room: Room) -> Bool {
-  word is "beanstalk" | "stalk" | "vine" | "stairs" | "arch"
+  [Scenery.beanstalk, :stairs, :arch].any(way => Thing.scenery(way).answers_to(word))
     or Room.from_name(word) is some(other) and other != room and other != :outside
 }
 
