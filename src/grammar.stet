@@ -91,13 +91,13 @@ pub fn read_sentence(line: Str, is_answer: Bool = false) -> Sentence? {
 
   // "I" is short for the inventory only by itself.
   if command is ["i", "need" | "want", "hint"] | ["i", "am" | "m", "stuck"] {
-    return Sentence { verb: :hint }
+    return Sentence { verb: :hint, words }
   }
 
   if command is ["i", _, ..] { return none }
-  if command is ["free" | "rescue", "maud"] { return Sentence { verb: :free_maud } }
-  if command is ["leave", "maud"] { return Sentence { verb: :leave_maud } }
-  if is_answer and command is ["n", ..] { return Sentence { verb: :no } }
+  if command is ["free" | "rescue", "maud"] { return Sentence { verb: :free_maud, words } }
+  if command is ["leave", "maud"] { return Sentence { verb: :leave_maud, words } }
+  if is_answer and command is ["n", ..] { return Sentence { verb: :no, words } }
   if is_rewind(without_possessives(command)) { return Sentence { verb: :rewind, words } }
 
   tidied = with_open_rejoined(without_back(without_possessives(words)))

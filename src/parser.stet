@@ -129,23 +129,28 @@ fn objection(move: Move, line: Str, sentence: Sentence, world: World) -> Confusi
   if liquid == :water and names_wine(line) { return :wrong_liquid }
   if sentence.is_put() and only_sets_down(sentence, move) { return :no_dropping }
 
-  if move is :open(_, :nail | :poker) and sentence.verb != :use {
-    // "Pick the lock with" names something else, even if it's nothing that can be read.
-    if sentence.complement.is_empty() and sentence.says_with() { return :not_in_view([]) }
+  is_breaking = move is :open(_, :nail | :poker) and sentence.verb != :use
+  if is_breaking or liquid == :wine and sentence.verb == :water {
+    objection_to_tool(sentence)
+  } else {
+    none
+  }
+}
 
-    // "Open the chest for the nail" doesn't say to use it.
-    if not sentence.complement.is_empty() and not sentence.says_with() { return :pointless }
+// For a verb whose complement is its tool, such as OPEN or WATER.
+fn objection_to_tool(sentence: Sentence) -> Confusion? {
+  // "Pick the lock with" means something other than the nail, even if that can't be read.
+  if sentence.complement.is_empty() {
+    return if sentence.says_with() { :not_in_view([]) } else { none }
   }
 
-  // Nor does "water the bean in the bottle".
-  if liquid == :wine
-      and sentence.verb == :water
-      and not sentence.says_with()
-      and not sentence.words.has("from") {
-    return :pointless
+  // "Open the chest for the nail" doesn't say to use it, and nor does "water the bean in the
+  // bottle".
+  if sentence.says_with() or sentence.verb == :water and sentence.words.has("from") {
+    none
+  } else {
+    :pointless
   }
-
-  none
 }
 
 // Whether the move would empty, break or swing something that a PUT may only mean to set down.
