@@ -72,6 +72,18 @@ pub spec fn spends_only_if_asked(move: Move, sentence: Sentence, world: World) -
   }
 }
 
+// PUT never breaks the poker or swings the hatchet. It breaks the nail only in a LOCK, and empties
+// a vessel that it names only for SOME of it or a liquid FROM it.
+spec fn put_costs_nothing(move: Move, sentence: Sentence) -> Bool {
+  match move {
+    :open(_, :poker | :hatchet) | :chop_roots | :chop_stalk | :drink(_) | :empty(_) => false
+    :open(_, :nail) => sentence.complement.has("lock")
+    :water(_) if sentence.object.has("cup") or sentence.object.has("bottle") =>
+      sentence.words.has("some") or sentence.words.has("from")
+    else => true
+  }
+}
+
 pub spec fn mentions(sentence: Sentence, word: Str) -> Bool {
   sentence.object.has(word) or sentence.complement.has(word)
 }
@@ -85,6 +97,36 @@ pub fn parse(line: Str, world: World, is_answer: Bool = false) -> Command {
   claim if succeeds and result is :act(move) and world.liquid(:bottle) == :wine {
     read_sentence(line, is_answer) is some(sentence)
       and (world.after(move).liquid(:bottle) == :wine or not mentions(sentence, "water"))
+  }
+
+  // If the line says what to do it with, the nail or the poker has to be named, whatever the verb.
+  claim if succeeds and result is :act(:open(lock, tool)) and world.allows(:open(lock, tool)) {
+    read_sentence(line, is_answer) is some(sentence)
+      and (tool != :nail or mentions(sentence, "nail") or not sentence.says_with())
+      and (tool != :poker or mentions(sentence, "poker") or not sentence.says_with())
+  }
+
+  claim if succeeds and result is :act(move) and world.allows(move) {
+    read_sentence(line, is_answer) is some(sentence)
+      and (not sentence.is_put() or put_costs_nothing(move, sentence))
+  }
+
+  // A walk with AND or THEN in it is never made.
+  claim if read_sentence(line, is_answer) is some(sentence)
+      and sentence.verb is :go | :climb
+      and sentence.has_conjunction() {
+    fails :several_commands
+  }
+
+  // Only a walk leads out of the window, and never one that names the beanstalk or the chapel.
+  claim if succeeds
+      and result is :act(move)
+      and world.room == :belfry
+      and world.after(move).is_escaped() {
+    read_sentence(line, is_answer) is some(sentence)
+      and sentence.verb is :go | :climb
+      and not mentions(sentence, "beanstalk")
+      and not mentions(sentence, "chapel")
   }
 
   // Asking for a hint or a rewind is understood in every situation, and nothing else is taken for

@@ -90,6 +90,9 @@ pub fn Thing.answers_to(self, word: Str) -> Bool {
   claim if self == :item(:poker) { result == (word == "poker") }
   claim if self == :item(:bottle) { result == (word is "bottle" | "wine") }
 
+  // The rule on leaving the belfry relies on this.
+  claim if self == :scenery(:beanstalk) and word == "beanstalk" { result }
+
   @title().words().has(word) or synonyms(self).words().has(word)
 }
 

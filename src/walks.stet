@@ -19,6 +19,10 @@ pub fn goes_by_rope(sentence: Sentence) -> Bool {
 
 // Whether the walk names the way out, which lies in `direction` from the room, and no other way.
 pub fn names_way_out(line: Str, sentence: Sentence, room: Room, direction: Direction) -> Bool {
+  claim if result and room == :belfry {
+    not sentence.nouns().has("beanstalk") and not sentence.nouns().has("chapel")
+  }
+
   nouns = sentence.nouns()
   if nouns.any(word => is_elsewhere_inside(word, room)) { return false }
   if room == :belfry and goes_by_rope(sentence) { return true }
@@ -43,6 +47,8 @@ pub fn names_way_out(line: Str, sentence: Sentence, room: Room, direction: Direc
 }
 
 fn is_elsewhere_inside(word: Str, room: Room) -> Bool {
+  claim if word == "beanstalk" or word == "chapel" and room != :chapel { result }
+
   [Scenery.beanstalk, :stairs, :arch].any(way => Thing.scenery(way).answers_to(word))
     or Room.from_name(word) is some(other) and other != room and other != :outside
 }
