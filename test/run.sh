@@ -40,3 +40,20 @@ down' | head -n 2000
 } | "$PROGRAM" | tr '\n' ' ' > out
 grep -q 'You could until you chose to water the plant with the bottle, in the kitchen' out
 grep -q 'You were just about to water the plant with the bottle' out
+
+# Nor does a very long walk, GO BACK, PUT or POUR, and none of these costs anything.
+many() { yes "$1" | head -n 100000 | tr '\n' ' '; }
+{
+  printf '%s\n' 'take cup' 'search straw' 'plant bean' 'water bean' u 'search cupboard' 'take poker'
+  printf '%s\n' e 'pry chest' d e 'fill cup' w u w 'water with cup'
+  printf 'put '; many 'the wine'; printf 'on the plant\n'
+  printf 'pour into '; many 'the wine bottle'; printf '\n'
+  printf '%s\n' 'water with bottle' u u 'free Maud' no 'tie rope'
+  printf 'go '; many 'to the window'; printf '\n'
+  printf 'go back '; many 'one move'; printf 'one floor\n'
+  printf 'climb '; many 'down the rope'; printf '\n'
+} | "$PROGRAM" > out
+grep -q 'your pockets are deep' out
+grep -q "That wouldn't do any good" out
+[ "$(grep -c 'Say which way' out)" = 2 ]
+grep -q 'You go down the rope' out
