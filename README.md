@@ -35,9 +35,11 @@ Type one command on each line. `help` lists them.
 
     (Type YES or REWIND to go back, or carry on exploring.)
 
+Where a line could be read either way, the game prefers the reading that costs you nothing. `put the wine on the ground` doesn't pour it, `go to the window` doesn't climb out, and `go back one floor` doesn't rewind. To do those things, say so: `pour the wine`, `climb down the rope`, `rewind`.
+
 ## What's proved
 These hold whenever the game answers. That it always does, without crashing or searching forever, is only tested. Two things that the rules rely on aren't proved either:
-- Which command and which objects your words are taken to mean. REVIEWS.md has some lines that are misread.
+- Which command and which objects your words are taken to mean. REVIEWS.md has some lines that are still misread, among others that have been fixed.
 - The wording of the reply. Where a rule says that Maud names a move, an object or a room, it's proved that she picks the right one, and only tested that her words for it are right.
 
 **Getting out**
@@ -74,8 +76,13 @@ These hold whenever the game answers. That it always does, without crashing or s
 - Each watering opens one route, seals another, and leaves the rest alone. The first seals the cell door whether or not you've unlocked it. Nothing clears a seal, apart from chopping the roots.
 - A lock opens when you use a tool that fits it, and in no other way. The gate has to be oiled first, and any roots cleared from the cell door. You can't walk through a shut lock or any other obstacle.
 - The nail and the poker break only by opening something. No move takes away a key, the hatchet, the cup or the bottle.
-- The nail, the poker and the wine should be spent only when you ask for that. Only part of this is proved: the nail needs the word "nail" or the verb PICK, the poker needs "poker" or the verb PRY (which FORCE, LEVER and PRISE also mean), and the wine needs "wine" or "bottle". A line can name one without asking to spend it, and PUT THE BOTTLE ON THE GROUND can cost you the wine.
+- The nail, the poker and the wine should be spent only when you ask for that. Only part of this is proved: the nail needs the word "nail" or the verb PICK, the poker needs "poker" or the verb PRY (which FORCE, LEVER and PRISE also mean), and the wine needs "wine" or "bottle". If the line says WITH or USING, the verb isn't enough, and the nail or the poker has to be named. That other lines which name one, such as POUR INTO THE WINE BOTTLE, don't spend it is only tested.
+- PUT never breaks the poker or swings the hatchet. It breaks the nail only if it's put somewhere with "lock" in the name. To PUT the "cup" or the "bottle" empties it only if the line says SOME or FROM. Their other names, such as THE WINE, are only tested.
 - A line that has "water" as a noun, such as DRINK WATER FROM THE BOTTLE, never spends the wine.
+
+**Walks**
+- A line that's read as a walk never rewinds the game, and gets "One thing at a time, please." if it has AND or THEN in it. Telling a walk from a rewind after GO BACK is only tested.
+- Only a walk takes you out of the belfry window, and never one that says "beanstalk" or "chapel". The rest of the rule that a walk has to name the way out is only tested.
 
 ## What's checked as you play
 - Each sentence of a first hint is checked against what you've discovered, and isn't said if it names anything else. It's proved that no sentence skips this check, and that the check finds every word.
@@ -95,6 +102,8 @@ These are tried on examples and random games:
 - The names that the game has for each object. Every nudge and remark is compared with a separate list of names, which counts plurals too.
 - The map, and where each item is found.
 - What a line is understood as. The tests type back the commands in HELP and the narrator's words for each object, and reword the walks, waterings and uses of tools. They try every verb after USE ... TO, TRY TO and I, before AND or THEN, on each piece of decoration and on wine that has gone.
+- That a walk leads outside only if it asks for the way out, with each walking verb and many wordings, and that GO BACK rewinds with a time and not with a direction or a place.
+- That PUT does what USE does, unless that would cost something, and that pouring into a vessel doesn't empty it.
 - That an object in another room answers to the same names as when it's in view.
 - That N means NO just after one of her questions, and north otherwise.
 - That YES asks for a hint while she's stranded, except straight after her notice. Random games compare the promise, the notice and the rewinds with a plain model.
@@ -109,7 +118,7 @@ These are tried on examples and random games:
 | dungeon, world | The map, and the rules for each move |
 | world_rules | Those rules stated a second time, as claims |
 | planner, escape | The search for a way out, the promise, and the record of a ruinous or stranding move |
-| words, things, grammar, parser | From a typed line to a command |
+| words, things, grammar, walks, parser | From a typed line to a command |
 | scenes, narration | The narrator's words |
 | maud, hints, attempts, reactions, reminders | What Maud remembers and says |
 | game, main | One sitting, and the terminal |
