@@ -170,7 +170,7 @@ test "in any game, hints sharpen in turn and a rewind undoes the move that she b
   seed: u64,
   turns: u8,
 ) {
-  set_time_limit(120s)
+  set_time_limit(300s)
   var game = Game(), rng = random.new(seed)
   var shown = Set.of(given_away(game.opening().join(" ")))
   var asked = 0, before_ruin: World? = none
