@@ -37,9 +37,28 @@ Type one command on each line. `help` lists them.
 
 Where a line could be read either way, the game prefers the reading that costs you nothing. `put the wine on the ground` doesn't pour it, `go to the window` doesn't climb out, and `go back one floor` doesn't rewind. To do those things, say so: `pour the wine`, `climb down the rope`, `rewind`.
 
+## Known limits
+Some lines do more than you meant, or something else:
+- GO TO THE GATE and GO TO THE TRAPDOOR take you through once they're open, which ends the game. GO TO THE WINDOW doesn't.
+- CUT SOME LEAVES fells the whole beanstalk, and FORCE THE CHEST uses up the poker.
+- USE THE BOTTLE TO GET WATER fills the cup if that's empty too, so say FILL THE BOTTLE. At the pool, FILL THE CUP WITH WINE fills it with water.
+- Any line that starts with QUIT ends the game, and nothing is saved.
+
+Some lines aren't understood:
+- Extra words can get "You see no such thing here." for something that's in plain view, even if the game used them itself. THE EMPTY CUP, THE DEAD BEANSTALK, THE OPEN DOOR, MAUD'S CELL, SEARCH UNDER THE BENCH, LOOK OUT OF THE WINDOW and CHOP THE TRAPDOOR OPEN all do. Try the shortest name.
+- WATER THE BEAN IN THE SOIL asks for something to carry water in, even if your cup is full. Say WATER THE BEAN.
+
+Maud and the narrator have their lapses:
+- FREE MAUD makes no promise while you're trapped, and she doesn't tell you so. Say it again after you rewind.
+- When she's stranded, YES takes you back only straight after she offers. REWIND still works later.
+- Her reminder can name a room that you can no longer reach.
+- She may remark on an attempt that no longer matters, or get it wrong. If you tie the rope to the gate, she hears you try the beam, and if you plant the bean twice, she says that it wasn't her plan.
+- A few descriptions are out of date. The arch has a beanstalk beside it before one has grown, and a cell door that you've unlocked is just "already opened" after the roots seal it. A felled beanstalk "isn't here" to be chopped again, and is still in leaf in the ending.
+- Guessing with a verb other than EXAMINE, SEARCH or TAKE, as in POUR FLASK ON STRAW, can show that an object exists before you've found it.
+
 ## What's proved
 These hold whenever the game answers. That it always does, without crashing or searching forever, is only tested. Two things that the rules rely on aren't proved either:
-- Which command and which objects your words are taken to mean. REVIEWS.md has some lines that are still misread, among others that have been fixed.
+- Which command and which objects your words are taken to mean. Some lines are still misread, as the known limits say.
 - The wording of the reply. Where a rule says that Maud names a move, an object or a room, it's proved that she picks the right one, and only tested that her words for it are right.
 
 **Getting out**
