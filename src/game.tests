@@ -1008,3 +1008,105 @@ test "the nail and the poker aren't spent by a player who says to use their back
   game.expect_refusal("pry the chest with my back", denial)
   expect game.say("force the chest").starts_with("You pry the chest open.")
 }
+
+// Types each line in turn, and expects its whole answer.
+fn Game.expect_answers(edit self, script: [(Str, Str)]) {
+  for (line, answer) in script { expect (line, @say(line)) == (line, answer) }
+}
+
+test "a line that can't be carried out says what's wrong with it" {
+  var game = Game()
+  game.expect_answers([
+    ("  TAKE ALL!  ", "You take the tin cup."),
+    ("take all", "There's nothing lying about to take."),
+    ("open", "Type the whole command, and say what you want to open."),
+    ("take it", "Use the thing's name in place of IT."),
+    ("take the bench", "You don't need the bench, but you can SEARCH it."),
+    ("drop the cup", deep_pockets),
+    ("use the cup", "Say what to use it on: USE THE TIN CUP ON ..."),
+    ("chop the bench", "You have nothing to do that with."),
+    ("go", which_way),
+    ("xyzzy", "That's not a command I know. Type HELP for a list, or HINT to ask Maud."),
+    ("quit", "\"Another night, then,\" says Maud."),
+  ])
+  expect game.is_over()
+}
+
+test "a hint that she offered counts as the first, and a remark can lead into a clue" {
+  var game = Game()
+  expect game.say("east, east")
+    .ends_with("You've tried that before, dear. Would you like a HINT?\"")
+  expect game.say("yes")
+    == "Maud says, \"I heard you rattling the cell door. My plan doesn't need it. I wouldn't leave "
+      + "the tin cup behind, if I were you.\""
+  expect game.say("hint")
+    == "Maud says, \"You need the tin cup from the cell. You have some gardening to do.\""
+  expect game.say("hint")
+    == "Maud says, \"Do just this: take the tin cup.\" (Type: TAKE THE TIN CUP)"
+  expect game.say("take the cup, hint, search bench, open the door with the cup, hint")
+    == "Maud says, \"I heard you try to open the cell door with the tin cup. That's the wrong tool. "
+      + "My plan doesn't need it. The bean that you need is hidden in the straw, in the cell. You "
+      + "have some gardening to do.\""
+  expect game.say("pick the lock").ends_with("Now I have a different way out in mind.\"")
+}
+
+test "GO BACK TWO MOVES takes back the ruinous move, however long ago that was" {
+  var game = Game()
+  expect game.say("search straw, eat bean, take cup, look, east, drink from the cup, hint")
+    == "Maud is quiet for a long moment. \"I've been through it every way I can, and there's no way "
+      + "out. There was one until you chose to eat the bean, in the cell. That was 3 moves ago. "
+      + "Shall we go back to the moment before?\" "
+      + "(Type YES or REWIND to go back, or carry on exploring.)"
+  expect game.say("go back two moves").starts_with("{unwound}eat the bean. CELL.")
+  expect game.say("hint").ends_with("And remember what comes of it if you eat the bean now.\"")
+  expect game.say("plant bean, take cup, hint")
+    == "Maud says, \"That plant of yours sounds thirsty.\""
+}
+
+test "GO TO THE GATE goes through once it's open, but turning from it doesn't" {
+  var game = Game()
+  game.say(typed(by_gate[..by_gate.size - 3]))
+  game.expect_answers([
+    ("open gate", "The key fits, but the lock is too rusty to turn."),
+    ("oil gate", "You work all of the oil into the gate's lock, and the rust runs out."),
+    ("open gate", "The brass key turns, and the gate opens."),
+    ("run from the gate", which_way),
+    ("leave the gate", which_way),
+    ("go east to the kitchen", which_way),
+  ])
+  expect game.say("go to the gate").starts_with("You stroll out of the great gate")
+}
+
+test "GO TO THE TRAPDOOR goes through once it's open, but a walk elsewhere doesn't" {
+  var game = at_the_drain()
+  for line in ["go down to the passage", "go where I'd be safe", "go back out of the room"] {
+    game.expect_refusal(line, which_way)
+  }
+
+  expect game.say("go to the trapdoor").starts_with("The drain swallows you")
+}
+
+test "going down WITH the rope leads to the chapel, and USING it leads outside" {
+  var game = Game()
+  game.say(typed(by_window[..by_window.size - 4]))
+  game.expect_answers([
+    ("east", "The beanstalk has plugged the arch."),
+    ("water the plant", "There are no floors left for it to break."),
+    ("up, up, west", "It's fifty feet down. You'd need something to climb."),
+  ])
+  expect game.say("tie rope, go down with the rope").starts_with("CHAPEL.")
+  expect game.say("up, use the rope to go down").starts_with("You go down the rope")
+}
+
+test "the nail and the wine are kept by a line that doesn't make them its tool" {
+  var game = Game()
+  game.say("search bench")
+  game.expect_refusal("pick the lock with", denial)
+  game.say(to_wine)
+  game.expect_refusal("water the bean in the bottle", "That wouldn't do any good.")
+  game.say("east")
+  game.expect_refusal("open the chest for the nail", "That wouldn't do any good.")
+  expect game.say("inventory")
+    == "You're carrying: - the tin cup, empty - the bottle, full of wine - the nail"
+  expect game.say("open the chest using the nail").starts_with("You pick the lock of the chest.")
+}
