@@ -36,13 +36,18 @@ pub table Verb | phrases: Str = "" {
   quit         | "quit,q"
 }
 
-// In "open the oak door with the nail", the object is "oak door" and the complement is "nail".
+// All that the rules know of a line. A rule finds the things that are named in `object` and
+// `complement`, and reads `words` only to see how they were put.
 pub data Sentence {
   verb: Verb,
+  // In "open the oak door with the nail", these are "oak door" and "nail".
   object: List<Text> = [],
   complement: List<Text> = [],
-  // The whole command, for the rules that depend on its prepositions or articles.
+  // The command in order, with the prepositions and articles that those two leave out.
   words: List<Text> = [],
+  // The directions whose first letter was typed by itself. A "d" in `words` may only be what's left
+  // of "I'd", or of the left arrow key.
+  initials: List<Direction> = [],
 }
 
 pub fn Sentence.nouns(self) -> List<Text> { @object + @complement }
@@ -50,6 +55,15 @@ pub fn Sentence.nouns(self) -> List<Text> { @object + @complement }
 pub fn Sentence.has_conjunction(self) -> Bool { @words.any(word => word is "and" | "then") }
 
 pub fn Sentence.says_with(self) -> Bool { @words.any(word => word is "with" | "using") }
+
+// Whether it says "wine" other than in the name "wine bottle".
+pub fn Sentence.names_wine(self) -> Bool {
+  for at, word in @words {
+    if word == "wine" and @words.get(at + 1) != "bottle" { return true }
+  }
+
+  false
+}
 
 // PUT is a word for USE, but it can also mean setting a thing down.
 pub fn Sentence.is_put(self) -> Bool { @verb == :use and @words.has("put") }
@@ -103,7 +117,7 @@ pub fn read_sentence(line: Str, is_answer: Bool = false) -> Sentence? {
   tidied = with_open_rejoined(without_back(without_possessives(words)))
   (verb, rest) = try split_verb(tidied)
 
-  var sentence = Sentence { verb, words }, is_in_complement = false
+  var sentence = Sentence { verb, words, initials: initials_in(line) }, is_in_complement = false
   for word in rest {
     invariant if verb == :look and sentence.object.is_empty() {
       sentence.complement.is_empty() and not is_in_complement
@@ -118,8 +132,8 @@ pub fn read_sentence(line: Str, is_answer: Bool = false) -> Sentence? {
     }
   }
 
-  if verb is :pour | :empty and sentence.object.is_empty() and sentence.pours_complement(line) {
-    return Sentence { verb, object: sentence.complement, words }
+  if verb is :pour | :empty and sentence.object.is_empty() and sentence.pours_complement() {
+    return Sentence { ..sentence, object: sentence.complement, complement: [] }
   }
 
   sentence
@@ -127,13 +141,13 @@ pub fn read_sentence(line: Str, is_answer: Bool = false) -> Sentence? {
 
 // In "pour on the water", the preposition belongs to the verb after all. In "pour some on the wine"
 // and "pour into the wine bottle", it says where to pour.
-fn Sentence.pours_complement(self, line: Str) -> Bool {
+fn Sentence.pours_complement(self) -> Bool {
   at = @words.find_where(is_preposition) else return false
   is_part_of_verb =
     @words[at] is "on" | "over" or @words[at] == "in" and not @complement.has("bottle")
   is_part_of_verb
     and not @words[..at].has("some")
-    and (@complement.any(word => word is "water" | "oil") or names_wine(line))
+    and (@complement.any(word => word is "water" | "oil") or @names_wine())
 }
 
 // Drops "try to" and "I want to", and turns "use the nail to open it" into "open it using the
@@ -308,15 +322,13 @@ fn verb_named(phrase: Str) -> Verb? {
   Verb.all.first_where(verb => verb.phrases.split(',').has(phrase))
 }
 
-// Whether the line says "wine" other than in the name "wine bottle". A Sentence can't tell, since
-// "pour the wine from the bottle" has the same nouns as "pour the wine bottle".
-pub fn names_wine(line: Str) -> Bool {
-  words = without("please", words_of(line))
-  for at, word in words {
-    if word == "wine" and words.get(at + 1) != "bottle" { return true }
-  }
+const punctuation = ascii_set(".,;:!?\"'()")
 
-  false
+fn initials_in(line: Str) -> List<Direction> {
+  line.words().filter_map(word => {
+    letter = word.trim_chars(punctuation)
+    if letter.size == 1 { direction_named(letter.lower_ascii()) } else { none }
+  })
 }
 
 pub fn direction_named(word: Str) -> Direction? {
@@ -332,7 +344,6 @@ test "a line is split into its verb, object and complement" {
     ("pick the cup up", :get, "cup", ""),
     ("pick lock", :pick, "lock", ""),
     ("look at the heap of straw", :look, "heap straw", ""),
-    ("u", :go, "u", ""),
   ]
 
   for (line, verb, object, complement) in cases {
@@ -345,6 +356,11 @@ test "a line is split into its verb, object and complement" {
   }
 
   expect read_sentence(each("dance", "")) is none
+}
+
+test "a letter is a direction's initial only if it's typed by itself" {
+  expect read_sentence("u") == Sentence { verb: :go, object: ["u"], words: ["u"], initials: [:up] }
+  expect read_sentence("Go (W), I'd say") is some(sentence) and sentence.initials == [:west]
 }
 
 test "no phrase belongs to two verbs" {

@@ -1,7 +1,7 @@
 // Works out what a typed line means in the player's situation. Nouns only match things that are in
 // view, so guessing at a name gives nothing away.
 import ./dungeon { Direction, Item, Lock, Room, Route, Vessel, opens }
-import ./grammar { Sentence, Verb, direction_named, names_wine, read_sentence }
+import ./grammar { Sentence, Verb, direction_named, read_sentence }
 import ./things { Thing, is_decoration, things_in_view }
 import ./walks { goes_by_rope, names_way_out }
 import ./world { Liquid, Move, World }
@@ -150,7 +150,7 @@ pub fn parse(line: Str, world: World, is_answer: Bool = false) -> Command {
 
   sentence = read_sentence(line, is_answer) else fail Confusion.unknown_verb
   command = Request { sentence, world }.command()
-  if command is :act(move) and objection(move, line, sentence, world) is some(confusion) {
+  if command is :act(move) and objection(move, sentence, world) is some(confusion) {
     fail confusion
   }
 
@@ -158,17 +158,17 @@ pub fn parse(line: Str, world: World, is_answer: Bool = false) -> Command {
 }
 
 // Takes a second look at the line before a move that can't be taken back.
-fn objection(move: Move, line: Str, sentence: Sentence, world: World) -> Confusion? {
+fn objection(move: Move, sentence: Sentence, world: World) -> Confusion? {
   if not world.allows(move) { return none }
   if move is :go(direction)
       and world.after(move).is_escaped()
-      and not names_way_out(line, sentence, world.room, direction) {
+      and not names_way_out(sentence, world.room, direction) {
     return :needs_direction
   }
 
   liquid = spent_from_bottle(move, world)
   if liquid == :wine and sentence.nouns().has("water") { return :wrong_liquid }
-  if liquid == :water and names_wine(line) { return :wrong_liquid }
+  if liquid == :water and sentence.names_wine() { return :wrong_liquid }
   if sentence.is_put() and only_sets_down(sentence, move) { return :no_dropping }
 
   is_breaking = move is :open(_, :nail | :poker) and sentence.verb != :use

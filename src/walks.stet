@@ -18,7 +18,7 @@ pub fn goes_by_rope(sentence: Sentence) -> Bool {
 }
 
 // Whether the walk names the way out, which lies in `direction` from the room, and no other way.
-pub fn names_way_out(line: Str, sentence: Sentence, room: Room, direction: Direction) -> Bool {
+pub fn names_way_out(sentence: Sentence, room: Room, direction: Direction) -> Bool {
   claim if result and room == :belfry {
     not sentence.nouns().has("beanstalk") and not sentence.nouns().has("chapel")
   }
@@ -42,8 +42,7 @@ pub fn names_way_out(line: Str, sentence: Sentence, room: Room, direction: Direc
     if word == "gate" or Thing.lock(:trapdoor).answers_to(word) { return not is_leaving_it }
   }
 
-  letter = direction.name.first_bytes(1)
-  words.has(letter) and stands_alone(letter, line)
+  words.has(direction.name.first_bytes(1)) and sentence.initials.has(direction)
 }
 
 fn is_elsewhere_inside(word: Str, room: Room) -> Bool {
@@ -51,13 +50,6 @@ fn is_elsewhere_inside(word: Str, room: Room) -> Bool {
 
   [Scenery.beanstalk, :stairs, :arch].any(way => Thing.scenery(way).answers_to(word))
     or Room.from_name(word) is some(other) and other != room and other != :outside
-}
-
-const punctuation = ascii_set(".,;:!?\"'()")
-
-// A D is also what's left of "I'd", and of the left arrow key.
-fn stands_alone(letter: Str, line: Str) -> Bool {
-  line.words().any(word => word.trim_chars(punctuation).equals_no_case_ascii(letter))
 }
 
 // Leaves out what isn't being asked for, as in "go down but not by the rope", "go look out of the
