@@ -1,9 +1,10 @@
 // Works out what a typed line means in the player's situation. Nouns only match things that are in
 // view, so guessing at a name gives nothing away.
+part walks
+
 import ./dungeon { Direction, Item, Lock, Room, Route, Vessel, opens }
-import ./grammar { Sentence, Verb, direction_named, read_sentence }
+import ./grammar { Sentence, Verb, direction_named, fillers, read_sentence, without }
 import ./things { Thing, is_decoration, things_in_view }
-import ./walks { goes_by_rope, names_way_out }
 import ./world { Liquid, Move, World }
 
 pub type Command =
@@ -160,12 +161,6 @@ pub fn parse(line: Str, world: World, is_answer: Bool = false) -> Command {
 // Takes a second look at the line before a move that can't be taken back.
 fn objection(move: Move, sentence: Sentence, world: World) -> Confusion? {
   if not world.allows(move) { return none }
-  if move is :go(direction)
-      and world.after(move).is_escaped()
-      and not names_way_out(sentence, world.room, direction) {
-    return :needs_direction
-  }
-
   liquid = spent_from_bottle(move, world)
   if liquid == :wine and sentence.nouns().has("water") { return :wrong_liquid }
   if liquid == :water and sentence.names_wine() { return :wrong_liquid }
@@ -220,8 +215,7 @@ fn Request.command(self) -> Command {
 
   if @asks_for_lost_wine() { fail Confusion.no_wine }
   match @sentence.verb {
-    :climb if @sentence.object.is_empty() => :act(:go(:up))
-    :go | :climb => :act(:go(@direction() else fail Confusion.needs_direction))
+    :go | :climb => :act(:go(@walk()))
     :look | :search => @inspection()
     :get => @taking()
     :drop => fail Confusion.no_dropping
@@ -443,50 +437,4 @@ fn Request.pairing(self, item: Item, target: Thing) -> Command {
     (:hatchet, :scenery(:beanstalk)) => :act(:chop_stalk)
     else => fail Confusion.pointless
   }
-}
-
-// The player may name a direction, the next room, or the thing to climb or go through.
-fn Request.direction(self) -> Direction? {
-  room = @world.room
-  words = @sentence.way()
-  named = words.filter_map(word => direction_named(word)).first()
-  if room == :belfry and words.any(word => word is "rope" | "window") {
-    if words.any(word => word == "chapel" or names(word, :scenery(:beanstalk), @world)) {
-      return named else :down
-    }
-
-    if goes_by_rope(@sentence) { return :west }
-    return if named is none and words[0] is "out" | "outside" { :west } else { named }
-  }
-
-  if named is not none { return named }
-
-  destination: Room? = match words {
-    [] => return none
-    ["out"] => :outside
-    [name] => Room.from_name(name)
-    else => none
-  }
-
-  if destination is not none {
-    route = try Route.all.first_where(
-      route => route.direction_from(room) is not none and route.other_end(room) == destination
-    )
-    return route.direction_from(room)
-  }
-
-  match @thing(words.filter(word => word != "out")) {
-    :scenery(:beanstalk) => if room == :belfry { :down } else { :up }
-    thing => (try route_through(thing)).direction_from(room)
-  }
-}
-
-table route_through(thing: Thing) -> Route? {
-  :lock(:cell_door) => :cell_doorway
-  :lock(:oak_door)  => :study_doorway
-  :lock(:gate)      => :gateway
-  :lock(:trapdoor)  => :drain
-  :scenery(:stairs) => :stairs
-  :scenery(:arch)   => :arch
-  _                 => none
 }
