@@ -97,12 +97,9 @@ pub spec fn intent_of(line: Str, escape: Escape, offer: Offer?) -> Intent {
   }
 }
 
-// The name that the line would be denied for, if it fits nothing in view.
-pub spec fn unseen_name(line: Str, escape: Escape, offer: Offer?) -> [Text]? {
-  _ = parse(line, escape.world, offer is not none) catch confusion {
-    return if confusion is :not_in_view(phrase) { phrase } else { none }
-  }
-
+// Why the line isn't understood, if it isn't.
+pub spec fn confusion_of(line: Str, escape: Escape, offer: Offer?) -> Confusion? {
+  _ = parse(line, escape.world, offer is not none) catch confusion { return confusion }
   none
 }
 
@@ -227,13 +224,15 @@ pub fn Game.respond(edit self, line: Str) -> List<Text> {
     }
   }
 
-  // A name that isn't in view gets her reminder if she has one. Like any other answer, it ends her
-  // last question, but nothing else changes.
-  claim if unseen_name(line, before, old @offer) is some(phrase) {
-    identical(self, Game { ..old self, offer: none })
-      and result is [answer]
-      and answer
-        == (reminder(phrase, @escape.world, @discovered) else "You see no such thing here.")
+  // Like any other answer, one to a line that isn't understood ends her last question, but nothing
+  // else changes. A name that isn't in view gets her reminder if she has one.
+  claim if confusion_of(line, before, old @offer) is some(confusion) {
+    identical(self, Game { ..old self, offer: none }) and result is [answer] and match confusion {
+      :not_in_view(phrase) =>
+        answer == (reminder(phrase, @escape.world, @discovered) else "You see no such thing here.")
+      :unnamed_tool => answer == "You see no such thing here."
+      else => true
+    }
   }
 
   offer = @offer.take()

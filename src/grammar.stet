@@ -65,26 +65,6 @@ pub fn Sentence.names_wine(self) -> Bool {
   false
 }
 
-// PUT is a word for USE, but it can also mean setting a thing down.
-pub fn Sentence.is_put(self) -> Bool { @verb == :use and @words.has("put") }
-
-pub fn Sentence.puts_in_lock(self) -> Bool {
-  @complement.has("lock") and @words.first_where(is_preposition) is some("in" | "into")
-}
-
-// Whether what's put is surely a liquid. "The wine" is also a name for the bottle, and so is
-// anything that's put "on the ground".
-pub fn Sentence.puts_liquid(self) -> Bool {
-  match @words {
-    ["put", "some", ..]
-      | ["put", "the", "water" | "wine", "from", ..]
-      | ["put", "water" | "wine", "from", ..] => true
-    _ if @complement.has("ground") => false
-    ["put", "wine", ..] => @object is ["wine"]
-    else => @object is ["water"]
-  }
-}
-
 pub const fillers = "the a an my your his its their some of please"
 
 // Returns none if the line starts with neither a verb nor a direction. `is_answer` says that the
@@ -293,7 +273,7 @@ fn with_open_rejoined(words: [Text]) -> List<Text> {
   if is_split { [verb, words[at]] + words[1..at] + words[at + 1..] } else { words }
 }
 
-fn is_preposition(word: Str) -> Bool {
+pub fn is_preposition(word: Str) -> Bool {
   word is "with" | "using" | "on" | "onto" | "in" | "into" | "to" | "from"
     or word is "at" | "over" | "around" | "through" | "for"
 }

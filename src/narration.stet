@@ -104,7 +104,7 @@ pub fn describe_confusion(confusion: Confusion) -> Text {
     :needs_tool => "You have nothing to do that with."
     :needs_direction => "Say which way: NORTH, SOUTH, EAST, WEST, UP or DOWN."
     :needs_name => "Use the thing's name in place of IT."
-    :not_in_view(_) => "You see no such thing here."
+    :not_in_view(_) | :unnamed_tool => "You see no such thing here."
     :only_scenery => "That's only scenery. You won't need it."
     :several_commands => "One thing at a time, please."
     :ambiguous(things) => {

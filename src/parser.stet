@@ -1,9 +1,11 @@
 // Works out what a typed line means in the player's situation. Nouns only match things that are in
 // view, so guessing at a name gives nothing away.
-part walks
+part spending, walks
 
 import ./dungeon { Direction, Item, Lock, Room, Route, Vessel, opens }
-import ./grammar { Sentence, Verb, direction_named, fillers, read_sentence, without }
+import ./grammar {
+  Sentence, Verb, direction_named, fillers, is_preposition, read_sentence, without,
+}
 import ./things { Thing, is_decoration, things_in_view }
 import ./world { Liquid, Move, World }
 
@@ -28,6 +30,7 @@ pub type Confusion =
   | needs_object(Verb)
   | needs_target(Item)
   | needs_tool
+  | unnamed_tool
   | needs_direction
   | needs_name
   | not_in_view(phrase: List<Text>)
@@ -109,7 +112,7 @@ pub fn parse(line: Str, world: World, is_answer: Bool = false) -> Command {
 
   claim if succeeds and result is :act(move) and world.allows(move) {
     read_sentence(line, is_answer) is some(sentence)
-      and (not sentence.is_put() or put_costs_nothing(move, sentence))
+      and (not is_put(sentence) or put_costs_nothing(move, sentence))
   }
 
   // A walk with AND or THEN in it is never made.
@@ -150,60 +153,10 @@ pub fn parse(line: Str, world: World, is_answer: Bool = false) -> Command {
   }
 
   sentence = read_sentence(line, is_answer) else fail Confusion.unknown_verb
-  command = Request { sentence, world }.command()
-  if command is :act(move) and objection(move, sentence, world) is some(confusion) {
-    fail confusion
-  }
-
-  command
+  Request { sentence, world }.command()
 }
 
-// Takes a second look at the line before a move that can't be taken back.
-fn objection(move: Move, sentence: Sentence, world: World) -> Confusion? {
-  if not world.allows(move) { return none }
-  liquid = spent_from_bottle(move, world)
-  if liquid == :wine and sentence.nouns().has("water") { return :wrong_liquid }
-  if liquid == :water and sentence.names_wine() { return :wrong_liquid }
-  if sentence.is_put() and only_sets_down(sentence, move) { return :no_dropping }
-
-  is_breaking = move is :open(_, :nail | :poker) and sentence.verb != :use
-  if is_breaking or liquid == :wine and sentence.verb == :water {
-    objection_to_tool(sentence)
-  } else {
-    none
-  }
-}
-
-// For a verb whose complement is its tool, such as OPEN or WATER.
-fn objection_to_tool(sentence: Sentence) -> Confusion? {
-  // "Pick the lock with" means something other than the nail, even if that can't be read.
-  if sentence.complement.is_empty() {
-    return if sentence.says_with() { :not_in_view([]) } else { none }
-  }
-
-  // "Open the chest for the nail" doesn't say to use it, and nor does "water the bean in the
-  // bottle".
-  if sentence.says_with() or sentence.verb == :water and sentence.words.has("from") {
-    none
-  } else {
-    :pointless
-  }
-}
-
-// Whether the move would empty, break or swing something that a PUT may only mean to set down.
-fn only_sets_down(sentence: Sentence, move: Move) -> Bool {
-  match move {
-    :water(_) => not sentence.puts_liquid()
-    :open(_, :nail) => not sentence.puts_in_lock()
-    :open(_, :poker | :hatchet) | :chop_roots | :chop_stalk => true
-    else => false
-  }
-}
-
-fn spent_from_bottle(move: Move, world: World) -> Liquid? {
-  if world.after(move).liquid(:bottle) is none { world.liquid(:bottle) } else { none }
-}
-
+// A sentence, and the situation that it was typed in.
 type Request { sentence: Sentence, world: World }
 
 fn Request.command(self) -> Command {
@@ -231,6 +184,7 @@ fn Request.command(self) -> Command {
     :pour | :empty => @pouring()
     :fill => :act(:fill(@vessel(@sentence.object, holding: none)))
     :drink => @drinking()
+    :use if is_put(@sentence) => @putting()
     :use => @general_use()
     :inventory => :inventory
     :hint => :hint
@@ -369,7 +323,7 @@ fn Request.taking(self) -> Command {
 fn Request.opening(self, implied: Item?) -> Command {
   :lock(lock) = @object() else return @inspection()
   if @named_tool() is some(tool) { return @pairing(tool, :lock(lock)) }
-  if implied is some(tool) and @world.holds(tool) { return :act(:open(lock, tool)) }
+  if implied is some(tool) and @world.holds(tool) { return @opening_with(lock, tool) }
   match [Item.iron_key, :brass_key].first_where(key => @world.holds(key) and opens(key, lock)) {
     some(key) => :act(:open(lock, key))
     none => :try_lock(lock)
@@ -387,7 +341,7 @@ fn Request.using(self, implied: Item) -> Command {
 
 fn Request.watering(self, plant: [Text], source: [Text]) -> Command {
   if not plant.is_empty() and not is_waterable(@thing(plant)) { fail Confusion.pointless }
-  :act(:water(@vessel(source, holding: :water)))
+  @spending_liquid(:water(@vessel(source, holding: :water)))
 }
 
 fn is_waterable(thing: Thing) -> Bool {
@@ -402,13 +356,13 @@ fn Request.pouring(self) -> Command {
   }
 
   if object.is_empty() { fail Confusion.needs_object(verb) }
-  :act(:empty(@vessel(object, holding: :water)))
+  @spending_liquid(:empty(@vessel(object, holding: :water)))
 }
 
 fn Request.drinking(self) -> Command {
   source = without_water(@sentence.nouns())
   if not source.is_empty() and @thing(source) == :scenery(:pool) { return :drink_from_pool }
-  :act(:drink(@vessel(source, holding: :water)))
+  @spending_liquid(:drink(@vessel(source, holding: :water)))
 }
 
 fn Request.general_use(self) -> Command {
@@ -424,13 +378,13 @@ fn Request.general_use(self) -> Command {
 // What it means to use the item on the target.
 fn Request.pairing(self, item: Item, target: Thing) -> Command {
   if item.vessel() is some(vessel) {
-    if is_waterable(target) and @sentence.verb == :use { return :act(:water(vessel)) }
+    if is_waterable(target) and @sentence.verb == :use { return @spending_liquid(:water(vessel)) }
     if target == :scenery(:pool) { return :act(:fill(vessel)) }
   }
 
   match (item, target) {
     (:oil, :lock(:gate)) => :act(:oil_gate)
-    (_, :lock(lock)) => :act(:open(lock, item))
+    (_, :lock(lock)) => @opening_with(lock, item)
     (:bean, :scenery(:soil)) => :act(:plant_bean)
     (:rope, :scenery(:beam | :window)) => :act(:tie_rope)
     (:hatchet, :scenery(:roots)) => :act(:chop_roots)
