@@ -1,40 +1,8 @@
 // Splits a typed line into a verb and up to two noun phrases, without looking at the world.
-import ./dungeon { Direction, Room }
-import ./things { all_things }
+import ./back { is_rewind, is_surely_noun, without_back_or_fillers }
+import ./dungeon { Direction }
+import ./vocabulary { Verb, direction_named, is_preposition, verb_named, without, without_fillers }
 import ./words { has_word, words_of }
-
-// A verb with no phrases is only ever a whole command, which `read_sentence` spells out.
-pub table Verb | phrases: Str = "" {
-  go           | "go,walk,run,enter,leave,exit,escape"
-  climb        | "climb"
-  look         | "look,l,examine,x,inspect,read,look around,exits"
-  search       | "search,move,lift,rummage,look in,look inside,look under,look behind"
-  get          | "take,get,grab,pull,pick up"
-  drop         | "drop,throw,put down"
-  open         | "open,unlock"
-  pick         | "pick"
-  pry          | "pry,prise,force,lever,pry open,prise open,force open,lever open"
-  chop         | "chop,cut,hack,smash,break,hit,chop down,cut down,smash open,break open"
-  plant        | "plant,sow,bury"
-  water        | "water"
-  pour         | "pour"
-  empty        | "empty,spill,pour out,pour away"
-  fill         | "fill,refill,fill up"
-  drink        | "drink,sip"
-  eat          | "eat,swallow"
-  oil          | "oil,grease,lubricate"
-  tie          | "tie,fasten,attach"
-  use          | "use,put,insert,try"
-  inventory    | "inventory,inv,i"
-  hint         | "hint,hints,h,ask,talk,listen,knock,stuck,maud"
-  rewind       | "rewind,undo,go back"
-  free_maud
-  leave_maud
-  yes          | "yes,y"
-  no           | "no"
-  help         | "help,commands"
-  quit         | "quit,q"
-}
 
 // All that the rules know of a line. A rule finds the things that are named in `object` and
 // `complement`, and reads `words` only to see how they were put.
@@ -65,8 +33,6 @@ pub fn Sentence.names_wine(self) -> Bool {
   false
 }
 
-pub const fillers = "the a an my your his its their some of please"
-
 // Returns none if the line starts with neither a verb nor a direction. `is_answer` says that the
 // player has just been asked for a yes or a no.
 pub fn read_sentence(line: Str, is_answer: Bool = false) -> Sentence? {
@@ -81,7 +47,7 @@ pub fn read_sentence(line: Str, is_answer: Bool = false) -> Sentence? {
   }
 
   words = plain_command(without("please", words_of(line)))
-  command = without(fillers, words)
+  command = without_fillers(words)
 
   // "I" is short for the inventory only by itself.
   if command is ["i", "need" | "want", "hint"] | ["i", "am" | "m", "stuck"] {
@@ -89,12 +55,15 @@ pub fn read_sentence(line: Str, is_answer: Bool = false) -> Sentence? {
   }
 
   if command is ["i", _, ..] { return none }
-  if command is ["free" | "rescue", "maud"] { return Sentence { verb: :free_maud, words } }
-  if command is ["leave", "maud"] { return Sentence { verb: :leave_maud, words } }
+  whole = command.join(" ")
+  if Verb.all.first_where(verb => verb.whole_commands.has(whole)) is some(verb) {
+    return Sentence { verb, words }
+  }
+
   if is_answer and command is ["n", ..] { return Sentence { verb: :no, words } }
   if is_rewind(without_possessives(command)) { return Sentence { verb: :rewind, words } }
 
-  tidied = with_open_rejoined(without_back(without_possessives(words)))
+  tidied = with_open_rejoined(without_back_or_fillers(without_possessives(words)))
   (verb, rest) = try split_verb(tidied)
 
   var sentence = Sentence { verb, words, initials: initials_in(line) }, is_in_complement = false
@@ -165,7 +134,7 @@ fn split_purpose(words: [Text]) -> ([Text], [Text])? {
     (tool, command) = (words[..at], words[at + 1..])
     if word == "to" and command.first() != "maud" and split_verb(command) is not none {
       // With no noun, "pick the lock with" would leave the game free to spend the nail.
-      if without("back s {fillers}", tool).all(is_preposition) { return none }
+      if not tool.any(is_surely_noun) { return none }
       return (tool, command)
     }
   }
@@ -189,78 +158,12 @@ fn Sentence.has_complement_after(self, preposition: Str) -> Bool {
   }
 }
 
-pub fn without(unwanted: Str, words: [Text]) -> List<Text> {
-  claim every word in result { words.has(word) }
-
-  words.filter(word => not unwanted.words().has(word))
-}
-
 // An "s" is what's left of a possessive, as in "Maud's door". As the last word, it's south.
 fn without_possessives(words: [Text]) -> List<Text> {
   claim every word in result { words.has(word) }
 
   last = words.last() else return []
   without("s", words[..words.size - 1]) + [last]
-}
-
-// "Go back" is how Maud words a rewind, and means that by itself or with only a time.
-fn is_rewind(words: [Text]) -> Bool {
-  words is ["go", "back", ..] and is_time(words[2..]) and not names_place(words[2..])
-}
-
-// Drops the fillers, and "back" where it adds nothing, as in "go back west" and "with the back of
-// the hatchet". In "with my back", it's the tool.
-fn without_back(words: [Text]) -> List<Text> {
-  claim every word in result { words.has(word) }
-
-  var kept = List<Text>()
-  for at, word in words {
-    is_tool = kept.last() is some("with" | "using") and words.get(at + 1) != "of"
-    if not fillers.words().has(word) and (word != "back" or is_tool) { kept.push(word) }
-  }
-
-  kept
-}
-
-// An amount can lead up to a time or a distance, as in "just one move" and "just one floor".
-const amounts = "just now then step point last previous few couple several "
-  + "one two three four five six seven eight nine ten"
-
-const times = "before when after earlier time moment moments move moves turn turns minute minutes"
-const distances = "floor floors room rooms level levels storey flight little bit"
-
-// A word that isn't known to be a time may be a place. With no noun, "go back in" is a walk.
-fn is_time(words: [Text]) -> Bool {
-  match without(amounts, words).first_where(word => not is_preposition(word)) {
-    some(noun) => times.words().has(noun)
-    none => not words.any(is_preposition) or words is ["to", .., "now" | "then"]
-  }
-}
-
-// What follows BEFORE or WHEN describes the time. So does a thing in "the moment I'd eaten the
-// bean".
-fn names_place(words: [Text]) -> Bool {
-  var is_in_clause = false
-  for word in words {
-    if word is "before" | "when" { return false }
-    if word == "i" { is_in_clause = true }
-    if Direction.from_name(word) is not none or Room.from_name(word) is not none { return true }
-    if not is_in_clause and may_be_place(word) { return true }
-  }
-
-  false
-}
-
-fn may_be_place(word: Str) -> Bool {
-  direction_named(word) is not none
-    or word is "out" | "upstairs" | "downstairs"
-    or distances.words().has(word)
-    or all_things.any(thing => thing.answers_to(word))
-}
-
-// The nouns that say which way a walk goes. "Go back one floor" has none.
-pub fn Sentence.way(self) -> List<Text> {
-  if @words.has("back") { without("{amounts} {times} {distances}", @nouns()) } else { @nouns() }
 }
 
 // Turns "pry the chest open with the poker" into "pry open the chest with the poker".
@@ -273,13 +176,7 @@ fn with_open_rejoined(words: [Text]) -> List<Text> {
   if is_split { [verb, words[at]] + words[1..at] + words[at + 1..] } else { words }
 }
 
-pub fn is_preposition(word: Str) -> Bool {
-  word is "with" | "using" | "on" | "onto" | "in" | "into" | "to" | "from"
-    or word is "at" | "over" | "around" | "through" | "for"
-}
-
-// A verb of two words may be split around its object, as in "pick the cup up". "Go back" can't be,
-// since "go west with my back" is a walk.
+// A verb of two words may be split around its object, as in "pick the cup up".
 fn split_verb(words: [Text]) -> (Verb, [Text])? {
   claim if result is some((_, rest)) {
     every word in rest { words.has(word) }
@@ -290,16 +187,10 @@ fn split_verb(words: [Text]) -> (Verb, [Text])? {
   if words.size >= 2 {
     last = words.size - 1
     if verb_named("{first} {words[1]}") is some(verb) { return (verb, words[2..]) }
-    if verb_named("{first} {words[last]}") is some(verb) and verb != :rewind {
-      return (verb, words[1..last])
-    }
+    if verb_named("{first} {words[last]}") is some(verb) { return (verb, words[1..last]) }
   }
 
   (try verb_named(first), words[1..])
-}
-
-fn verb_named(phrase: Str) -> Verb? {
-  Verb.all.first_where(verb => verb.phrases.split(',').has(phrase))
 }
 
 const punctuation = ascii_set(".,;:!?\"'()")
@@ -309,12 +200,6 @@ fn initials_in(line: Str) -> List<Direction> {
     letter = word.trim_chars(punctuation)
     if letter.size == 1 { direction_named(letter.lower_ascii()) } else { none }
   })
-}
-
-pub fn direction_named(word: Str) -> Direction? {
-  Direction.all.first_where(
-    direction => word == direction.name or word == direction.name.first_bytes(1)
-  )
 }
 
 test "a line is split into its verb, object and complement" {
@@ -344,8 +229,12 @@ test "a letter is a direction's initial only if it's typed by itself" {
 }
 
 test "no phrase belongs to two verbs" {
-  verb = each(Verb.all.filter(verb => verb is not :free_maud | :leave_maud))
-  for phrase in verb.phrases.split(',') {
+  verb = each(Verb.all)
+  for phrase in verb.phrases + verb.whole_commands {
     expect read_sentence(phrase) == Sentence { verb, words: words_of(phrase) }
   }
+}
+
+test "GO BACK by itself is a rewind" {
+  expect read_sentence("go back") == Sentence { verb: :rewind, words: ["go", "back"] }
 }

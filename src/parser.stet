@@ -2,11 +2,11 @@
 // view, so guessing at a name gives nothing away.
 part spending, walks
 
+import ./back { without_how_far }
 import ./dungeon { Direction, Item, Lock, Room, Route, Vessel, opens }
-import ./grammar {
-  Sentence, Verb, direction_named, fillers, is_preposition, read_sentence, without,
-}
+import ./grammar { Sentence, read_sentence }
 import ./things { Thing, is_decoration, things_in_view }
+import ./vocabulary { Verb, direction_named, is_preposition, without, without_fillers }
 import ./world { Liquid, Move, World }
 
 pub type Command =

@@ -46,9 +46,7 @@ test "a tool that breaks is only used if the player asks for it" {
 }
 
 fn verb_phrases() -> List<Text> {
-  Verb.all
-    .filter(verb => not verb.phrases.is_empty())
-    .flat_map(verb => verb.phrases.split(',').map(phrase => "{phrase}"))
+  Verb.all.flat_map(verb => verb.phrases.map(phrase => "{phrase}")) + ["go back"]
 }
 
 // A player who holds the nail, the poker and the wine, and nothing that would do in their place.
@@ -160,7 +158,7 @@ test "a line that says where to walk is that walk, however it's put" {
     ways.push("through the {thing.title()}")
   }
 
-  for verb in Verb.go.phrases.split(',').list() + ["climb"] {
+  for verb in Verb.go.phrases + ["climb"] {
     for way in ways {
       for line in ["{verb} {way}", "{verb} back {way}", "{verb} {way} back"] {
         expect (line, parse(line, world)) == (line, :act(:go(direction)))
@@ -533,7 +531,7 @@ fn wide_open(room: Room) -> World {
 }
 
 fn walk_verbs() -> List<Text> {
-  Verb.go.phrases.split(',').map(verb => "{verb}") + ["climb", "go back", "climb back"]
+  Verb.go.phrases.map(verb => "{verb}") + ["climb", "go back", "climb back"]
 }
 
 fn walks(direction: Direction) -> Text { "{Command.act(:go(direction))}" }

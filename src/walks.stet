@@ -14,7 +14,7 @@ fn Request.heading(self) -> Direction? {
   if @sentence.verb == :climb and @sentence.object.is_empty() { return :up }
 
   room = @world.room
-  way = @sentence.way()
+  way = without_how_far(@sentence.nouns(), @sentence.words)
   named = way.filter_map(word => direction_named(word)).first()
   if room == :belfry and way.any(is_rope_or_window) {
     return heading_from_belfry(@sentence, way, named)
@@ -66,7 +66,7 @@ const rope_qualifiers = "back this that coil long good hemp tied open west belfr
 
 // Whether the player climbs the rope or the window, or goes down, through, out of, by or using it.
 fn goes_by_rope(sentence: Sentence) -> Bool {
-  words = without("{fillers} {rope_qualifiers}", before_aside(sentence.words))
+  words = without(rope_qualifiers, without_fillers(before_aside(sentence.words)))
   for at in 1..words.size {
     is_way = words[at - 1] is "climb" | "down" | "through" | "out" | "by" | "using"
       or words[at - 1] == "up" and sentence.verb == :climb
