@@ -24,15 +24,6 @@ pub fn Sentence.has_conjunction(self) -> Bool { @words.any(word => word is "and"
 
 pub fn Sentence.says_with(self) -> Bool { @words.any(word => word is "with" | "using") }
 
-// Whether it says "wine" other than in the name "wine bottle".
-pub fn Sentence.names_wine(self) -> Bool {
-  for at, word in @words {
-    if word == "wine" and @words.get(at + 1) != "bottle" { return true }
-  }
-
-  false
-}
-
 // Returns none if the line starts with neither a verb nor a direction. `is_answer` says that the
 // player has just been asked for a yes or a no.
 pub fn read_sentence(line: Str, is_answer: Bool = false) -> Sentence? {
@@ -47,56 +38,14 @@ pub fn read_sentence(line: Str, is_answer: Bool = false) -> Sentence? {
   }
 
   words = plain_command(without("please", words_of(line)))
-  command = without_fillers(words)
-
-  // "I" is short for the inventory only by itself.
-  if command is ["i", "need" | "want", "hint"] | ["i", "am" | "m", "stuck"] {
-    return Sentence { verb: :hint, words }
+  (verb, rest) = try split_command(words, is_answer)
+  (object, complement) = if verb is :pour | :empty {
+    split_pouring(rest, words)
+  } else {
+    split_phrases(verb, rest)
   }
 
-  if command is ["i", _, ..] { return none }
-  whole = command.join(" ")
-  if Verb.all.first_where(verb => verb.whole_commands.has(whole)) is some(verb) {
-    return Sentence { verb, words }
-  }
-
-  if is_answer and command is ["n", ..] { return Sentence { verb: :no, words } }
-  if is_rewind(without_possessives(command)) { return Sentence { verb: :rewind, words } }
-
-  tidied = with_open_rejoined(without_back_or_fillers(without_possessives(words)))
-  (verb, rest) = try split_verb(tidied)
-
-  var sentence = Sentence { verb, words, initials: initials_in(line) }, is_in_complement = false
-  for word in rest {
-    invariant if verb == :look and sentence.object.is_empty() {
-      sentence.complement.is_empty() and not is_in_complement
-    }
-
-    if is_preposition(word) {
-      is_in_complement = sentence.has_complement_after(word)
-    } else if is_in_complement {
-      sentence.complement.push(word)
-    } else {
-      sentence.object.push(word)
-    }
-  }
-
-  if verb is :pour | :empty and sentence.object.is_empty() and sentence.pours_complement() {
-    return Sentence { ..sentence, object: sentence.complement, complement: [] }
-  }
-
-  sentence
-}
-
-// In "pour on the water", the preposition belongs to the verb after all. In "pour some on the wine"
-// and "pour into the wine bottle", it says where to pour.
-fn Sentence.pours_complement(self) -> Bool {
-  at = @words.find_where(is_preposition) else return false
-  is_part_of_verb =
-    @words[at] is "on" | "over" or @words[at] == "in" and not @complement.has("bottle")
-  is_part_of_verb
-    and not @words[..at].has("some")
-    and (@complement.any(word => word is "water" | "oil") or @names_wine())
+  Sentence { verb, object, complement, words, initials: initials_in(line) }
 }
 
 // Drops "try to" and "I want to", and turns "use the nail to open it" into "open it using the
@@ -142,20 +91,32 @@ fn split_purpose(words: [Text]) -> ([Text], [Text])? {
   none
 }
 
-// Whether the words after the preposition are the complement, given the sentence up to there.
-fn Sentence.has_complement_after(self, preposition: Str) -> Bool {
-  names_source = preposition is "from" | "with" | "using"
-  match @verb {
-    // What's poured is the object, and where it goes is the complement, in either order.
-    :pour | :empty => not names_source
-    :water if names_source => true
-    _ if not @complement.is_empty() => true
-    // "The water from the cup" and "the lock on the door" are each one thing.
-    :use if preposition == "from" => false
-    _ if @object.last() == "lock" and preposition is "on" | "to" | "in" => false
-    // A preposition right after the verb belongs to the verb, as in "look at".
-    else => not @object.is_empty()
+// Returns the verb, and the words that are left for the noun phrases.
+fn split_command(words: [Text], is_answer: Bool) -> (Verb, List<Text>)? {
+  claim if result is some((_, rest)) {
+    every word in rest { words.has(word) }
   }
+
+  // A whole command is looked for before any rewrite, which would take the BACK out of GO BACK.
+  command = without_fillers(words)
+  if whole_command(command, is_answer) is some(verb) { return (verb, []) }
+
+  // "I" is short for the inventory only by itself.
+  if command is ["i", _, ..] { return none }
+
+  // Each rewrite looks at a word's neighbors, so it follows those that clear the way: BACK is the
+  // tool only next to WITH, and OPEN is rejoined only next to WITH and with the verb in front.
+  tidied = with_open_rejoined(without_back_or_fillers(without_possessives(words)))
+  (verb, rest) = try split_verb(tidied)
+  (verb, copy rest)
+}
+
+// The commands that aren't a verb followed by noun phrases.
+fn whole_command(command: [Text], is_answer: Bool) -> Verb? {
+  if is_answer and command is ["n", ..] { return :no }
+  if is_rewind(without_possessives(command)) { return :rewind }
+  text = command.join(" ")
+  Verb.all.first_where(verb => verb.whole_commands.has(text))
 }
 
 // An "s" is what's left of a possessive, as in "Maud's door". As the last word, it's south.
@@ -191,6 +152,76 @@ fn split_verb(words: [Text]) -> (Verb, [Text])? {
   }
 
   (try verb_named(first), words[1..])
+}
+
+// Returns the object and the complement, without the prepositions between them.
+fn split_phrases(verb: Verb, rest: [Text]) -> (List<Text>, List<Text>) {
+  claim every word in result.0 + result.1 { rest.has(word) }
+  claim if verb == :look and result.0.is_empty() { result.1.is_empty() }
+
+  var object = List<Text>(), complement = List<Text>(), is_in_complement = false
+  for word in rest {
+    invariant if verb == :look and object.is_empty() {
+      complement.is_empty() and not is_in_complement
+    }
+
+    if is_preposition(word) {
+      is_in_complement = leads_to_complement(word, verb, object, complement)
+    } else if is_in_complement {
+      complement.push(word)
+    } else {
+      object.push(word)
+    }
+  }
+
+  (object, complement)
+}
+
+// Whether the words after the preposition are the complement, given the phrases up to there.
+fn leads_to_complement(preposition: Str, verb: Verb, object: [Text], complement: [Text]) -> Bool {
+  names_source = preposition is "from" | "with" | "using"
+  match verb {
+    :pour | :empty => not names_source
+    :water if names_source => true
+    _ if not complement.is_empty() => true
+    // "The water from the cup" and "the lock on the door" are each one thing.
+    :use if preposition == "from" => false
+    _ if object.last() == "lock" and preposition is "on" | "to" | "in" => false
+    // A preposition right after the verb belongs to the verb, as in "look at".
+    else => not object.is_empty()
+  }
+}
+
+// For POUR and EMPTY, what's poured is the object and where it goes is the complement, in either
+// order. A liquid that stands alone after the verb's own preposition is what's poured.
+fn split_pouring(rest: [Text], words: [Text]) -> (List<Text>, List<Text>) {
+  claim every word in result.0 + result.1 { rest.has(word) }
+
+  (poured, target) = split_phrases(:pour, rest)
+  if poured.is_empty()
+      and is_pour_on(words, target)
+      and (target.any(word => word is "water" | "oil") or names_wine(words)) {
+    return (target, [])
+  }
+
+  (poured, target)
+}
+
+// In "pour on the water", the preposition belongs to the verb. In "pour some on the wine" and "pour
+// in the wine bottle", it says where to pour.
+fn is_pour_on(words: [Text], target: [Text]) -> Bool {
+  at = words.find_where(is_preposition) else return false
+  not words[..at].has("some")
+    and (words[at] is "on" | "over" or words[at] == "in" and not target.has("bottle"))
+}
+
+// Whether the words say "wine" other than in the name "wine bottle".
+pub fn names_wine(words: [Text]) -> Bool {
+  for at, word in words {
+    if word == "wine" and words.get(at + 1) != "bottle" { return true }
+  }
+
+  false
 }
 
 const punctuation = ascii_set(".,;:!?\"'()")

@@ -4,7 +4,7 @@ part spending, walks
 
 import ./back { without_how_far }
 import ./dungeon { Direction, Item, Lock, Room, Route, Vessel, opens }
-import ./grammar { Sentence, read_sentence }
+import ./grammar { Sentence, names_wine, read_sentence }
 import ./things { Thing, is_decoration, things_in_view }
 import ./vocabulary { Verb, direction_named, is_preposition, without, without_fillers }
 import ./world { Liquid, Move, World }

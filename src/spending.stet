@@ -16,7 +16,7 @@ fn Request.opening_with(self, lock: Lock, tool: Item) -> Command {
 fn Request.spending_liquid(self, move: Move) -> Command {
   match spent_from_bottle(move, @world) {
     some(:wine) if @sentence.nouns().has("water") => fail Confusion.wrong_liquid
-    some(:water) if @sentence.names_wine() => fail Confusion.wrong_liquid
+    some(:water) if names_wine(@sentence.words) => fail Confusion.wrong_liquid
     some(:wine) if @sentence.verb == :water => check_tool_is_meant(@sentence)
     else => {}
   }

@@ -30,6 +30,7 @@ pub table Verb | phrases: [Str] = [] | whole_commands: [Str] = [] {
   use          | ["use", "put", "insert", "try"]
   inventory    | ["inventory", "inv", "i"]
   hint         | ["hint", "hints", "h", "ask", "talk", "listen", "knock", "stuck", "maud"]
+    | ["i need hint", "i want hint", "i am stuck", "i m stuck"]
   rewind       | ["rewind", "undo"]
   free_maud    | _                   | ["free maud", "rescue maud"]
   leave_maud   | _                   | ["leave maud"]
