@@ -6,9 +6,10 @@ import ./planner {
 import ./world { Move, World }
 
 // The move that lost the last way to meet an aim, the world just before it, and a plan from there.
-pub data Ruin { move: Move, before: World, plan: List<Move> }
+// It's a ruin if it trapped the player, and a stranding if it lost only the ways out with Maud.
+pub data Mistake { move: Move, before: World, plan: List<Move> }
 
-pub type Outlook = hopeful(plan: List<Move>) | ruined(Ruin)
+pub type Outlook = hopeful(plan: List<Move>) | lost(Mistake)
 
 spec fn is_right(outlook: Outlook, world: World, aim: Aim) -> Bool {
   opaque
@@ -16,10 +17,10 @@ spec fn is_right(outlook: Outlook, world: World, aim: Aim) -> Bool {
   match outlook {
     :hopeful(plan) => leads_out(world, plan, aim)
     // No plan would work. One did before the move that she blames, and none did after it.
-    :ruined(ruin) => has_no_way(world, aim)
-      and not ruin.before.is_escaped()
-      and leads_out(ruin.before, ruin.plan, aim)
-      and has_no_way(ruin.before.after(ruin.move), aim)
+    :lost(mistake) => has_no_way(world, aim)
+      and not mistake.before.is_escaped()
+      and leads_out(mistake.before, mistake.plan, aim)
+      and has_no_way(mistake.before.after(mistake.move), aim)
   }
 }
 
@@ -35,11 +36,11 @@ fn Outlook.after(self, move: Move, world: World, aim: Aim) -> Outlook {
   proof no_move_makes_a_way(world, move, aim)
   proof if self is :hopeful(plan) { a_move_saves_at_most_one(world, move, plan.size, aim) }
   match self {
-    :ruined(_) => self
+    :lost(_) => self
     :hopeful(plan) if plan.first() == move => :hopeful(copy plan[1..])
     :hopeful(plan) => match plan_escape(world.after(move), aim) {
       some(new_plan) => :hopeful(new_plan)
-      none => :ruined(Ruin { move, before: world, plan })
+      none => :lost(Mistake { move, before: world, plan })
     }
   }
 }
@@ -51,28 +52,29 @@ fn hopeful_outlook(world: World, aim: Aim) -> Outlook {
 
 pub type Escape {
   pub readonly world: World,
-  pub readonly outlook: Outlook,
-  // The outlook for getting out with her door open. She keeps it up before any promise, so that she
+  // There's an outlook for each aim. This one is for getting out at all.
+  pub readonly any_way: Outlook,
+  // This one is for getting out with her door open. She keeps it up before any promise, so that she
   // can name the move that stranded her. While the player is trapped, it waits for the rewind.
-  pub readonly rescue: Outlook,
+  pub readonly with_maud: Outlook,
   pub readonly has_promised: Bool = false,
 }
-  claim is_right(@outlook, @world, :any_way)
-  claim is_right(@rescue, last_with_hope(@world, @outlook), :with_maud)
+  claim is_right(@any_way, @world, :any_way)
+  claim is_right(@with_maud, last_with_hope(@world, @any_way), :with_maud)
   // So she knows exactly when the player is trapped, and when her door can no longer be opened.
-  claim is_trapped(@world) == (@outlook is :ruined(_))
-  claim has_no_way(@world, :with_maud) == (@outlook is :ruined(_) or @rescue is :ruined(_))
+  claim is_trapped(@world) == (@any_way is :lost(_))
+  claim has_no_way(@world, :with_maud) == (@any_way is :lost(_) or @with_maud is :lost(_))
   // No way out is shorter than hers, or than the one that she'd go back to.
-  claim match @outlook {
+  claim match @any_way {
     :hopeful(plan) => has_no_shorter_way(@world, plan.size, :any_way)
-    :ruined(ruin) => has_no_shorter_way(ruin.before, ruin.plan.size, :any_way)
+    :lost(ruin) => has_no_shorter_way(ruin.before, ruin.plan.size, :any_way)
   }
-  claim if @has_promised and @rescue is :hopeful(plan) {
-    has_no_shorter_way(last_with_hope(@world, @outlook), plan.size, :with_maud)
+  claim if @has_promised and @with_maud is :hopeful(plan) {
+    has_no_shorter_way(last_with_hope(@world, @any_way), plan.size, :with_maud)
   }
 
-fn last_with_hope(world: World, outlook: Outlook) -> World {
-  if outlook is :ruined(ruin) { ruin.before } else { world }
+fn last_with_hope(world: World, any_way: Outlook) -> World {
+  if any_way is :lost(ruin) { ruin.before } else { world }
 }
 
 // The player can still get out, but not with her door open.
@@ -89,20 +91,20 @@ pub fn Escape.new() -> Escape { escape_from(World {}, has_promised: false) }
 fn escape_from(world: World, has_promised: Bool) -> Escape {
   Escape {
     world,
-    outlook: hopeful_outlook(world, :any_way),
-    rescue: hopeful_outlook(world, :with_maud),
+    any_way: hopeful_outlook(world, :any_way),
+    with_maud: hopeful_outlook(world, :with_maud),
     has_promised,
   }
 }
 
 pub fn Escape.set_promise(edit self, has_promised: Bool) {
-  rescue = if has_promised and @rescue is :hopeful(_) {
-    hopeful_outlook(last_with_hope(@world, @outlook), :with_maud)
+  with_maud = if has_promised and @with_maud is :hopeful(_) {
+    hopeful_outlook(last_with_hope(@world, @any_way), :with_maud)
   } else {
-    @rescue
+    @with_maud
   }
 
-  self = Escape { ..self, rescue, has_promised }
+  self = Escape { ..self, with_maud, has_promised }
 }
 
 // The ways out that her hints are about.
@@ -118,15 +120,16 @@ pub fn Escape.plan(self) -> List<Move>? {
     is_trapped(@world)
   }
 
-  :hopeful(plan) = @outlook else return none
-  if @has_promised and @rescue is :hopeful(plan_for_two) { plan_for_two } else { plan }
+  :hopeful(plan) = @any_way else return none
+  if @has_promised and @with_maud is :hopeful(plan_for_two) { plan_for_two } else { plan }
 }
 
 // The move that stranded her, if that matters: the player has promised, and isn't trapped.
-pub fn Escape.stranding(self) -> Ruin? {
+pub fn Escape.stranding(self) -> Mistake? {
   claim (result is not none) == (@has_promised and is_stranded(@world))
 
-  if @has_promised and @outlook is :hopeful(_) and @rescue is :ruined(ruin) { ruin } else { none }
+  :lost(stranding) = @with_maud else return none
+  if @has_promised and @any_way is :hopeful(_) { stranding } else { none }
 }
 
 // Whether the move would take the player outside without her, when the promise could still be kept.
@@ -134,8 +137,8 @@ pub fn Escape.would_break_promise(self, move: Move) -> Bool {
   claim result == (@aim() == :with_maud and leaves_her(@world.after(move)))
 
   @has_promised
-    and @outlook is :hopeful(_)
-    and @rescue is :hopeful(_)
+    and @any_way is :hopeful(_)
+    and @with_maud is :hopeful(_)
     and not @world.is_open(:black_door)
     and @world.after(move).is_escaped()
 }
@@ -161,54 +164,54 @@ pub fn Escape.play(edit self, move: Move) {
   }
 
   // She blames the move that was just made, and goes on blaming that one.
-  claim if old @outlook is :hopeful(_) and @outlook is :ruined(ruin) {
+  claim if old @any_way is :hopeful(_) and @any_way is :lost(ruin) {
     ruin.move == move and ruin.before == old @world
   }
 
-  claim if old @outlook is :ruined(_) { @outlook == old @outlook }
+  claim if old @any_way is :lost(_) { @any_way == old @any_way }
 
   // The same goes for the move that strands her.
-  claim if old @rescue is :hopeful(_) and @rescue is :ruined(ruin) {
-    ruin.move == move and ruin.before == old @world and is_stranded(@world)
+  claim if old @with_maud is :hopeful(_) and @with_maud is :lost(stranding) {
+    stranding.move == move and stranding.before == old @world and is_stranded(@world)
   }
 
-  claim if old @rescue is :ruined(_) { @rescue == old @rescue }
+  claim if old @with_maud is :lost(_) { @with_maud == old @with_maud }
 
-  outlook = @outlook.after(move, @world, :any_way)
-  prove (outlook is :ruined(_)) == is_trapped(@world.after(move))
-  rescue = if outlook is :hopeful(_) { @rescue_after(move) } else { @rescue }
-  self = Escape { world: @world.after(move), outlook, rescue, has_promised: @has_promised }
+  any_way = @any_way.after(move, @world, :any_way)
+  prove (any_way is :lost(_)) == is_trapped(@world.after(move))
+  with_maud = if any_way is :hopeful(_) { @with_maud_after(move) } else { @with_maud }
+  self = Escape { world: @world.after(move), any_way, with_maud, has_promised: @has_promised }
 }
 
 // Until the player promises, any plan will do to show that she isn't stranded. So a move that can
 // be undone, which most can, doesn't cost a second search.
-fn Escape.rescue_after(self, move: Move) -> Outlook {
-  proved require @outlook is :hopeful(_) and not @world.is_escaped()
+fn Escape.with_maud_after(self, move: Move) -> Outlook {
+  proved require @any_way is :hopeful(_) and not @world.is_escaped()
   claim is_right(result, @world.after(move), :with_maud)
 
   if not @has_promised
-      and @rescue is :hopeful(plan)
+      and @with_maud is :hopeful(plan)
       and plan.first() != move
       and way_back(@world, move) is some(back) {
     return :hopeful([back] + plan)
   }
 
-  @rescue.after(move, @world, :with_maud)
+  @with_maud.after(move, @world, :with_maud)
 }
 
 // Returns to just before the ruinous move, or else the stranding one, and gives that move.
 pub fn Escape.rewind(edit self) -> ignorable Move? {
-  claim @outlook is :hopeful(_) and @has_promised == old @has_promised
-  claim if old @outlook is :ruined(ruin) {
-    result == ruin.move and @world == ruin.before and @rescue == old @rescue
+  claim @any_way is :hopeful(_) and @has_promised == old @has_promised
+  claim if old @any_way is :lost(ruin) {
+    result == ruin.move and @world == ruin.before and @with_maud == old @with_maud
   } else if (old self).stranding() is some(stranding) {
-    result == stranding.move and @world == stranding.before and @rescue is :hopeful(_)
+    result == stranding.move and @world == stranding.before and @with_maud is :hopeful(_)
   } else {
     result is none and self == old self
   }
 
-  if @outlook is :ruined(Ruin { move, before, plan }) {
-    self = Escape { ..self, world: before, outlook: :hopeful(plan) }
+  if @any_way is :lost(Mistake { move, before, plan }) {
+    self = Escape { ..self, world: before, any_way: :hopeful(plan) }
     return move
   }
 

@@ -11,12 +11,12 @@ test "a setback isn't blamed, and the move that removed the last chance is" {
   setbacks = [Move.search(:bench), :open(:cell_door, :nail)]
     + to_kitchen
     + [:pick_up(:poker), :go(:east), :open(:chest, :poker), :go(:west), :search(:cupboard)]
-  expect escape_after(setbacks).outlook is :hopeful(_)
+  expect escape_after(setbacks).any_way is :hopeful(_)
 
   // This cuts off the cistern, while the stalk is still one watering short.
   var escape =
     escape_after(setbacks + [:water(:bottle), :go(:up), :go(:down), :go(:east), :search(:coat)])
-  expect escape.outlook is :ruined(ruin) and ruin.move == :water(:bottle)
+  expect escape.any_way is :lost(ruin) and ruin.move == :water(:bottle)
   expect escape.next_step() is none
 
   escape.rewind()
@@ -66,7 +66,7 @@ test "a move that loses every way out at once doesn't count as stranding her" {
   var escape = escape_after([:search(:straw), :eat_bean, :pick_up(:cup)])
   escape.set_promise(true)
   expect escape.rewind() == :eat_bean
-  expect escape.rewind() is none and escape.rescue is :hopeful(_)
+  expect escape.rewind() is none and escape.with_maud is :hopeful(_)
 }
 
 test "a promise gets a shortest plan, however the player has wandered before it" {

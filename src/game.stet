@@ -1,7 +1,7 @@
 // One sitting of the game, which answers each line with some paragraphs. It uses no ports.
 import ./attempts { Attempt, attempt_for }
 import ./dungeon { Lock, Room }
-import ./escape { Escape, Ruin, is_stranded, leaves_her }
+import ./escape { Escape, Mistake, is_stranded, leaves_her }
 import ./hints { keeps_secrets, next_goal, nudge, sentences_keep_secrets, topic_of }
 import ./maud { Hint, Maud }
 import ./narration {
@@ -126,14 +126,14 @@ pub fn Game.respond(edit self, line: Str) -> List<Text> {
   // promise change her plan.
   claim match intent {
     :move(move) if before.world.allows(move) => @escape.world == before.world.after(move)
-    :rewind if is_trapped(before.world) => before.outlook is :ruined(ruin)
+    :rewind if is_trapped(before.world) => before.any_way is :lost(ruin)
       and @escape.world == ruin.before
       and not is_trapped(@escape.world)
-    :rewind if can_undo_stranding => before.rescue is :ruined(stranding)
+    :rewind if can_undo_stranding => before.with_maud is :lost(stranding)
       and @escape.world == stranding.before
       and not has_no_way(@escape.world, :with_maud)
     :promise | :withdrawal => @escape.world == before.world
-      and @escape.outlook == before.outlook
+      and @escape.any_way == before.any_way
       and (@escape.has_promised != before.has_promised or @escape == before)
     else => @escape == before
   }
@@ -160,33 +160,33 @@ pub fn Game.respond(edit self, line: Str) -> List<Text> {
 
   // She blames the move that trapped the player, and goes on blaming it until a rewind.
   claim if not is_trapped(before.world) and is_trapped(@escape.world) {
-    @escape.outlook is :ruined(ruin) and intent == :move(ruin.move) and ruin.before == before.world
+    @escape.any_way is :lost(ruin) and intent == :move(ruin.move) and ruin.before == before.world
   }
 
-  claim if is_trapped(before.world) and intent is not :rewind { @escape.outlook == before.outlook }
+  claim if is_trapped(before.world) and intent is not :rewind { @escape.any_way == before.any_way }
 
   // She says so at once, and again at each request for a hint.
   claim if is_trapped(@escape.world) and (not is_trapped(before.world) or intent is :hint) {
-    @escape.outlook is :ruined(ruin) and offers_rewind(result, ruin)
+    @escape.any_way is :lost(ruin) and offers_rewind(result, ruin)
   }
 
   // She remembers the move that stranded her, promise or not, until that move is taken back.
-  claim if is_stranded(@escape.world) { @escape.rescue is :ruined(_) }
-  claim if before.rescue is :hopeful(_) and @escape.rescue is :ruined(stranding) {
+  claim if is_stranded(@escape.world) { @escape.with_maud is :lost(_) }
+  claim if before.with_maud is :hopeful(_) and @escape.with_maud is :lost(stranding) {
     intent == :move(stranding.move)
       and stranding.before == before.world
       and is_stranded(@escape.world)
   }
 
-  claim if before.rescue is :ruined(_) and not (intent is :rewind and can_undo_stranding) {
-    @escape.rescue == before.rescue
+  claim if before.with_maud is :lost(_) and not (intent is :rewind and can_undo_stranding) {
+    @escape.with_maud == before.with_maud
   }
 
   // A player who has promised gets her notice at once, and again at each FREE MAUD. YES accepts it.
   claim if @escape.has_promised
       and is_stranded(@escape.world)
       and (not has_no_way(before.world, :with_maud) or intent is :promise) {
-    @escape.rescue is :ruined(stranding) and gives_notice(result, stranding) and @offer == :rewind
+    @escape.with_maud is :lost(stranding) and gives_notice(result, stranding) and @offer == :rewind
   }
 
   // Her count of hints goes up when she's asked. It starts again after a rewind, when the next
@@ -251,9 +251,9 @@ pub fn Game.respond(edit self, line: Str) -> List<Text> {
     :look => [@look()]
     :inventory => [describe_inventory(@escape.world)]
     :rewind => @rewind()
-    :yes if @escape.outlook is :ruined(_) or offer == :rewind => @rewind()
+    :yes if @escape.any_way is :lost(_) or offer == :rewind => @rewind()
     :hint | :yes => @hint()  // A hint is the only other thing that she offers.
-    :no if @escape.outlook is :ruined(_) => [
+    :no if @escape.any_way is :lost(_) => [
       "\"Look around, then,\" says Maud. \"You can REWIND whenever you like.\"",
     ]
     :no => ["\"As you like,\" says Maud."]
@@ -317,8 +317,8 @@ fn Game.act(edit self, move: Move) -> List<Text> {
   if @escape.world.is_escaped() { return describe_ending(before.world) }
 
   var reply: List<Text> = [describe_move(move, before.world) else @look()]
-  match (before.outlook, @escape.outlook) {
-    (:hopeful(_), :ruined(ruin)) => reply.extend(@offer_rewind(ruin))
+  match (before.any_way, @escape.any_way) {
+    (:hopeful(_), :lost(ruin)) => reply.extend(@offer_rewind(ruin))
     (:hopeful(_), :hopeful(_)) => {
       if before.stranding() is none and @escape.stranding() is some(stranding) {
         reply.extend(@give_notice(stranding))
@@ -326,7 +326,7 @@ fn Game.act(edit self, move: Move) -> List<Text> {
         reply.push(maud_says(words))
       }
     }
-    (:ruined(_), _) => @moves_since_ruin += 1
+    (:lost(_), _) => @moves_since_ruin += 1
   }
 
   reply
@@ -341,7 +341,7 @@ fn Game.promise(edit self) -> List<Text> {
     gives_notice(result, stranding) and @offer == :rewind
   }
 
-  if @escape.outlook is :ruined(_) { return @hint() }
+  if @escape.any_way is :lost(_) { return @hint() }
   if @escape.world.is_open(:black_door) {
     return [maud_says("You've seen to that already, bless you.")]
   }
@@ -372,7 +372,7 @@ fn Game.try_lock(edit self, lock: Lock) -> List<Text> {
 
 fn Game.rebuff(edit self, message: Str, attempt: Attempt) -> List<Text> {
   // After a ruin, "yes" means a rewind, so she mustn't offer anything else.
-  if @escape.outlook is :ruined(_) { return [message] }
+  if @escape.any_way is :lost(_) { return [message] }
   offer = @maud.hear_attempt(attempt) else return [message]
   @offer = :hint
   [message, maud_says(offer)]
@@ -388,7 +388,7 @@ fn Game.hint(edit self) -> List<Text> {
     result is [speech] and is_first_hint(speech, topic, @discovered)
   }
 
-  match @escape.outlook {
+  match @escape.any_way {
     :hopeful(_) => {
       plan = @escape.plan() else panic("she has a plan unless the escape is ruined")
       hint = @maud.hint(@escape.world, plan, @discovered)
@@ -401,7 +401,7 @@ fn Game.hint(edit self) -> List<Text> {
 
       describe_hint(hint)
     }
-    :ruined(ruin) => @offer_rewind(ruin)
+    :lost(ruin) => @offer_rewind(ruin)
   }
 }
 
@@ -414,7 +414,7 @@ fn describe_hint(hint: Hint) -> List<Text> {
 fn prompt_for(step: Move) -> Text { "(Type: {command_for(step).upper_ascii()})" }
 
 // The reply ends by naming the ruinous move, and saying how to take it back.
-pub spec fn offers_rewind(reply: [Text], ruin: Ruin) -> Bool {
+pub spec fn offers_rewind(reply: [Text], ruin: Mistake) -> Bool {
   reply is [.., verdict, offer]
     and verdict.contains(command_for(ruin.move))
     and offer == rewind_prompt
@@ -422,7 +422,7 @@ pub spec fn offers_rewind(reply: [Text], ruin: Ruin) -> Bool {
 
 const rewind_prompt = "(Type YES or REWIND to go back, or carry on exploring.)"
 
-fn Game.offer_rewind(edit self, ruin: Ruin) -> List<Text> {
+fn Game.offer_rewind(edit self, ruin: Mistake) -> List<Text> {
   // She never tells a player who can still get out that there's no way out.
   proved require is_trapped(@escape.world)
   claim offers_rewind(result, ruin)
@@ -439,7 +439,7 @@ fn Game.offer_rewind(edit self, ruin: Ruin) -> List<Text> {
 }
 
 // The reply ends by naming the move that stranded her, and saying how to take it back.
-pub spec fn gives_notice(reply: [Text], stranding: Ruin) -> Bool {
+pub spec fn gives_notice(reply: [Text], stranding: Mistake) -> Bool {
   opaque
   reply is [.., notice, offer]
     and notice.contains(command_for(stranding.move))
@@ -448,7 +448,7 @@ pub spec fn gives_notice(reply: [Text], stranding: Ruin) -> Bool {
 
 const notice_prompt = "(Type YES or REWIND to go back, or carry on without her.)"
 
-fn Game.give_notice(edit self, stranding: Ruin) -> List<Text> {
+fn Game.give_notice(edit self, stranding: Mistake) -> List<Text> {
   // She never gives it while her door could still be opened, or to a player who's trapped.
   proved require @escape.has_promised and is_stranded(@escape.world)
   claim gives_notice(result, stranding)

@@ -120,7 +120,7 @@ fn Game.obey(edit self) {
 
 // Mostly tries a move at random, but follows her often enough to get deep into the dungeon.
 fn Game.wander(edit self, edit rng: random.Rng) -> ignorable Text {
-  if @escape.outlook is :ruined(_) and rng.below(4) == 0 { return @say("rewind") }
+  if @escape.any_way is :lost(_) and rng.below(4) == 0 { return @say("rewind") }
   if @escape.next_step() is some(step) and rng.below(4) == 0 { return @say(command_for(step)) }
   may_be_refused = rng.below(3) == 0
   choices = every_move().filter(move => may_be_refused or @escape.world.allows(move))
@@ -135,8 +135,8 @@ test "after any wandering, typing her plainest hints leads out" (seed: u64, turn
     if not game.is_over() { game.wander(edit rng) }
   }
 
-  if game.escape.outlook is :ruined(_) { game.say("rewind") }
-  steps = if game.escape.outlook is :hopeful(plan) {
+  if game.escape.any_way is :lost(_) { game.say("rewind") }
+  steps = if game.escape.any_way is :hopeful(plan) {
     plan.size
   } else {
     panic("a rewind restores hope")
@@ -180,7 +180,7 @@ test "in any game, hints sharpen in turn and a rewind undoes the move that she b
     if rng.below(2) == 0 {
       hint = game.say("hint")
       expect hint.contains("there's no way out") == (before_ruin is not none)
-      :hopeful(plan) = before.outlook else continue
+      :hopeful(plan) = before.any_way else continue
       asked += 1
       expect hint.contains(clue(next_goal(before.world, plan))) == (asked == 2)
       expect hint.ends_with("(Type: {command_for(plan[0]).upper_ascii()})") == (asked >= 3)
@@ -213,7 +213,7 @@ test "in any game, hints sharpen in turn and a rewind undoes the move that she b
 }
 
 fn next_task(escape: Escape) -> Move? {
-  :hopeful(plan) = escape.outlook else return none
+  :hopeful(plan) = escape.any_way else return none
   plan.first_where(move => move is not :go(_)) else plan.last()
 }
 
@@ -287,9 +287,9 @@ test "every command that HELP gives in capitals is understood" {
 test "going back west is a walk, whether or not the escape is ruined" {
   var game = Game()
   game.say("search bench, pick lock, search straw, {each("look", "eat bean")}, e")
-  was_ruined = game.escape.outlook is :ruined(_)
+  was_ruined = game.escape.any_way is :lost(_)
   expect game.say(each("go back west", "go back to the cell")).starts_with("CELL.")
-  expect (game.escape.outlook is :ruined(_)) == was_ruined
+  expect (game.escape.any_way is :lost(_)) == was_ruined
 }
 
 test "she doesn't say that the player tugged at roots which grew after they tried the door" {
@@ -735,7 +735,7 @@ fn Model.hear(edit self, line: Str, last_answer: Str, atlas: Atlas) -> (World, M
 fn Game.random_line(self, edit rng: random.Rng) -> Text {
   asides = ["free maud", "free maud", "leave maud", "rewind", "yes", "yes", "hint", "no"]
   if rng.below(4) == 0 { return asides[rng.below(asides.size)] }
-  if @escape.outlook is :hopeful(plan) and rng.below(3) > 0 { return command_for(plan[0]) }
+  if @escape.any_way is :hopeful(plan) and rng.below(3) > 0 { return command_for(plan[0]) }
   move = rng.choice(every_move().filter(move => @escape.world.allows(move))) else return "rewind"
   command_for(move)
 }
