@@ -2,16 +2,18 @@
 import ./attempts { Attempt, attempt_for }
 import ./dungeon { Lock, Room }
 import ./escape { Escape, Mistake, is_stranded, leaves_her }
-import ./hints { keeps_secrets, next_goal, nudge, sentences_keep_secrets, topic_of }
-import ./maud { Hint, Maud }
+import ./hints { joined_has, keeps_secrets, next_goal, nudge, sentences_keep_secrets, topic_of }
+import ./maud { Maud }
 import ./narration {
-  describe_confusion, describe_ending, describe_move, describe_obstacle, describe_refusal,
+  describe_confusion, describe_ending, describe_move, describe_obstacle, describe_refusal, help,
+  introduction,
 }
 import ./parser { Confusion, command_for, parse }
 import ./planner { has_no_way, is_trapped }
 import ./reactions { reaction }
 import ./reminders { reminder }
 import ./scenes { describe_inventory, describe_room, describe_thing }
+import ./speech { Loss, describe_hint, maud_says, prompt_for }
 import ./things { Thing, things_in_view }
 import ./world { Move }
 
@@ -35,31 +37,6 @@ pub spec fn next_topic(escape: Escape) -> Move? {
   if escape.plan() is some(plan) { topic_of(plan) } else { none }
 }
 
-const introduction = """
-  You were jailed for laughing at the duke's hat. Tonight the whole garrison is at the harvest fair,
-  and somebody is tapping on your wall.
-  """
-
-const greeting = """
-  "I'm Maud," says a voice next door. "I kept house in this tower for thirty years, until I laughed
-  at the same hat. I know where everything is, and the flues bring me every sound. Ask me for a HINT
-  when you're stuck, and ask again if you want it plainer. If you ever spoil your chances, I'll tell
-  you."
-  """
-
-const help = """
-  Type a short command, such as TAKE CUP. You can:
-  - GO NORTH, SOUTH, EAST, WEST, UP or DOWN (or just N, S, E, W, U, D)
-  - LOOK around, or list your INVENTORY (L, I)
-  - EXAMINE, SEARCH or TAKE something
-  - OPEN something WITH something, or USE something ON something
-  - PLANT, WATER, FILL, EMPTY, EAT, DRINK, TIE or CHOP something
-  - ask Maud for a HINT (H), and ask again for a plainer one
-  - REWIND, if Maud says that a move has ruined your escape
-  - FREE MAUD, to promise that you'll open her door, or LEAVE MAUD
-  - QUIT
-  """
-
 pub fn Game.new() -> Game {
   claim result.maud.hints_given() == 0
   claim every thing: Thing {
@@ -72,7 +49,13 @@ pub fn Game.new() -> Game {
 }
 
 pub fn Game.opening(self) -> List<Text> {
-  ["THE VOICE NEXT DOOR", introduction, greeting, "(Type HELP for a list of commands.)", @look()]
+  [
+    "THE VOICE NEXT DOOR",
+    introduction,
+    speech.greeting,
+    "(Type HELP for a list of commands.)",
+    @look(),
+  ]
 }
 
 pub fn Game.is_over(self) -> Bool { @has_quit or @escape.world.is_escaped() }
@@ -167,7 +150,7 @@ pub fn Game.respond(edit self, line: Str) -> List<Text> {
 
   // She says so at once, and again at each request for a hint.
   claim if is_trapped(@escape.world) and (not is_trapped(before.world) or intent is :hint) {
-    @escape.any_way is :lost(ruin) and offers_rewind(result, ruin)
+    @escape.any_way is :lost(ruin) and offers_rewind(result, :ruin, ruin)
   }
 
   // She remembers the move that stranded her, promise or not, until that move is taken back.
@@ -186,7 +169,9 @@ pub fn Game.respond(edit self, line: Str) -> List<Text> {
   claim if @escape.has_promised
       and is_stranded(@escape.world)
       and (not has_no_way(before.world, :with_maud) or intent is :promise) {
-    @escape.with_maud is :lost(stranding) and gives_notice(result, stranding) and @offer == :rewind
+    @escape.with_maud is :lost(stranding)
+      and offers_rewind(result, :stranding, stranding)
+      and @offer == :rewind
   }
 
   // Her count of hints goes up when she's asked. It starts again after a rewind, when the next
@@ -203,7 +188,7 @@ pub fn Game.respond(edit self, line: Str) -> List<Text> {
 
   // Her first hint has her nudge in it, and names only what the player has discovered.
   claim if intent is :hint and next_topic(before) is some(topic) and hints_before == 0 {
-    result is [speech] and is_first_hint(speech, topic, old @discovered)
+    result is [paragraph] and is_first_hint(paragraph, topic, old @discovered)
   }
 
   // Things are discovered only by being in view, and are never forgotten.
@@ -253,19 +238,17 @@ pub fn Game.respond(edit self, line: Str) -> List<Text> {
     :rewind => @rewind()
     :yes if @escape.any_way is :lost(_) or offer == :rewind => @rewind()
     :hint | :yes => @hint()  // A hint is the only other thing that she offers.
-    :no if @escape.any_way is :lost(_) => [
-      "\"Look around, then,\" says Maud. \"You can REWIND whenever you like.\"",
-    ]
-    :no => ["\"As you like,\" says Maud."]
+    :no if @escape.any_way is :lost(_) => [speech.accepts_no_after_ruin]
+    :no => [speech.accepts_no]
     :free_maud => @promise()
     :leave_maud => {
       @set_promise(false)
-      [maud_says("Quite right, dear. One of us should get out.")]
+      [speech.accepts_withdrawal]
     }
     :help => [help]
     :quit => {
       @has_quit = true
-      ["\"Another night, then,\" says Maud."]
+      [speech.farewell]
     }
   }
 }
@@ -301,7 +284,7 @@ fn Game.act(edit self, move: Move) -> List<Text> {
   claim @maud.hints_given()
     == if is_made and ends_topic(move, old @escape, @escape) { 0 } else { old @maud.hints_given() }
   claim if (old @escape).stranding() is none and @escape.stranding() is some(stranding) {
-    gives_notice(result, stranding) and @offer == :rewind
+    offers_rewind(result, :stranding, stranding) and @offer == :rewind
   }
 
   before = @escape
@@ -318,10 +301,10 @@ fn Game.act(edit self, move: Move) -> List<Text> {
 
   var reply: List<Text> = [describe_move(move, before.world) else @look()]
   match (before.any_way, @escape.any_way) {
-    (:hopeful(_), :lost(ruin)) => reply.extend(@offer_rewind(ruin))
+    (:hopeful(_), :lost(ruin)) => reply.extend(@offer_rewind(:ruin, ruin))
     (:hopeful(_), :hopeful(_)) => {
       if before.stranding() is none and @escape.stranding() is some(stranding) {
-        reply.extend(@give_notice(stranding))
+        reply.extend(@offer_rewind(:stranding, stranding))
       } else if remark_on(move, before, @escape) is some(words) {
         reply.push(maud_says(words))
       }
@@ -338,17 +321,15 @@ fn remark_on(move: Move, before: Escape, after: Escape) -> Text? {
 
 fn Game.promise(edit self) -> List<Text> {
   claim if not @escape.world.is_open(:black_door) and @escape.stranding() is some(stranding) {
-    gives_notice(result, stranding) and @offer == :rewind
+    offers_rewind(result, :stranding, stranding) and @offer == :rewind
   }
 
   if @escape.any_way is :lost(_) { return @hint() }
-  if @escape.world.is_open(:black_door) {
-    return [maud_says("You've seen to that already, bless you.")]
-  }
+  if @escape.world.is_open(:black_door) { return [speech.needs_no_promise] }
 
   @set_promise(true)
-  if @escape.stranding() is some(stranding) { return @give_notice(stranding) }
-  [maud_says("Nobody has ever offered before. I'll plan for two.")]
+  if @escape.stranding() is some(stranding) { return @offer_rewind(:stranding, stranding) }
+  [speech.accepts_promise]
 }
 
 fn Game.set_promise(edit self, has_promised: Bool) {
@@ -378,14 +359,12 @@ fn Game.rebuff(edit self, message: Str, attempt: Attempt) -> List<Text> {
   [message, maud_says(offer)]
 }
 
-fn maud_says(words: Str) -> Text { "Maud says, \"{words}\"" }
-
 fn Game.hint(edit self) -> List<Text> {
   spec hints_before = old @maud.hints_given()
   claim @maud.hints_given()
     == if is_trapped(@escape.world) { hints_before } else { min(hints_before + 1, 3) }
   claim if next_topic(@escape) is some(topic) and hints_before == 0 {
-    result is [speech] and is_first_hint(speech, topic, @discovered)
+    result is [paragraph] and is_first_hint(paragraph, topic, @discovered)
   }
 
   match @escape.any_way {
@@ -401,86 +380,36 @@ fn Game.hint(edit self) -> List<Text> {
 
       describe_hint(hint)
     }
-    :lost(ruin) => @offer_rewind(ruin)
+    :lost(ruin) => @offer_rewind(:ruin, ruin)
   }
 }
 
-fn describe_hint(hint: Hint) -> List<Text> {
-  speech = maud_says(hint.sentences.join(" "))
-  step = hint.step else return [speech]
-  [speech, prompt_for(step)]
-}
-
-fn prompt_for(step: Move) -> Text { "(Type: {command_for(step).upper_ascii()})" }
-
-// The reply ends by naming the ruinous move, and saying how to take it back.
-pub spec fn offers_rewind(reply: [Text], ruin: Mistake) -> Bool {
-  reply is [.., verdict, offer]
-    and verdict.contains(command_for(ruin.move))
-    and offer == rewind_prompt
-}
-
-const rewind_prompt = "(Type YES or REWIND to go back, or carry on exploring.)"
-
-fn Game.offer_rewind(edit self, ruin: Mistake) -> List<Text> {
-  // She never tells a player who can still get out that there's no way out.
-  proved require is_trapped(@escape.world)
-  claim offers_rewind(result, ruin)
-
-  @offer = :rewind
-  when: Text = if @moves_since_ruin == 0 { "just now" } else { "{@moves_since_ruin + 1} moves ago" }
-  verdict = """
-    Maud is quiet for a long moment. "I've been through it every way I can, and there's no way out.
-    There was one until you chose to {command_for(ruin.move)}, in the {ruin.before.room.name}.
-    That was {when}. Shall we go back to the moment before?"
-    """
-
-  [verdict, rewind_prompt]
-}
-
-// The reply ends by naming the move that stranded her, and saying how to take it back.
-pub spec fn gives_notice(reply: [Text], stranding: Mistake) -> Bool {
+// The reply ends by naming the mistake, and saying how to take it back.
+pub spec fn offers_rewind(reply: [Text], loss: Loss, mistake: Mistake) -> Bool {
   opaque
-  reply is [.., notice, offer]
-    and notice.contains(command_for(stranding.move))
-    and offer == notice_prompt
+
+  reply is [.., verdict, prompt]
+    and verdict.contains(command_for(mistake.move))
+    and prompt == loss.prompt
 }
 
-const notice_prompt = "(Type YES or REWIND to go back, or carry on without her.)"
+fn Game.offer_rewind(edit self, loss: Loss, mistake: Mistake) -> List<Text> {
+  // She never tells a player who can still get out that there's no way out. Nor does she say that
+  // she's stranded while her door could still be opened, or to a player who's trapped.
+  proved require match loss {
+    :ruin => is_trapped(@escape.world)
+    :stranding => @escape.has_promised and is_stranded(@escape.world)
+  }
 
-fn Game.give_notice(edit self, stranding: Mistake) -> List<Text> {
-  // She never gives it while her door could still be opened, or to a player who's trapped.
-  proved require @escape.has_promised and is_stranded(@escape.world)
-  claim gives_notice(result, stranding)
+  claim offers_rewind(result, loss, mistake)
 
   @offer = :rewind
-  notice = """
-    Maud sighs. "You can still get out, but not with my door open. You could until you chose to
-    {command_for(stranding.move)}, in the {stranding.before.room.name}. Shall we go back to the
-    moment before?"
-    """
-
-  [notice, notice_prompt]
+  [speech.verdict(loss, mistake, @moves_since_ruin), loss.prompt]
 }
 
 fn Game.rewind(edit self) -> List<Text> {
-  undone = @escape.rewind() else return [
-    "\"There's nothing to take back,\" says Maud. \"You can still get out from here.\"",
-  ]
-
+  undone = @escape.rewind() else return [speech.nothing_to_take_back]
   @moves_since_ruin = 0
   @maud.hear_rewind(undone)
-  [
-    "Maud hums a tune backward, and the night unwinds. "
-      + "You were just about to {command_for(undone)}.",
-    @look(),
-  ]
-}
-
-proof fn joined_has(sentences: [Text], sentence: Str) {
-  require sentences.has(sentence)
-  claim sentences.join(" ").contains(sentence)
-
-  last = sentences.size - 1
-  if sentences[last] != sentence { joined_has(sentences[..last], sentence) }
+  [speech.describe_rewind(undone), @look()]
 }

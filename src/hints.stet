@@ -43,6 +43,14 @@ pub proof fn sentences_keep_secrets(sentences: [Text], discovered: Set<Thing>) {
   }
 }
 
+pub proof fn joined_has(sentences: [Text], sentence: Str) {
+  require sentences.has(sentence)
+  claim sentences.join(" ").contains(sentence)
+
+  last = sentences.size - 1
+  if sentences[last] != sentence { joined_has(sentences[..last], sentence) }
+}
+
 // A hint is about the next thing to do apart from walking, or else about the last step outside.
 pub spec fn topic_of(plan: [Move]) -> Move? {
   plan.first_where(move => move is not :go(_)) else plan.last()

@@ -1,7 +1,25 @@
-// Tells the player what came of a command.
+// The narrator's words for the start of the game, and for what came of a command.
 import ./dungeon { Height, HidingPlace, Item, Lock, Room }
 import ./parser { Confusion }
 import ./world { Move, Obstacle, Refusal, World }
+
+pub const introduction = """
+  You were jailed for laughing at the duke's hat. Tonight the whole garrison is at the harvest fair,
+  and somebody is tapping on your wall.
+  """
+
+pub const help = """
+  Type a short command, such as TAKE CUP. You can:
+  - GO NORTH, SOUTH, EAST, WEST, UP or DOWN (or just N, S, E, W, U, D)
+  - LOOK around, or list your INVENTORY (L, I)
+  - EXAMINE, SEARCH or TAKE something
+  - OPEN something WITH something, or USE something ON something
+  - PLANT, WATER, FILL, EMPTY, EAT, DRINK, TIE or CHOP something
+  - ask Maud for a HINT (H), and ask again for a plainer one
+  - REWIND, if Maud says that a move has ruined your escape
+  - FREE MAUD, to promise that you'll open her door, or LEAVE MAUD
+  - QUIT
+  """
 
 // Describes a move that was allowed. A walk gives none, since the new room is described instead.
 pub fn describe_move(move: Move, before: World) -> Text? {

@@ -2,6 +2,7 @@
 import ./dungeon { Room }
 import ./narration { describe_confusion }
 import ./parser { describes }
+import ./speech { maud_says }
 import ./things { Thing, all_things, other_room_with, place_of, things_in_view }
 import ./world { World }
 
@@ -54,5 +55,5 @@ fn may_mean(phrase: [Text], thing: Thing, world: World, discovered: Set<Thing>) 
 }
 
 fn directions(thing: Thing, room: Room) -> Text {
-  "Maud says, \"You'll find the {thing.title()} in the {room.name}, dear.\""
+  maud_says("You'll find the {thing.title()} in the {room.name}, dear.")
 }
