@@ -2,8 +2,9 @@
 import ./attempts { Attempt, attempt_for }
 import ./dungeon { Lock, Room }
 import ./escape { Escape, Mistake, is_stranded, leaves_her }
+import ./game_rules as rules { ends_topic, is_first_hint, next_topic, offers_rewind }
 import ./hints { joined_has, keeps_secrets, next_goal, nudge, sentences_keep_secrets, topic_of }
-import ./maud { Maud }
+import ./maud { Maud, Offer }
 import ./narration {
   describe_confusion, describe_ending, describe_move, describe_obstacle, describe_refusal, help,
   introduction,
@@ -16,8 +17,6 @@ import ./scenes { describe_inventory, describe_room, describe_thing }
 import ./speech { Loss, describe_hint, maud_says, prompt_for }
 import ./things { Thing, things_in_view }
 import ./world { Move }
-
-pub type Offer = hint | rewind
 
 pub type Game {
   escape: Escape,
@@ -32,10 +31,6 @@ pub type Game {
 }
   // Any hints that she's counting are about the step that's next now.
   claim @maud.topic is none or @maud.topic == next_topic(@escape)
-
-pub spec fn next_topic(escape: Escape) -> Move? {
-  if escape.plan() is some(plan) { topic_of(plan) } else { none }
-}
 
 pub fn Game.new() -> Game {
   claim result.maud.hints_given() == 0
@@ -60,164 +55,31 @@ pub fn Game.opening(self) -> List<Text> {
 
 pub fn Game.is_over(self) -> Bool { @has_quit or @escape.world.is_escaped() }
 
-// What a line asks for. `other` covers a look, a line that isn't understood, a step outside that
-// the promise rules out, and all the rest.
-pub spec type Intent = move(Move) | rewind | hint | promise | withdrawal | quit | other
-
-pub spec fn intent_of(line: Str, escape: Escape, offer: Offer?) -> Intent {
-  command = parse(line, escape.world, offer is not none) catch _ { return :other }
-  match command {
-    :act(move) if escape.aim() == :with_maud and leaves_her(escape.world.after(move)) => :other
-    :act(move) => :move(move)
-    :free_maud if is_trapped(escape.world) => :hint
-    :free_maud if not escape.world.is_open(:black_door) => :promise
-    :leave_maud => :withdrawal
-    :rewind => :rewind
-    :hint => :hint
-    :quit => :quit
-    :yes => if is_trapped(escape.world) or offer == :rewind { :rewind } else { :hint }
-    else => :other
-  }
-}
-
-// Why the line isn't understood, if it isn't.
-pub spec fn confusion_of(line: Str, escape: Escape, offer: Offer?) -> Confusion? {
-  _ = parse(line, escape.world, offer is not none) catch confusion { return confusion }
-  none
-}
-
-pub spec fn ends_topic(move: Move, before: Escape, after: Escape) -> Bool {
-  next_topic(after) != next_topic(before) or move == next_topic(before) and move is not :go(_)
-}
-
-// The paragraph is a quotation of Maud, and this is about the words that are quoted.
-pub spec fn is_first_hint(paragraph: Str, topic: Move, discovered: Set<Thing>) -> Bool {
-  any words: Text {
-    paragraph == maud_says(words)
-      and words.contains(nudge(topic, discovered))
-      and keeps_secrets(words, discovered)
-  }
-}
-
+// Each claim names a rule that game_rules.stet spells out.
 pub fn Game.respond(edit self, line: Str) -> List<Text> {
   spec before = old @escape
-  spec intent = intent_of(line, before, old @offer)
-  spec can_undo_stranding = before.has_promised and is_stranded(before.world)
+  spec intent = rules.intent_of(line, before, old @offer)
+  spec hints_before = old @maud.hints_given()
   require not @is_over()
 
-  // Only a move that's allowed or a rewind changes the dungeon, and only those or a change in the
-  // promise change her plan.
-  claim match intent {
-    :move(move) if before.world.allows(move) => @escape.world == before.world.after(move)
-    :rewind if is_trapped(before.world) => before.any_way is :lost(ruin)
-      and @escape.world == ruin.before
-      and not is_trapped(@escape.world)
-    :rewind if can_undo_stranding => before.with_maud is :lost(stranding)
-      and @escape.world == stranding.before
-      and not has_no_way(@escape.world, :with_maud)
-    :promise | :withdrawal => @escape.world == before.world
-      and @escape.any_way == before.any_way
-      and (@escape.has_promised != before.has_promised or @escape == before)
-    else => @escape == before
-  }
+  claim rules.changes_only_if_asked(intent, before, @escape)
+  claim rules.ends_only_if_asked(intent, @escape, @is_over())
+  claim rules.keeps_to_plan(intent, before, @escape)
+  claim rules.blames_ruin(intent, before, @escape)
+  claim rules.announces_ruin(intent, before, @escape, result)
+  claim rules.promises_only_if_asked(intent, before, @escape)
+  claim rules.holds_to_promise(before, @escape)
+  claim rules.blames_stranding(intent, before, @escape)
+  claim rules.announces_stranding(intent, before, @escape, result, @offer)
+  claim rules.counts_hints(intent, before, @escape, hints_before, @maud.hints_given())
+  claim rules.nudges_first(intent, before, hints_before, old @discovered, result)
+  claim rules.instructs_third(intent, before, hints_before, result)
+  claim rules.discovers_only_by_sight(intent, before, @escape, old @discovered, @discovered)
 
-  // Nothing else makes or ends a promise, not even a rewind.
-  claim @escape.has_promised == match intent {
-    :promise => true
-    :withdrawal => false
-    else => before.has_promised
-  }
-
-  // A player who could keep the promise never ends up outside without her.
-  claim if before.has_promised and not has_no_way(before.world, :with_maud) {
-    not leaves_her(@escape.world)
-  }
-
-  // The game ends only if the player gets out or asks to stop.
-  claim @is_over() == (@escape.world.room == :outside or intent is :quit)
-
-  // Making the next move of her plan leaves the rest of it.
-  claim if before.plan() is some(plan) and intent is :move(move) and plan.first() == move {
-    @escape.plan() is some(rest) and rest == plan[1..] and @escape.aim() == before.aim()
-  }
-
-  // She blames the move that trapped the player, and goes on blaming it until a rewind.
-  claim if not is_trapped(before.world) and is_trapped(@escape.world) {
-    @escape.any_way is :lost(ruin) and intent == :move(ruin.move) and ruin.before == before.world
-  }
-
-  claim if is_trapped(before.world) and intent is not :rewind { @escape.any_way == before.any_way }
-
-  // She says so at once, and again at each request for a hint.
-  claim if is_trapped(@escape.world) and (not is_trapped(before.world) or intent is :hint) {
-    @escape.any_way is :lost(ruin) and offers_rewind(result, :ruin, ruin)
-  }
-
-  // She remembers the move that stranded her, promise or not, until that move is taken back.
-  claim if is_stranded(@escape.world) { @escape.with_maud is :lost(_) }
-  claim if before.with_maud is :hopeful(_) and @escape.with_maud is :lost(stranding) {
-    intent == :move(stranding.move)
-      and stranding.before == before.world
-      and is_stranded(@escape.world)
-  }
-
-  claim if before.with_maud is :lost(_) and not (intent is :rewind and can_undo_stranding) {
-    @escape.with_maud == before.with_maud
-  }
-
-  // A player who has promised gets her notice at once, and again at each FREE MAUD. YES accepts it.
-  claim if @escape.has_promised
-      and is_stranded(@escape.world)
-      and (not has_no_way(before.world, :with_maud) or intent is :promise) {
-    @escape.with_maud is :lost(stranding)
-      and offers_rewind(result, :stranding, stranding)
-      and @offer == :rewind
-  }
-
-  // Her count of hints goes up when she's asked. It starts again after a rewind, when the next
-  // step is done or changes, and when a promise is made or withdrawn, and at no other time.
-  spec hints_before = old @maud.hints_given()
-  claim @maud.hints_given() == match intent {
-    :hint if not is_trapped(before.world) => min(hints_before + 1, 3)
-    :rewind if is_trapped(before.world) or can_undo_stranding => 0
-    :move(move) if before.world.allows(move) and ends_topic(move, before, @escape) => 0
-    :promise if not before.has_promised => 0
-    :withdrawal if before.has_promised => 0
-    else => hints_before
-  }
-
-  // Her first hint has her nudge in it, and names only what the player has discovered.
-  claim if intent is :hint and next_topic(before) is some(topic) and hints_before == 0 {
-    result is [paragraph] and is_first_hint(paragraph, topic, old @discovered)
-  }
-
-  // Things are discovered only by being in view, and are never forgotten.
-  claim every thing: Thing {
-    @discovered.has(thing)
-      == ((old @discovered).has(thing)
-        or intent is :move(move)
-          and before.world.allows(move)
-          and things_in_view(@escape.world).has(thing))
-  }
-
-  // From the third time of asking, the command that's printed is the next move of her plan.
-  claim if intent is :hint and before.plan() is some(plan) {
-    if hints_before >= 2 {
-      result is [_, prompt] and prompt == prompt_for(plan[0])
-    } else {
-      result.size == 1
-    }
-  }
-
-  // Like any other answer, one to a line that isn't understood ends her last question, but nothing
-  // else changes. A name that isn't in view gets her reminder if she has one.
-  claim if confusion_of(line, before, old @offer) is some(confusion) {
-    identical(self, Game { ..old self, offer: none }) and result is [answer] and match confusion {
-      :not_in_view(phrase) =>
-        answer == (reminder(phrase, @escape.world, @discovered) else "You see no such thing here.")
-      :unnamed_tool => answer == "You see no such thing here."
-      else => true
-    }
+  // A line that isn't understood ends her last question, like any other, but changes nothing else.
+  claim if rules.confusion_of(line, before, old @offer) is some(confusion) {
+    identical(self, Game { ..old self, offer: none })
+      and rules.reminds_or_denies(confusion, @escape, @discovered, result)
   }
 
   offer = @offer.take()
@@ -283,6 +145,10 @@ fn Game.act(edit self, move: Move) -> List<Text> {
   claim @escape.world == (old @escape.world).after(move)
   claim @maud.hints_given()
     == if is_made and ends_topic(move, old @escape, @escape) { 0 } else { old @maud.hints_given() }
+  claim if old @escape.any_way is :hopeful(_) and @escape.any_way is :lost(ruin) {
+    offers_rewind(result, :ruin, ruin)
+  }
+
   claim if (old @escape).stranding() is none and @escape.stranding() is some(stranding) {
     offers_rewind(result, :stranding, stranding) and @offer == :rewind
   }
@@ -363,6 +229,7 @@ fn Game.hint(edit self) -> List<Text> {
   spec hints_before = old @maud.hints_given()
   claim @maud.hints_given()
     == if is_trapped(@escape.world) { hints_before } else { min(hints_before + 1, 3) }
+  claim if @escape.any_way is :lost(ruin) { offers_rewind(result, :ruin, ruin) }
   claim if next_topic(@escape) is some(topic) and hints_before == 0 {
     result is [paragraph] and is_first_hint(paragraph, topic, @discovered)
   }
@@ -382,15 +249,6 @@ fn Game.hint(edit self) -> List<Text> {
     }
     :lost(ruin) => @offer_rewind(:ruin, ruin)
   }
-}
-
-// The reply ends by naming the mistake, and saying how to take it back.
-pub spec fn offers_rewind(reply: [Text], loss: Loss, mistake: Mistake) -> Bool {
-  opaque
-
-  reply is [.., verdict, prompt]
-    and verdict.contains(command_for(mistake.move))
-    and prompt == loss.prompt
 }
 
 fn Game.offer_rewind(edit self, loss: Loss, mistake: Mistake) -> List<Text> {

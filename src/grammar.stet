@@ -156,7 +156,7 @@ fn split_verb(words: [Text]) -> (Verb, [Text])? {
 
 // Returns the object and the complement, without the prepositions between them.
 fn split_phrases(verb: Verb, rest: [Text]) -> (List<Text>, List<Text>) {
-  claim every word in result.0 + result.1 { rest.has(word) }
+  claim every word in result.0 + result.1 { rest.has(word) and not is_preposition(word) }
   claim if verb == :look and result.0.is_empty() { result.1.is_empty() }
 
   var object = List<Text>(), complement = List<Text>(), is_in_complement = false
@@ -195,7 +195,7 @@ fn leads_to_complement(preposition: Str, verb: Verb, object: [Text], complement:
 // For POUR and EMPTY, what's poured is the object and where it goes is the complement, in either
 // order. A liquid that stands alone after the verb's own preposition is what's poured.
 fn split_pouring(rest: [Text], words: [Text]) -> (List<Text>, List<Text>) {
-  claim every word in result.0 + result.1 { rest.has(word) }
+  claim every word in result.0 + result.1 { rest.has(word) and not is_preposition(word) }
 
   (poured, target) = split_phrases(:pour, rest)
   if poured.is_empty()

@@ -6,6 +6,9 @@ import ./planner { plan_escape }
 import ./things { Thing }
 import ./world { Move, World }
 
+// What she can ask for a yes or a no about.
+pub type Offer = hint | rewind
+
 type Sharpness = nudge | clue | instruction
 
 pub type Maud {
