@@ -1,4 +1,8 @@
 import random
+import ./answers {
+  deep_pockets, denial, no_good, one_at_a_time, only_scenery, unwound, which_way, wrong_liquid,
+  youll_find,
+}
 import ./dungeon { Direction }
 import ./giveaways { given_away, names_for }
 import ./grammar { read_sentence }
@@ -9,7 +13,7 @@ import ./things { all_things }
 import ./words { words_of }
 import ./world { World }
 import ./walkthroughs {
-  by_drain, by_gate, by_window, fell_from_chapel, to_kitchen, to_last_watering,
+  by_drain, by_gate, by_window, fell_from_chapel, to_belfry, to_kitchen, to_last_watering, to_wine,
 }
 
 // Types commands that are separated by commas, and returns the last answer as one line.
@@ -18,10 +22,6 @@ fn Game.say(edit self, commands: Str) -> ignorable Text {
   for command in commands.split(',') { answer = @respond(command).join(" ").replace("\n", " ") }
   answer
 }
-
-const denial = "You see no such thing here."
-
-fn youll_find(what_and_where: Str) -> Text { "Maud says, \"You'll find {what_and_where}, dear.\"" }
 
 fn typed(moves: [Move]) -> Text { moves.map(move => command_for(move)).join(",") }
 
@@ -375,7 +375,7 @@ test "a command can follow USE THE NAIL TO, TRY TO or I WANT TO" {
 test "two commands on a line are asked for one at a time" {
   var game = Game()
   line = each("take cup and search straw", "take the bean then the cup")
-  expect game.say(line) == "One thing at a time, please."
+  expect game.say(line) == one_at_a_time
   expect game == Game()
   expect game.say("i") == "You're carrying nothing."
 }
@@ -391,15 +391,14 @@ test "saying that you're stuck gets a hint, and only I by itself gets the invent
 }
 
 test "decoration is only scenery in its own room, and isn't seen from any other" {
-  scenery = "That's only scenery. You won't need it."
   var game = Game()
-  expect game.say("examine the flagstone") == scenery
+  expect game.say("examine the flagstone") == only_scenery
   expect game.say("examine the {each("ashes", "bean", "unicorn")}") == denial
   expect game == Game()
   expect game.say("take cup, search straw, plant bean, water bean, up").contains("in the ashes")
-  expect game.say("examine the ashes") == scenery
+  expect game.say("examine the ashes") == only_scenery
   expect game.say("take the poker from the ashes") == "You take the poker."
-  expect game.say("take ashes") == scenery
+  expect game.say("take ashes") == only_scenery
   expect game.say("examine the flagstone") == denial
 }
 
@@ -466,7 +465,7 @@ test "the player can drink from the pool, and keeps the water in the cup" {
   expect game.say("drink from the pool") == "You drink from your hands. It's very cold."
   expect game == before
   expect game.say("i") == "You're carrying: - the tin cup, full of water"
-  expect game.say("look at the cracks") == "That's only scenery. You won't need it."
+  expect game.say("look at the cracks") == only_scenery
   expect game.say("west, drink from the pool") == youll_find("the pool in the cistern")
 }
 
@@ -488,7 +487,6 @@ test "whatever is carried, any drink from the pool is from the hands, and change
 }
 
 test "asking for the liquid that the bottle doesn't hold changes nothing" {
-  refusal = "That's not what's in the bottle."
   var game = Game()
   game.say(typed(to_kitchen) + ", search the cupboard")
   before = game
@@ -497,9 +495,9 @@ test "asking for the liquid that the bottle doesn't hold changes nothing" {
     "pour water from the bottle on the plant",
     "use the bottle to drink water",
   )
-  expect game.say(line) == refusal and game == before
+  expect game.say(line) == wrong_liquid and game == before
   expect game.say("drink the wine from the bottle").starts_with("You drink the bottle dry")
-  expect game.say("e, d, e, fill the bottle, drink the wine from the bottle") == refusal
+  expect game.say("e, d, e, fill the bottle, drink the wine from the bottle") == wrong_liquid
   expect game.say("drink the wine") == "The wine is all gone."
   expect game.say("drink from the wine bottle").starts_with("You drink the bottle dry")
 }
@@ -602,7 +600,6 @@ const notice =
     + "chose to water the plant with the bottle, in the kitchen. Shall we go back to the moment "
     + "before?\" (Type YES or REWIND to go back, or carry on without her.)"
 
-const unwound = "Maud hums a tune backward, and the night unwinds. You were just about to "
 const last_watering = "water the plant with the bottle"
 
 fn about_to_strand_her() -> Game {
@@ -820,7 +817,7 @@ test "a reminder isn't a hint or a failed attempt, and other answers stay as the
   var game = Game()
   game.say(typed(to_kitchen) + ", down")
   expect game.say("examine the chimney") == denial and game.say("take the unicorn") == denial
-  expect game.say("take the poker and the cupboard") == "One thing at a time, please."
+  expect game.say("take the poker and the cupboard") == one_at_a_time
   expect game.say("examine the plant").starts_with("It has broken through 1 floor.")
   expect game.say("pick the poker up") == youll_find("the poker in the kitchen")
   expect game.say("hint")
@@ -854,7 +851,8 @@ test "she doesn't speak of what's undiscovered, whatever the verb, or offer it a
     == youll_find("the cell door in the cell")
 }
 
-// What the name would be taken for if the player stood in each room in turn, in the ticket's order.
+// What the name would be taken for if the player stood in each room in turn. The first four
+// are in the order that she prefers for a thing that spans several.
 fn first_sighting(name: Str, world: World) -> (Thing, Room)? {
   rooms = [Room.cell, :kitchen, :chapel, :passage, :cistern, :gatehouse, :study, :belfry]
   for room in rooms {
@@ -906,15 +904,6 @@ test "in any game, a discovered thing is traced to where its name works, at no c
   }
 }
 
-// These leave the player in the kitchen with the wine, and in the belfry with the rope.
-const to_wine = "take cup, search straw, plant bean, water bean, up, search cupboard"
-
-const to_belfry = "{to_wine}, take poker, east, pry chest, down, east, fill cup, west, up, west, "
-  + "water with cup, water with wine, up, up"
-
-const one_at_a_time = "One thing at a time, please."
-const which_way = "Say which way: NORTH, SOUTH, EAST, WEST, UP or DOWN."
-
 // The line gets the answer and changes nothing, not even what she has heard the player try.
 fn Game.expect_refusal(self, line: Str, answer: Str) {
   var game = copy self
@@ -924,7 +913,8 @@ fn Game.expect_refusal(self, line: Str, answer: Str) {
 
 test "mentioning the rope or the window doesn't end the game" {
   var game = Game()
-  expect game.say("{to_belfry}, climb down the beanstalk with the rope").starts_with("CHAPEL.")
+  expect game.say("{typed(to_belfry)}, climb down the beanstalk with the rope")
+    .starts_with("CHAPEL.")
   game.say("up, tie rope")
   game.expect_refusal("go down the beanstalk and leave the rope", one_at_a_time)
   for line in ["go to the window", "go away from the window", "leave the rope"] {
@@ -942,14 +932,12 @@ test "mentioning the rope or the window doesn't end the game" {
 
 test "neither of two walks on a line is made" {
   var game = Game()
-  game.say(to_wine)
+  game.say(typed(to_wine))
   game.expect_refusal(
     each("go through the arch and then down", "go east and then up"),
     one_at_a_time,
   )
 }
-
-const deep_pockets = "You might need it, and your pockets are deep."
 
 test "putting something down doesn't spend it" {
   var game = Game()
@@ -979,14 +967,14 @@ test "putting something down doesn't spend it" {
 
 test "pouring into the wine bottle doesn't pour the wine out" {
   var game = Game()
-  game.say("{to_wine}, {each("look", "east")}")
+  game.say("{typed(to_wine)}, {each("look", "east")}")
   for rest in [
     "some into the wine bottle",
     "some in the wine bottle",
     "into the wine bottle",
     "into the wine",
   ] {
-    game.expect_refusal("pour {rest}", "That wouldn't do any good.")
+    game.expect_refusal("pour {rest}", no_good)
   }
 
   expect game.say("west, pour the wine bottle on the plant").starts_with("You empty the bottle")
@@ -994,7 +982,7 @@ test "pouring into the wine bottle doesn't pour the wine out" {
 
 test "going back one floor is a walk, even when there's a move to take back" {
   var game = Game()
-  game.say("{to_belfry}, free Maud, no, tie rope")
+  game.say("{typed(to_belfry)}, free Maud, no, tie rope")
   game.expect_refusal(each("go back one floor", "go back one room"), which_way)
   expect game.say("go back one step down").starts_with("CHAPEL.")
   expect game.say("go back to when I was in the kitchen").starts_with("{unwound}{last_watering}.")
@@ -1004,7 +992,7 @@ test "the nail and the poker aren't spent by a player who says to use their back
   var game = Game()
   game.say("search bench")
   game.expect_refusal("pick the lock with my back", denial)
-  game.say("{to_wine}, take poker, east")
+  game.say("{typed(to_wine)}, take poker, east")
   game.expect_refusal("pry the chest with my back", denial)
   expect game.say("force the chest").starts_with("You pry the chest open.")
 }
@@ -1102,10 +1090,10 @@ test "the nail and the wine are kept by a line that doesn't make them its tool" 
   var game = Game()
   game.say("search bench")
   game.expect_refusal("pick the lock with", denial)
-  game.say(to_wine)
-  game.expect_refusal("water the bean in the bottle", "That wouldn't do any good.")
+  game.say(typed(to_wine))
+  game.expect_refusal("water the bean in the bottle", no_good)
   game.say("east")
-  game.expect_refusal("open the chest for the nail", "That wouldn't do any good.")
+  game.expect_refusal("open the chest for the nail", no_good)
   expect game.say("inventory")
     == "You're carrying: - the tin cup, empty - the bottle, full of wine - the nail"
   expect game.say("open the chest using the nail").starts_with("You pick the lock of the chest.")

@@ -1,5 +1,10 @@
+import ./answers {
+  deep_pockets, denial, no_good, one_at_a_time, only_scenery, unwound, which_way, wrong_liquid,
+  youll_find,
+}
 import ./giveaways { names_for }
 import ./narration { describe_confusion }
+import ./stages { staged }
 import ./things { all_things }
 import ./reachable { every_move, every_view, reachable_worlds }
 import ./walkthroughs { by_drain, by_gate, by_window, fetch_water, played, to_kitchen }
@@ -49,21 +54,18 @@ fn verb_phrases() -> List<Text> {
   Verb.all.flat_map(verb => verb.phrases.map(phrase => "{phrase}")) + ["go back"]
 }
 
-// A player who holds the nail, the poker and the wine, and nothing that would do in their place.
-fn well_stocked(room: Room) -> World {
-  var world = World { room, stalk: :growing }
-  for item in [Item.nail, :poker, :bottle] { world.items[Int(item)] = :held }
-  world
-}
-
-// The names of what typing the line would spend.
-fn spent_by(line: Str, world: World) -> List<Text> {
+// What typing the line would empty, break or swing.
+fn spent_by(line: Str, world: World) -> List<Item> {
   command = parse(line, world) catch _ { return [] }
   :act(move) = command else return []
   next = world.after(move)
-  var spent = [Item.nail, :poker].filter(item => not next.holds(item)).map(item => "{item.name}")
-  if next.liquid(:bottle) != :wine { spent.push("wine") }
-  spent
+  Item.all.filter(item => match item {
+    :nail | :poker => world.holds(item) and not next.holds(item)
+    :hatchet => move.tool() == :hatchet and next != world
+    else => item.vessel() is some(vessel)
+      and world.liquid(vessel) is not none
+      and next.liquid(vessel) is none
+  })
 }
 
 test "with no tool named, only picking spends the nail, only prying the poker, and nothing the wine" {
@@ -71,26 +73,30 @@ test "with no tool named, only picking spends the nail, only prying the poker, a
   (room, lock) = each((Room.cell, "door"), (Room.gatehouse, "chest"))
   prying = ["pry", "prise", "force", "lever", "pry open", "prise open", "force open", "lever open"]
   for phrase in verb_phrases() {
-    expected: List<Text> = if phrase == "pick" {
-      ["nail"]
+    expected: List<Item> = if phrase == "pick" {
+      [:nail]
     } else if prying.has(phrase) and lock == "chest" {
-      ["poker"]
+      [:poker]
     } else {
       []
     }
 
-    expect (phrase, spent_by("{phrase} {lock}", well_stocked(room))) == (phrase, expected)
+    expect (phrase, spent_by("{phrase} {lock}", staged(:breakables, room))) == (phrase, expected)
     for rest in ["", "all", "it", "water", "plant", "water on soil", "plant with water"] {
-      expect (phrase, rest, spent_by("{phrase} {rest}", well_stocked(room))) == (phrase, rest, [])
+      expect (phrase, rest, spent_by("{phrase} {rest}", staged(:breakables, room)))
+        == (phrase, rest, [])
     }
   }
 }
 
 test "naming the nail, the poker or the wine spends just that" {
-  expect spent_by("open chest with nail", well_stocked(:gatehouse)) == ["nail"]
-  expect spent_by(each("pick chest with poker", "use poker on chest"), well_stocked(:gatehouse))
-    == ["poker"]
-  expect spent_by(each("water bean with wine", "pour the bottle"), well_stocked(:cell)) == ["wine"]
+  expect spent_by("open chest with nail", staged(:breakables, :gatehouse)) == [:nail]
+  expect spent_by(
+    each("pick chest with poker", "use poker on chest"),
+    staged(:breakables, :gatehouse),
+  ) == [:poker]
+  expect spent_by(each("water bean with wine", "pour the bottle"), staged(:breakables, :cell))
+    == [:bottle]
 }
 
 test "a key that fits needn't be named" {
@@ -113,7 +119,9 @@ test "a hidden object gets the same answer as one that doesn't exist" {
 
 test "an adjective is no name by itself, and has to suit its thing" {
   expect parse(each("search the rickety", "search the lumpy bench"), World {}) fails :not_in_view(_)
-  expect parse("open the chest with the long", well_stocked(:gatehouse)) fails :not_in_view(_)
+  expect parse("open the chest with the long", staged(:breakables, :gatehouse)) fails :not_in_view(
+    _
+  )
 }
 
 test "the beanstalk drinks through its leaves, as its description says" {
@@ -251,8 +259,6 @@ fn reading(line: Str, world: World) -> Text {
   "{command}"
 }
 
-const denial = "You see no such thing here."
-
 test "in every view, a guess at an undiscovered object gets the same answer as a made-up name" {
   set_time_limit(300s)
   for world in every_view() {
@@ -284,7 +290,7 @@ fn commands_about(objects: [Str]) -> List<Text> {
 
 test "TRY TO or I WANT TO in front of any command is that command" {
   set_time_limit(120s)
-  world = well_stocked(each(Room.cell, :gatehouse))
+  world = staged(:breakables, each(Room.cell, :gatehouse))
   lead_in = each("try to", "I want to", "Please, try to", "I want to try to")
   for command in commands_about(["door", "chest", "wine", "unicorn"]) + ["dance"] {
     line = "{lead_in} {command}"
@@ -294,7 +300,7 @@ test "TRY TO or I WANT TO in front of any command is that command" {
 
 test "USE, a thing, TO and any command is that command WITH that thing" {
   set_time_limit(120s)
-  world = well_stocked(each(Room.cell, :gatehouse))
+  world = staged(:breakables, each(Room.cell, :gatehouse))
   tool = each("nail", "the poker", "my bottle of wine", "the guard's coat", "the iron key", "it")
   lead_in = each("", "try to ")
 
@@ -316,22 +322,22 @@ test "after USE, a TO that leads to a thing is still a preposition" {
 }
 
 test "USE something ON something isn't dropped in favor of what it's for" {
-  expect reading("use the nail on the door to go east", well_stocked(:cell)) == denial
+  expect reading("use the nail on the door to go east", staged(:breakables, :cell)) == denial
 }
 
 test "a command that's to be done with something else doesn't spend the nail, poker or wine" {
   set_time_limit(120s)
-  world = well_stocked(each(Room.cell, :gatehouse)).after(:pick_up(:cup))
+  world = staged(:breakables, each(Room.cell, :gatehouse)).after(:pick_up(:cup))
   tool = each("the cup", "the key", "my hands", "my back", "it", "some")
   for command in commands_about(["door", "chest", "lock", "plant", "water"]) {
     line = "use {tool} to {command}"
-    expect (line, spent_by(line, world)) == (line, [])
+    expect (line, spent_by(line, world).filter(item => item != :cup)) == (line, [])
   }
 }
 
 test "no line with AND or THEN in it is denied" {
   set_time_limit(120s)
-  world = well_stocked(each(Room.cell, :gatehouse))
+  world = staged(:breakables, each(Room.cell, :gatehouse))
   ending = each("and look", "THEN go east", "with the nail and the poker", "on it, and then")
   for command in commands_about(["door", "chest", "wine", "unicorn"]) {
     line = "{command} {ending}"
@@ -390,11 +396,11 @@ fn commands_naming(noun: Str, world: World) -> List<Text> {
 test "whatever would deny a made-up name calls decoration scenery, but only in its own room" {
   set_time_limit(120s)
   (name, home, in_full) = each(decorations)
-  world = well_stocked(each(Room.all))
+  world = staged(:breakables, each(Room.all))
   for line in commands_naming(name, world) + commands_naming(in_full, world) {
     made_up = reading(line.replace(name, "unicorn"), world)
     is_scenery = made_up == denial and world.room == home
-    expected: Text = if is_scenery { "That's only scenery. You won't need it." } else { made_up }
+    expected: Text = if is_scenery { only_scenery } else { made_up }
     expect (line, reading(line, world)) == (line, expected)
   }
 }
@@ -406,7 +412,7 @@ test "decoration doesn't answer to an adjective alone, or to one that doesn't su
 
 test "once the wine has gone, nothing is done with it by that name, but WINE BOTTLE is the bottle" {
   set_time_limit(120s)
-  var world = well_stocked(each(Room.all)).after(:pick_up(:cup))
+  var world = staged(:breakables, each(Room.all)).after(:pick_up(:cup))
   world.liquids[Int(Vessel.bottle)] = each(none, Liquid.water)
   for line in commands_naming(
     each("wine", "the cook's secret wine", "water from the wine"),
@@ -430,8 +436,6 @@ test "the wine's being gone doesn't stop a rewind, or excuse a name that isn't t
   expect reading("examine the wine cellar", world) == denial
 }
 
-const wrong_liquid = "That's not what's in the bottle."
-
 // Each way to spend what's in the bottle, with LIQUID where the line names it.
 const spendings: List<(Text, Move)> = [
   ("drink LIQUID from the bottle", :drink(:bottle)),
@@ -448,7 +452,7 @@ const spendings: List<(Text, Move)> = [
 
 test "what's in the bottle is spent by its own name, and not by the other liquid's" {
   (held, named) = (each(Liquid.all), each(Liquid.all))
-  var world = well_stocked(:cell)
+  var world = staged(:breakables, :cell)
   world.liquids[Int(Vessel.bottle)] = held
   world.height = 1
   for (wording, move) in spendings {
@@ -459,7 +463,7 @@ test "what's in the bottle is spent by its own name, and not by the other liquid
 }
 
 test "neither WINE BOTTLE nor the verb WATER names a liquid" {
-  var world = well_stocked(:cell)
+  var world = staged(:breakables, :cell)
   world.liquids[Int(Vessel.bottle)] = each(Liquid.all)
   name = each("the bottle", "the wine bottle", "the cook's green WINE BOTTLE")
   expect parse("drink from {name}", world) == :act(:drink(:bottle))
@@ -468,7 +472,7 @@ test "neither WINE BOTTLE nor the verb WATER names a liquid" {
 }
 
 test "a line that wouldn't spend what's in the bottle keeps its answer, whichever liquid it names" {
-  var world = well_stocked(:cistern)
+  var world = staged(:breakables, :cistern)
   expect parse("water with water from the bottle", world) == :act(:water(:bottle))  // No plant.
   expect parse("fill the bottle with water", world) == :act(:fill(:bottle))
   world.liquids[Int(Vessel.bottle)] = none
@@ -479,7 +483,7 @@ test "a line that wouldn't spend what's in the bottle keeps its answer, whicheve
 
 test "a verb that ends in OPEN can be split around its object, before the tool" {
   set_time_limit(120s)
-  var world = well_stocked(each(Room.cell, :gatehouse))
+  var world = staged(:breakables, each(Room.cell, :gatehouse))
   world.items[Int(Item.hatchet)] = :held
   verb = each("pry", "prise", "force", "lever", "smash", "break")
   for object in ["the chest", "the lock on the door", "the great gate", "it", "the unicorn"] {
@@ -498,7 +502,7 @@ test "a verb that ends in OPEN can be split around its object, before the tool" 
 
 test "OPEN isn't joined to any other verb" {
   line = each("pick the chest open with the nail", "cut the chest open with the poker")
-  expect reading(line, well_stocked(:gatehouse)) == denial
+  expect reading(line, staged(:breakables, :gatehouse)) == denial
 }
 
 test "the promise is made or withdrawn from any room" {
@@ -521,15 +525,6 @@ test "a line that only resembles those commands keeps its answer" {
   expect parse("Maud", passage) == :hint
 }
 
-const which_way = "Say which way: NORTH, SOUTH, EAST, WEST, UP or DOWN."
-
-// The rope is tied, and every lock is open.
-fn wide_open(room: Room) -> World {
-  var world = World { room, stalk: :growing, height: 3, opened: [true; Lock.all.size] }
-  world.items[Int(Item.rope)] = :used_up
-  world
-}
-
 fn walk_verbs() -> List<Text> {
   Verb.go.phrases.map(verb => "{verb}") + ["climb", "go back", "climb back"]
 }
@@ -538,12 +533,12 @@ fn walks(direction: Direction) -> Text { "{Command.act(:go(direction))}" }
 
 test "any walk with AND or THEN in it is asked for one thing at a time" {
   set_time_limit(120s)
-  world = wide_open(each(Room.cell, :cistern, :gatehouse, :belfry))
+  world = staged(:open_exits, each(Room.cell, :cistern, :gatehouse, :belfry))
   ways = ["down", "e", "out", "to the passage", "through the arch", "down the rope", "to the stars"]
   for start in walk_verbs() + ["up", "w", "out"] {
     for way in ways {
       for line in ["{start} {way} and look", "{start} {way} then", "{start} west and then {way}"] {
-        expect (line, reading(line, world)) == (line, "One thing at a time, please.")
+        expect (line, reading(line, world)) == (line, one_at_a_time)
       }
     }
   }
@@ -553,7 +548,7 @@ const ways_out_of_the_belfry = ["the rope", "my coil of rope", "the open window"
 
 test "the rope or the window is the way only for a walk that climbs it or goes by it" {
   set_time_limit(120s)
-  world = wide_open(:belfry)
+  world = staged(:open_exits, :belfry)
   (verb, name) = (each(walk_verbs()), each(ways_out_of_the_belfry))
   for link in ["down", "through", "out of", "out", "by", "using", "down by", "out through"] {
     line = "{verb} {link} {name}"
@@ -567,7 +562,7 @@ test "the rope or the window is the way only for a walk that climbs it or goes b
 
 test "any other walk that mentions the rope or the window goes the way that it names" {
   set_time_limit(120s)
-  world = wide_open(:belfry)
+  world = staged(:open_exits, :belfry)
   (verb, name) = (each("go", "leave", "climb", "go back"), each(ways_out_of_the_belfry))
   ways: List<(Text, Text)> = [
     ("", which_way),
@@ -589,7 +584,7 @@ test "any other walk that mentions the rope or the window goes the way that it n
 
 test "a walk that names the beanstalk or the chapel goes down, whatever it says of the rope" {
   set_time_limit(120s)
-  world = wide_open(:belfry)
+  world = staged(:open_exits, :belfry)
   (verb, name) = (each("go", "climb"), each(ways_out_of_the_belfry))
   for way in ["the beanstalk", "down the vine", "by the plant", "to the chapel"] {
     for link in ["down", "through", "out of", "by", "using"] {
@@ -602,7 +597,7 @@ test "a walk that names the beanstalk or the chapel goes down, whatever it says 
 
 test "USE THE ROPE TO and a walk goes using the rope" {
   line = "use the rope to {each("go down", "climb down", "escape", "go back")}"
-  expect parse(line, wide_open(:belfry)) == :act(:go(:west))
+  expect parse(line, staged(:open_exits, :belfry)) == :act(:go(:west))
 }
 
 // Each room with a way out, the direction of that way, and another way from the room.
@@ -628,30 +623,32 @@ test "a walk that turns from a way out, or names another way too, doesn't take i
     "to the moment I went {way.name}",
   ] {
     line = "{verb} {rest}"
-    expect (line, reading(line, wide_open(room))) == (line, which_way)
+    expect (line, reading(line, staged(:open_exits, room))) == (line, which_way)
   }
 }
 
 test "a walk away from the gate, the trapdoor or the west window doesn't take it" {
   (room, name) =
     each((Room.gatehouse, "great gate"), (Room.cistern, "trapdoor"), (Room.belfry, "west window"))
-  expect reading("{each("leave", "run from")} the {name}", wide_open(room)) == which_way
-  expect reading("go through the {name}", wide_open(room)).starts_with("act(go(")
+  expect reading("{each("leave", "run from")} the {name}", staged(:open_exits, room)) == which_way
+  expect reading("go through the {name}", staged(:open_exits, room)).starts_with("act(go(")
 }
 
 test "a walk out of the room isn't a walk outside" {
-  expect reading("go back out of the room", wide_open(each(Room.cistern, :gatehouse, :belfry)))
-    == which_way
+  expect reading(
+    "go back out of the room",
+    staged(:open_exits, each(Room.cistern, :gatehouse, :belfry)),
+  ) == which_way
   expect reading(
     each("go out of the room with the rope", "go out to the window"),
-    wide_open(:belfry),
+    staged(:open_exits, :belfry),
   ) == which_way
 }
 
 // The left arrow key sends an escape, a bracket and a D.
 test "a stray letter doesn't stand for a way out" {
   line = each("\u{1b}[D", "go eats\u{1b}[D\u{1b}[D", "go where I'd be safe")
-  expect reading(line, wide_open(:cistern)) == which_way
+  expect reading(line, staged(:open_exits, :cistern)) == which_way
 }
 
 test "a walk that plainly names a way out takes it" {
@@ -667,31 +664,13 @@ test "a walk that plainly names a way out takes it" {
     "go out",
     "go outside",
   ] {
-    expect (line, reading(line, wide_open(room))) == (line, walks(way))
+    expect (line, reading(line, staged(:open_exits, room))) == (line, walks(way))
   }
-}
-
-const deep_pockets = "You might need it, and your pockets are deep."
-
-fn fully_stocked(room: Room) -> World {
-  var world = World { room, stalk: :growing, height: 1, items: [:held; Item.all.size] }
-  world.items[Int(Item.bean)] = :used_up
-  world
-}
-
-// Whether typing the line would empty a vessel, break a tool or swing the hatchet.
-fn is_costly(line: Str, world: World) -> Bool {
-  command = parse(line, world) catch _ { return false }
-  :act(move) = command else return false
-  next = world.after(move)
-  Vessel.all.any(vessel => world.liquid(vessel) is not none and next.liquid(vessel) is none)
-    or [Item.nail, :poker].any(item => not next.holds(item))
-    or move.tool() == :hatchet and next != world
 }
 
 test "to PUT a thing anywhere is to USE it there, unless that would empty, break or swing it" {
   set_time_limit(120s)
-  var world = fully_stocked(each(Room.cell, :cistern, :gatehouse, :chapel))
+  var world = staged(:every_tool, each(Room.cell, :cistern, :gatehouse, :chapel))
   if each(false, true) { world.liquids = [none, :water] }
   places =
     things_in_view(world).filter(thing => thing is not :item(_)).map(thing => "{thing.title()}")
@@ -704,7 +683,12 @@ test "to PUT a thing anywhere is to USE it there, unless that would empty, break
       for link in ["on", "into"] {
         used = "use {name} {link} the {place}"
         line = "put {name} {link} the {place}"
-        expected: Text = if is_costly(used, world) { deep_pockets } else { reading(used, world) }
+        expected: Text = if spent_by(used, world) == [] {
+          reading(used, world)
+        } else {
+          deep_pockets
+        }
+
         expect (line, reading(line, world)) == (line, expected)
       }
     }
@@ -712,7 +696,7 @@ test "to PUT a thing anywhere is to USE it there, unless that would empty, break
 }
 
 test "only the nail is spent by being PUT in a lock, and only IN it" {
-  world = fully_stocked(:chapel)
+  world = staged(:every_tool, :chapel)
   lock = each("the lock", "the oak door's lock", "the lock on the door")
   expect parse("put the nail {each("in", "into")} {lock}", world) == :act(:open(:oak_door, :nail))
   for line in ["put the nail on {lock}", "put the poker in {lock}", "put the door on the nail"] {
@@ -721,7 +705,7 @@ test "only the nail is spent by being PUT in a lock, and only IN it" {
 }
 
 test "PUT pours a liquid, unless its name could mean the vessel" {
-  world = fully_stocked(:cell)
+  world = staged(:every_tool, :cell)
   (liquid, vessel) = each(("water", Vessel.cup), ("wine", Vessel.bottle))
   for rest in [
     "some {liquid} on the plant",
@@ -748,7 +732,7 @@ test "PUT pours a liquid, unless its name could mean the vessel" {
 
 test "a vessel isn't emptied by pouring something into it, whatever it's called" {
   set_time_limit(120s)
-  world = fully_stocked(each(Room.cell, :gatehouse))
+  world = staged(:every_tool, each(Room.cell, :gatehouse))
   verb = each("pour", "pour out", "empty", "spill", "try to pour")
   bottles: List<Text> = ["bottle", "wine bottle", "bottle of wine", "cook's green wine bottle"]
   for name in bottles + ["wine", "cup", "cup of water", "water", "oil flask"] {
@@ -756,7 +740,7 @@ test "a vessel isn't emptied by pouring something into it, whatever it's called"
       "into", "to", "some into", "some in", "some on", "some over", "it in", "back into",
     ] {
       line = "{verb} {link} the {name}"
-      expect (line, reading(line, world)) == (line, "That wouldn't do any good.")
+      expect (line, reading(line, world)) == (line, no_good)
     }
   }
 
@@ -770,7 +754,7 @@ const how_far: List<Text> = [
 
 test "a direction or a place makes GO BACK a walk, whatever time it gives too" {
   set_time_limit(120s)
-  world = wide_open(:kitchen)
+  world = staged(:open_exits, :kitchen)
   ways: List<(Text, Text)> = [
     ("down", walks(:down)),
     ("u", walks(:up)),
@@ -786,7 +770,7 @@ test "a direction or a place makes GO BACK a walk, whatever time it gives too" {
     ("one level", which_way),
     ("one floor to the chapel", walks(:up)),
     ("down before the guard comes", walks(:down)),
-    ("then west", "One thing at a time, please."),
+    ("then west", one_at_a_time),
   ]
 
   for distance in how_far {
@@ -815,13 +799,13 @@ test "GO BACK with only a time is a rewind, whatever follows BEFORE or WHEN" {
     "to the point before I went east and then down",
   ] {
     line = "go back {time} {rest}"
-    expect (line, reading(line, wide_open(:kitchen))) == (line, "rewind")
+    expect (line, reading(line, staged(:open_exits, :kitchen))) == (line, "rewind")
   }
 }
 
 test "any command WITH MY BACK gets the answer that it does WITH MY SHOULDER" {
   set_time_limit(120s)
-  world = fully_stocked(each(Room.cell, :gatehouse))
+  world = staged(:every_tool, each(Room.cell, :gatehouse))
   ending = each("with my back", "using back", "with my back to the wall", "open with the back")
   for command in commands_about(["door", "chest", "plant"]) {
     line = "{command} {ending}"
@@ -833,7 +817,7 @@ test "any command WITH MY BACK gets the answer that it does WITH MY SHOULDER" {
 // The tools are every kind of word that the grammar drops, and some that it can't read at all.
 test "a line that says WITH or USING spends only what it names" {
   set_time_limit(120s)
-  world = well_stocked(each(Room.cell, :gatehouse))
+  world = staged(:breakables, each(Room.cell, :gatehouse))
   tool =
     each("", "my", "some of the", "back", "the back of it", "please", "in", "'s", "3", "\u{1f511}")
   for verb in verb_phrases() {
@@ -854,7 +838,7 @@ test "the nail, the poker or the wine isn't taken for the tool just because it c
     (Room.gatehouse, "chest", "poker"),
     (Room.cell, "soil", "bottle"),
   )
-  world = well_stocked(room)
+  world = staged(:breakables, room)
 
   // USE THE CHEST ON THE POKER asks for it, in the other order.
   for verb in verb_phrases().filter(verb => verb is not "use" | "insert" | "try") {
@@ -866,7 +850,7 @@ test "the nail, the poker or the wine isn't taken for the tool just because it c
 }
 
 test "the back of a tool is the tool, and BACK adds nothing after other prepositions" {
-  world = fully_stocked(:gatehouse)
+  world = staged(:every_tool, :gatehouse)
   expect parse("hit the chest with the back of the hatchet", world) == :act(:open(:chest, :hatchet))
   expect parse(each("pry back the chest", "pry the chest at the back"), world)
     == :act(:open(:chest, :poker))

@@ -8,6 +8,14 @@ pub const to_kitchen: List<Move> =
 pub const fetch_water: List<Move> =
   [Move.go(:east), :go(:down), :go(:east), :fill(:cup)] + [:go(:west), :go(:up), :go(:west)]
 
+pub const to_wine: List<Move> = to_kitchen + [:search(:cupboard)]
+
+// The player has the rope but hasn't tied it, and the last watering has stranded Maud.
+pub const to_belfry: List<Move> = to_wine
+  + [:pick_up(:poker), :go(:east), :open(:chest, :poker), :go(:west)]
+  + fetch_water
+  + [:water(:cup), :water(:bottle), :go(:up), :go(:up)]
+
 pub const by_window: List<Move> = to_kitchen
   + fetch_water
   + [:search(:cupboard), :pick_up(:poker), :go(:east), :open(:chest, :poker), :go(:west)]
