@@ -16,59 +16,71 @@ import ./walkthroughs {
   by_drain, by_gate, by_window, fell_from_chapel, to_belfry, to_kitchen, to_last_watering, to_wine,
 }
 
+// A game that's played by a test. The files of tests on each subject share it.
+pub type Playtest { game: Game }
+
+pub fn Playtest.new() -> Playtest { Playtest { game: Game() } }
+pub fn Playtest.escape(self) -> Escape { @game.escape }
+pub fn Playtest.discovered(self) -> Set<Thing> { @game.discovered }
+pub fn Playtest.opening(self) -> List<Text> { @game.opening() }
+pub fn Playtest.is_over(self) -> Bool { @game.is_over() }
+
 // Types commands that are separated by commas, and returns the last answer as one line.
-fn Game.say(edit self, commands: Str) -> ignorable Text {
+pub fn Playtest.say(edit self, commands: Str) -> ignorable Text {
   var answer = ""
-  for command in commands.split(',') { answer = @respond(command).join(" ").replace("\n", " ") }
+  for command in commands.split(',') {
+    answer = @game.respond(command).join(" ").replace("\n", " ")
+  }
+
   answer
 }
 
-fn typed(moves: [Move]) -> Text { moves.map(move => command_for(move)).join(",") }
+pub fn typed(moves: [Move]) -> Text { moves.map(move => command_for(move)).join(",") }
 
 test "each way out has its own ending" {
   (moves, ending) = each((by_window, "wet grass"), (by_gate, "dancing"), (by_drain, "ducks"))
-  var game = Game()
+  var game = Playtest()
   answer = game.say(typed(moves))
   expect answer.contains(ending) and answer.contains("opened her door") and game.is_over()
 }
 
 test "opening Maud's door changes the ending" {
-  var game = Game()
+  var game = Playtest()
   game.say(typed(by_drain[..by_drain.size - 1]))
   expect game.say("w, unlock black door, e, d").contains("somebody taps on your wall")
 }
 
 test "she names a ruinous move at once, and her offer stands while the player carries on" {
-  var game = Game()
+  var game = Playtest()
   game.say("search straw")
-  before = game.escape.world
+  before = game.escape().world
   blame = "until you chose to eat the bean, in the cell."
   expect game.say("eat bean").contains(blame)
   expect game.say("no, search bench, pick lock, e, hint").contains(blame)
   expect game.say(each("yes", "rewind")).contains("You were just about to eat the bean.")
-  expect game.escape.world == before
+  expect game.escape().world == before
 }
 
 test "looking, asking and being refused or misunderstood leave the escape alone" {
-  var game = Game()
+  var game = Playtest()
   game.say(each("take cup, search straw", "take cup, search straw, eat bean, search bench"))
-  before = game.escape
+  before = game.escape()
   for line in "look,x cup,i,help,no,hint,hint,hint,dance,take moon,open door,e,fill cup".split(
     ','
   ) {
     game.say(line)
-    expect (line, game.escape == before) == (line, true)
+    expect (line, game.escape() == before) == (line, true)
   }
 }
 
 test "there's nothing to rewind while there's a way out" {
-  var game = Game()
+  var game = Playtest()
   expect game.say("take cup, drink water, undo").contains("You can still get out")
-  expect game.escape.world.liquid(:cup) is none
+  expect game.escape().world.liquid(:cup) is none
 }
 
 test "hints sharpen from a nudge to an instruction, and start again for the next step" {
-  var game = Game()
+  var game = Playtest()
   game.say("take cup")
   expect game.say("hint").contains("whisper to something in the straw")
   expect game.say("hint").contains("The bean that you need is hidden in the straw")
@@ -78,21 +90,21 @@ test "hints sharpen from a nudge to an instruction, and start again for the next
 }
 
 test "hints go back to a nudge after a rewind, even if the next step is the same" {
-  var game = Game()
+  var game = Playtest()
   game.say("take cup, search straw")
   expect game.say("hint, hint, hint").ends_with("(Type: PLANT THE BEAN)")
   expect game.say("eat bean, {each("yes", "rewind")}, hint").contains("it has ambitions")
 }
 
 test "hints go back to a nudge when the next step changes and then changes back" {
-  var game = Game()
+  var game = Playtest()
   game.say("search bench, pick lock, search straw, plant bean, take cup")
   expect game.say("hint, hint, hint").ends_with("(Type: WATER THE PLANT WITH THE CUP)")
   expect game.say("drink water, e, e, fill cup, w, w, hint").contains("sounds thirsty")
 }
 
 test "she stays plain while the player walks to the goal" {
-  var game = Game()
+  var game = Playtest()
   game.say("search straw, plant bean, take cup, drink water, search bench, pick lock")
   game.say("e, take oil, w")
   expect game.say("h, h, h").contains("You're making for the cistern, so go east.")
@@ -107,7 +119,7 @@ test "a command reads the same as it's printed and as the parser words it" {
 }
 
 // Asks until she gives a command, and types it.
-fn Game.obey(edit self) {
+pub fn Playtest.obey(edit self) {
   for _ in 0..3 {
     if @say("hint").cut_text("(Type: ") is (_, some(command)) {
       @say(command.trim_suffix(")"))
@@ -119,31 +131,31 @@ fn Game.obey(edit self) {
 }
 
 // Mostly tries a move at random, but follows her often enough to get deep into the dungeon.
-fn Game.wander(edit self, edit rng: random.Rng) -> ignorable Text {
-  if @escape.any_way is :lost(_) and rng.below(4) == 0 { return @say("rewind") }
-  if @escape.next_step() is some(step) and rng.below(4) == 0 { return @say(command_for(step)) }
+pub fn Playtest.wander(edit self, edit rng: random.Rng) -> ignorable Text {
+  if @escape().any_way is :lost(_) and rng.below(4) == 0 { return @say("rewind") }
+  if @escape().next_step() is some(step) and rng.below(4) == 0 { return @say(command_for(step)) }
   may_be_refused = rng.below(3) == 0
-  choices = every_move().filter(move => may_be_refused or @escape.world.allows(move))
+  choices = every_move().filter(move => may_be_refused or @escape().world.allows(move))
   move = rng.choice(choices) else return @say("rewind")
   @say(command_for(move))
 }
 
 test "after any wandering, typing her plainest hints leads out" (seed: u64, turns: u8) {
   set_time_limit(120s)
-  var game = Game(), rng = random.new(seed)
+  var game = Playtest(), rng = random.new(seed)
   for _ in 0..turns {
     if not game.is_over() { game.wander(edit rng) }
   }
 
-  if game.escape.any_way is :lost(_) { game.say("rewind") }
-  steps = if game.escape.any_way is :hopeful(plan) {
+  if game.escape().any_way is :lost(_) { game.say("rewind") }
+  steps = if game.escape().any_way is :hopeful(plan) {
     plan.size
   } else {
     panic("a rewind restores hope")
   }
 
   for _ in 0..steps { game.obey() }
-  expect game.escape.world.is_escaped()
+  expect game.escape().world.is_escaped()
 }
 
 fn things_named(text: Str) -> List<Thing> {
@@ -154,7 +166,7 @@ fn things_named(text: Str) -> List<Thing> {
 // This goes by the printed text, and not by the game's own record of what's been discovered.
 test "a first hint names only what the player has already read about" (seed: u64, turns: u8) {
   set_time_limit(120s)
-  var game = Game(), rng = random.new(seed)
+  var game = Playtest(), rng = random.new(seed)
   var known = Set.of(things_named(game.opening().join(" ")))
   for _ in 0..turns {
     if game.is_over() { return }
@@ -171,12 +183,12 @@ test "in any game, hints sharpen in turn and a rewind undoes the move that she b
   turns: u8,
 ) {
   set_time_limit(300s)
-  var game = Game(), rng = random.new(seed)
+  var game = Playtest(), rng = random.new(seed)
   var shown = Set.of(given_away(game.opening().join(" ")))
   var asked = 0, before_ruin: World? = none
   for _ in 0..turns {
     if game.is_over() { return }
-    before = game.escape
+    before = game.escape()
     if rng.below(2) == 0 {
       hint = game.say("hint")
       expect hint.contains("there's no way out") == (before_ruin is not none)
@@ -194,7 +206,7 @@ test "in any game, hints sharpen in turn and a rewind undoes the move that she b
     answer = game.wander(edit rng)
     shown.extend(given_away(answer.cut_text("Maud says").0))
     if answer.contains("hums a tune backward") {
-      expect game.escape.world == before_ruin.take()
+      expect game.escape().world == before_ruin.take()
       asked = 0
     } else if answer.contains("there's no way out") {
       expect before_ruin is none
@@ -202,12 +214,12 @@ test "in any game, hints sharpen in turn and a rewind undoes the move that she b
     } else if next_task(before) is some(task) {
       is_done = task is not :go(_)
         and before.world.allows(task)
-        and game.escape.world == before.world.after(task)
-      if is_done or next_task(game.escape) != task { asked = 0 }
+        and game.escape().world == before.world.after(task)
+      if is_done or next_task(game.escape()) != task { asked = 0 }
     }
 
-    if game.escape.world != before.world {
-      expect (plan_escape(game.escape.world) is none) == (before_ruin is not none)
+    if game.escape().world != before.world {
+      expect (plan_escape(game.escape().world) is none) == (before_ruin is not none)
     }
   }
 }
@@ -218,7 +230,7 @@ fn next_task(escape: Escape) -> Move? {
 }
 
 test "she remarks once on each thing that was tried, and says whether it matters" {
-  var game = Game()
+  var game = Playtest()
   game.say(typed(to_kitchen) + ", take poker, e, e, open chest with cup")
   expect game.say("hint").contains(
     "open the chest with the tin cup. That's the wrong tool. You're right that it matters."
@@ -228,7 +240,7 @@ test "she remarks once on each thing that was tried, and says whether it matters
 }
 
 test "she recognizes a good idea that came too early, unless it has since worked" {
-  var early = Game(), solved = Game()
+  var early = Playtest(), solved = Playtest()
   expect not early.say("take cup, water soil, hint").contains("plant")  // There's no bean yet.
   expect early.say("search straw, hint").contains("the right idea at the wrong moment")
   solved.say("take cup, water soil, open door, search bench, pick lock, search straw, plant bean")
@@ -236,42 +248,42 @@ test "she recognizes a good idea that came too early, unless it has since worked
 }
 
 test "she offers a hint when the player repeats a failure" {
-  var game = Game()
+  var game = Playtest()
   expect not game.say("east").contains("Maud")
   expect game.say("east").contains("Would you like a HINT?")
   expect game.say("yes").contains("I heard you rattling the cell door.")
 }
 
 test "she warns against a move that was taken back, while it could be made again" {
-  var game = Game()
+  var game = Playtest()
   expect game.say("search straw, eat bean, yes, hint").contains("if you eat the bean now")
   expect not game.say("plant bean, take cup, hint").contains("eat the bean")
 }
 
 test "she remarks on an unexpected solution, and plans from there" {
-  var game = Game()
+  var game = Playtest()
   expect not game.say("search bench").contains("Maud")
   answer = game.say("pick lock")
   expect answer.contains("The nail, on the cell door! I hadn't planned on that.")
   expect game.say("e, take oil, w, {typed(to_kitchen)}, e, oil gate").contains("the rust runs out")
   while not game.is_over() { game.obey() }
-  expect game.escape.world.is_open(:gate) and game.escape.world.height == 2
+  expect game.escape().world.is_open(:gate) and game.escape().world.height == 2
 }
 
 test "a setback that can be made good isn't called a ruin" {
-  var game = Game()
+  var game = Playtest()
   expect game.say("take cup, drink water").contains("I had plans for that! Never mind.")
 }
 
 test "she says how long ago the ruinous move was, counting only moves that were made" {
-  var game = Game()
+  var game = Playtest()
   expect game.say("search straw, eat bean").contains("That was just now.")
   expect game.say("take cup, look, east, drink cup, hint").contains("That was 3 moves ago.")
   expect game.say("go back, eat bean").contains("That was just now.")
 }
 
 test "S is short for south, as HELP says" {
-  var game = Game()
+  var game = Playtest()
   expect game.say(each("s", "go s", "S please")) == "You can't go that way."
 }
 
@@ -285,22 +297,22 @@ test "every command that HELP gives in capitals is understood" {
 }
 
 test "going back west is a walk, whether or not the escape is ruined" {
-  var game = Game()
+  var game = Playtest()
   game.say("search bench, pick lock, search straw, {each("look", "eat bean")}, e")
-  was_ruined = game.escape.any_way is :lost(_)
+  was_ruined = game.escape().any_way is :lost(_)
   expect game.say(each("go back west", "go back to the cell")).starts_with("CELL.")
-  expect (game.escape.any_way is :lost(_)) == was_ruined
+  expect (game.escape().any_way is :lost(_)) == was_ruined
 }
 
 test "she doesn't say that the player tugged at roots which grew after they tried the door" {
-  var game = Game()
+  var game = Playtest()
   hint = game.say("east, take cup, search straw, plant bean, water bean, hint")
   expect not hint.contains("tugging at the roots")
   expect hint.contains("I heard you rattling the cell door.")
 }
 
 test "she remarks on a door once, however the player tried it" {
-  var game = Game()
+  var game = Playtest()
   expect game.say("open door, east, hint").contains("I heard you rattling the cell door.")
   expect not game.say("hint").contains("I heard")
 }
@@ -324,10 +336,10 @@ const echoes: List<(Text, Text)> = [
 // This goes by the printed text, and not by her own record of what was tried.
 test "each obstacle that she remarks on has stopped the player since she last did" (seed: u64) {
   set_time_limit(120s)
-  var game = Game(), rng = random.new(seed), unremarked = Set<Text>()
+  var game = Playtest(), rng = random.new(seed), unremarked = Set<Text>()
   felling = by_drain[..by_drain.size - 5] + [Move.chop_stalk] + by_drain[by_drain.size - 5..]
   for move in rng.choice([by_window, by_gate, by_drain, felling]) else panic("there are four") {
-    world = game.escape.world
+    world = game.escape().world
     tries = Direction.all.filter(way => not world.allows(:go(way))).map(way => "go {way.name}")
       + Lock.all.filter(lock => lock.is_in(world.room)).map(lock => "open {lock.title}")
     for line in tries {
@@ -349,11 +361,11 @@ test "each obstacle that she remarks on has stopped the player since she last di
     game.say(command_for(move))
   }
 
-  expect game.escape.world.is_escaped()
+  expect game.escape().world.is_escaped()
 }
 
 test "the guard's coat and the great gate are there, as the room says" {
-  var game = Game()
+  var game = Playtest()
   room = game.say(typed(to_kitchen) + ", e")
   expect room.contains("the great gate") and room.contains("guard's coat")
   expect game.say("search the guard's coat").contains("an iron key")
@@ -361,7 +373,7 @@ test "the guard's coat and the great gate are there, as the room says" {
 }
 
 test "a command can follow USE THE NAIL TO, TRY TO or I WANT TO" {
-  var picking = Game(), gardening = Game()
+  var picking = Playtest(), gardening = Playtest()
   expect picking.say("search bench, try to open the door")
     == "The cell door won't budge. You'll have to open it with something."
   expect picking.say("use the nail to open the door").starts_with("You pick the lock of the cell")
@@ -373,15 +385,15 @@ test "a command can follow USE THE NAIL TO, TRY TO or I WANT TO" {
 }
 
 test "two commands on a line are asked for one at a time" {
-  var game = Game()
+  var game = Playtest()
   line = each("take cup and search straw", "take the bean then the cup")
   expect game.say(line) == one_at_a_time
-  expect game == Game()
+  expect game == Playtest()
   expect game.say("i") == "You're carrying nothing."
 }
 
 test "saying that you're stuck gets a hint, and only I by itself gets the inventory" {
-  var game = Game()
+  var game = Playtest()
   expect game.say("I need a hint").contains("I wouldn't leave the tin cup behind")
   expect game.say("I'm stuck").contains("You need the tin cup from the cell.")
   expect game.say("I am stuck.").ends_with("(Type: TAKE THE TIN CUP)")
@@ -391,10 +403,10 @@ test "saying that you're stuck gets a hint, and only I by itself gets the invent
 }
 
 test "decoration is only scenery in its own room, and isn't seen from any other" {
-  var game = Game()
+  var game = Playtest()
   expect game.say("examine the flagstone") == only_scenery
   expect game.say("examine the {each("ashes", "bean", "unicorn")}") == denial
-  expect game == Game()
+  expect game == Playtest()
   expect game.say("take cup, search straw, plant bean, water bean, up").contains("in the ashes")
   expect game.say("examine the ashes") == only_scenery
   expect game.say("take the poker from the ashes") == "You take the poker."
@@ -407,7 +419,7 @@ test "N turns down her offer of a rewind, and is north at other times" {
     "\"Look around, then,\" says Maud. \"You can REWIND whenever you like.\"",
     "You can't go that way.",
   )
-  var game = Game()
+  var game = Playtest()
   expect game.say("search straw, eat bean, n") == declined
   expect game.say("n") == no_route
   expect game.say("hint, north") == no_route
@@ -417,7 +429,7 @@ test "N turns down her offer of a rewind, and is north at other times" {
 }
 
 test "N turns down her offer of a hint" {
-  var game = Game()
+  var game = Playtest()
   expect game.say("open door, n") == "You can't go that way."
   expect game.say("open door, n") == "\"As you like,\" says Maud."
   expect game.say("n") == "You can't go that way."
@@ -428,7 +440,7 @@ test "in any game, N is NO just after a question and north otherwise" (seed: u64
   set_time_limit(120s)
   questions = ["Shall we go back to the moment before?", "Would you like a HINT?"]
   asides = ["hint", "look", "help", "dance", "take moon", "open door", "n", "no", "y", "north"]
-  var game = Game(), rng = random.new(seed), answer = game.opening().join(" ")
+  var game = Playtest(), rng = random.new(seed), answer = game.opening().join(" ")
   for _ in 0..turns {
     if game.is_over() { return }
     meaning = if questions.any(question => answer.contains(question)) { "no" } else { "north" }
@@ -442,13 +454,13 @@ test "in any game, N is NO just after a question and north otherwise" (seed: u64
   }
 }
 
-fn Game.would_say(self, line: Str) -> Text {
-  var game = copy self
+pub fn Playtest.would_say(self, line: Str) -> Text {
+  var game = copy @game
   game.respond(line).join(" ")
 }
 
 test "the wine is all gone once the bottle's emptied, even if it's then filled with water" {
-  var game = Game()
+  var game = Playtest()
   game.say("search bench, pick the lock, east, up, west, search cupboard, empty the bottle")
   expect game.say("drink the wine") == "The wine is all gone."
   expect game.say("east, down, east, fill the bottle") == "You fill the bottle from the pool."
@@ -459,7 +471,7 @@ test "the wine is all gone once the bottle's emptied, even if it's then filled w
 }
 
 test "the player can drink from the pool, and keeps the water in the cup" {
-  var game = Game()
+  var game = Playtest()
   game.say("take cup, search bench, pick the lock, east, east")
   before = game
   expect game.say("drink from the pool") == "You drink from your hands. It's very cold."
@@ -474,7 +486,7 @@ test "whatever is carried, any drink from the pool is from the hands, and change
   cup = each("look", "take cup", "take cup, drink cup")
   bottle = each("look", "search cupboard", "search cupboard, drink wine")
   refill = each("look", "fill bottle")
-  var game = Game()
+  var game = Playtest()
   game.say("{cup}, search bench, pick lock, e, u, w, {bottle}, e, d, e, {refill}")
   before = game
   for verb in ["drink", "sip", "try to drink"] {
@@ -487,7 +499,7 @@ test "whatever is carried, any drink from the pool is from the hands, and change
 }
 
 test "asking for the liquid that the bottle doesn't hold changes nothing" {
-  var game = Game()
+  var game = Playtest()
   game.say(typed(to_kitchen) + ", search the cupboard")
   before = game
   line = each(
@@ -503,7 +515,7 @@ test "asking for the liquid that the bottle doesn't hold changes nothing" {
 }
 
 test "the player can pry the chest open with the poker" {
-  var game = Game()
+  var game = Playtest()
   game.say(typed(to_kitchen) + ", take the poker, east")
   line = each("pry the chest open with the poker", "use the poker to pry the chest open")
   expect game.say(line).starts_with("You pry the chest open.")
@@ -515,38 +527,38 @@ const already_free = "Maud says, \"You've seen to that already, bless you.\""
 const held_back = "You promised Maud. (Type LEAVE MAUD to go without her.)"
 
 // The player has the iron key, and is one step from the way out.
-fn at_the_drain() -> Game {
-  var game = Game()
+pub fn at_the_drain() -> Playtest {
+  var game = Playtest()
   game.say(typed(by_drain[..by_drain.size - 1]))
   game
 }
 
 test "a promise can be made, repeated and withdrawn, and isn't a move" {
-  var game = Game()
+  var game = Playtest()
   expect game.say("help").ends_with(
     "your escape - FREE MAUD, to promise that you'll open her door, or LEAVE MAUD - QUIT"
   )
-  expect game.say("leave Maud") == lets_you_go and game == Game()
+  expect game.say("leave Maud") == lets_you_go and game == Playtest()
   expect game.say("free Maud") == plans_for_two
   expect game.say("rewind").contains("There's nothing to take back")
   expect game.say("I want to rescue Maud.") == plans_for_two
-  expect game.escape.has_promised and game.escape.world == World {}
-  expect game.say("leave Maud") == lets_you_go and not game.escape.has_promised
+  expect game.escape().has_promised and game.escape().world == World {}
+  expect game.say("leave Maud") == lets_you_go and not game.escape().has_promised
 }
 
 test "while the player is trapped, FREE MAUD is a hint, and a rewind leaves the promise as it was" {
   has_promised = each(false, true)
-  var game = Game()
+  var game = Playtest()
   game.say("{if has_promised { "free Maud" } else { "look" }}, search straw, eat bean")
   expect game.would_say("free Maud") == game.would_say("hint")
   expect game.say("free Maud, yes").contains("You were just about to eat the bean.")
-  expect game.escape.has_promised == has_promised
+  expect game.escape().has_promised == has_promised
 }
 
 test "once her door is open, there's no promise to make" {
   var game = at_the_drain()
   expect game.say("w, unlock black door, free Maud") == already_free
-  expect not game.escape.has_promised
+  expect not game.escape().has_promised
 }
 
 test "a promise keeps the player inside, and her hints lead back to her door" {
@@ -566,7 +578,7 @@ test "a promise keeps the player inside, and her hints lead back to her door" {
 }
 
 test "a way out that's still shut is refused for that, and not for the promise" {
-  var game = Game()
+  var game = Playtest()
   expect game.say("free Maud, {typed(to_kitchen)}, e, e").starts_with("The gate won't budge.")
 }
 
@@ -581,7 +593,7 @@ test "hints start again when a promise is made or withdrawn, but not when that's
 }
 
 test "hints start again after a promise, even if the next step is the same" {
-  var game = Game()
+  var game = Playtest()
   first = game.say("hint")
   expect game.say("hint, free Maud, hint") == first
   expect game.say("hint, leave Maud, hint") == first
@@ -602,8 +614,8 @@ const notice =
 
 const last_watering = "water the plant with the bottle"
 
-fn about_to_strand_her() -> Game {
-  var game = Game()
+fn about_to_strand_her() -> Playtest {
+  var game = Playtest()
   game.say(typed(to_last_watering))
   game
 }
@@ -611,11 +623,11 @@ fn about_to_strand_her() -> Game {
 test "after a promise, her notice follows the stranding move, and her offer takes it back" {
   var game = about_to_strand_her()
   expect game.say("free Maud") == plans_for_two
-  before = game.escape
+  before = game.escape()
   expect game.say(last_watering).ends_with("plugs the kitchen arch. {notice}")
   expect game.say(each("yes", "y", "rewind", "u, u, tie rope, no, hint, go back"))
     .starts_with("{unwound}{last_watering}. KITCHEN.")
-  expect game.escape == before
+  expect game.escape() == before
   expect game.say("rewind").contains("There's nothing to take back")
 }
 
@@ -637,19 +649,19 @@ test "YES asks for a hint unless it comes straight after the notice" {
 
 test "with no promise she says nothing, and a later one gets the notice" {
   var game = about_to_strand_her()
-  before = game.escape.world
+  before = game.escape().world
   expect game.say(last_watering).ends_with("plugs the kitchen arch.")
   expect game.say("go up, go up, tie the rope, rewind").contains("There's nothing to take back")
   expect game.say("free Maud") == notice and game.say("free Maud") == notice
   expect game.say("leave Maud, rewind").contains("There's nothing to take back")
   expect game.say("rescue Maud") == notice
   expect game.say("go down, rewind").starts_with("{unwound}{last_watering}. KITCHEN.")
-  expect game.escape.world == before and game.say("free Maud") == plans_for_two
+  expect game.escape().world == before and game.say("free Maud") == plans_for_two
 }
 
 test "being trapped comes first, and a second rewind takes back the stranding move" {
   var game = about_to_strand_her()
-  before = game.escape.world
+  before = game.escape().world
   verdict = game.say("free Maud, {last_watering}, {typed(fell_from_chapel)}")
   expect verdict.contains(
     "until you chose to chop down the beanstalk, in the chapel. That was just"
@@ -659,7 +671,7 @@ test "being trapped comes first, and a second rewind takes back the stranding mo
   expect answer.starts_with("{unwound}chop down the beanstalk. CHAPEL.")
   expect not answer.contains("Maud sighs") and game.would_say("yes") == game.would_say("hint")
   expect game.say("rewind").starts_with("{unwound}{last_watering}. KITCHEN.")
-  expect game.escape.world == before
+  expect game.escape().world == before
   expect game.say("rewind").contains("There's nothing to take back")
 }
 
@@ -729,11 +741,11 @@ fn Model.hear(edit self, line: Str, last_answer: Str, atlas: Atlas) -> (World, M
 }
 
 // Mostly follows the plan for one, which is the quickest way to strand her.
-fn Game.random_line(self, edit rng: random.Rng) -> Text {
+fn Playtest.random_line(self, edit rng: random.Rng) -> Text {
   asides = ["free maud", "free maud", "leave maud", "rewind", "yes", "yes", "hint", "no"]
   if rng.below(4) == 0 { return asides[rng.below(asides.size)] }
-  if @escape.any_way is :hopeful(plan) and rng.below(3) > 0 { return command_for(plan[0]) }
-  move = rng.choice(every_move().filter(move => @escape.world.allows(move))) else return "rewind"
+  if @escape().any_way is :hopeful(plan) and rng.below(3) > 0 { return command_for(plan[0]) }
+  move = rng.choice(every_move().filter(move => @escape().world.allows(move))) else return "rewind"
   command_for(move)
 }
 
@@ -742,13 +754,13 @@ test "in any game, the promise follows its rules, and her plainest hints keep it
   atlas = Atlas()
   var blamed_moves = Set<Move>()
   for seed in 0..60 {
-    var game = Game(), model = Model {}, rng = random.new(u64(seed)), answer = ""
+    var game = Playtest(), model = Model {}, rng = random.new(u64(seed)), answer = ""
     for _ in 0..rng.below(150) {
       if game.is_over() { break }
       line = game.random_line(edit rng)
       blamed = model.hear(line, answer, atlas)
       answer = game.say(line)
-      expect (seed, line, game.escape.world) == (seed, line, model.world)
+      expect (seed, line, game.escape().world) == (seed, line, model.world)
       expect (seed, answer, answer.contains("Maud sighs")) == (seed, answer, blamed is not none)
       if answer.contains("no way out") { expect atlas.distances(model.world).0 is none }
       if blamed is some((world, move)) {
@@ -760,7 +772,7 @@ test "in any game, the promise follows its rules, and her plainest hints keep it
     (some(alone), with_her) = atlas.distances(model.world) else continue
     steps_for_two = if model.has_promised { with_her } else { none }
     for _ in 0..(steps_for_two else alone) { game.obey() }
-    expect game.is_over() and (steps_for_two is none or game.escape.world.is_open(:black_door))
+    expect game.is_over() and (steps_for_two is none or game.escape().world.is_open(:black_door))
   }
 
   // The games really do strand her, and in more ways than one.
@@ -768,7 +780,7 @@ test "in any game, the promise follows its rules, and her plainest hints keep it
 }
 
 test "she says where a thing is by its usual name, whatever the player calls it" {
-  var game = Game()
+  var game = Playtest()
   game.say(typed(to_kitchen) + ", down")
   expect game.say("take the poker") == youll_find("the poker in the kitchen")
   expect game.say("search the tall cupboard") == youll_find("the cupboard in the kitchen")
@@ -778,7 +790,7 @@ test "she says where a thing is by its usual name, whatever the player calls it"
 }
 
 test "she says where a tool or a target is, until it's used up" {
-  var game = Game()
+  var game = Playtest()
   game.say(typed(to_kitchen) + ", east")
   expect game.say("open the chest with the poker") == youll_find("the poker in the kitchen")
   game.say("west, take poker")
@@ -790,7 +802,7 @@ test "she says where a tool or a target is, until it's used up" {
 }
 
 test "she gives one room for a thing that spans several, even one that the player hasn't visited" {
-  var game = Game()
+  var game = Playtest()
   game.say(typed(to_kitchen) + ", search cupboard, east")
   expect game.say("water the plant with the bottle") == youll_find("the beanstalk in the cell")
   expect game.say("examine the roots") == youll_find("the roots in the cell")
@@ -814,7 +826,7 @@ test "a name for several things elsewhere gets the usual question, and chopped r
 }
 
 test "a reminder isn't a hint or a failed attempt, and other answers stay as they were" {
-  var game = Game()
+  var game = Playtest()
   game.say(typed(to_kitchen) + ", down")
   expect game.say("examine the chimney") == denial and game.say("take the unicorn") == denial
   expect game.say("take the poker and the cupboard") == one_at_a_time
@@ -828,7 +840,7 @@ test "a reminder isn't a hint or a failed attempt, and other answers stay as the
 }
 
 test "she reminds a player who's trapped or has promised, and goes by the dungeon after a rewind" {
-  var game = Game()
+  var game = Playtest()
   game.say("{each("look", "free Maud")}, take cup, search bench, pick the lock, east, west")
   expect game.say("search straw, eat bean").contains("there's no way out")
   expect game.say("take the flask") == youll_find("the oil flask in the passage")
@@ -838,14 +850,14 @@ test "she reminds a player who's trapped or has promised, and goes by the dungeo
 }
 
 test "an item that a rewind has hidden again is denied, but its hiding place isn't" {
-  var game = Game()
+  var game = Playtest()
   game.say("search bench, pick lock, search straw, eat bean, e, u, search coat, rewind")
   expect game.say("take the iron key") == denial
   expect game.say("search the coat") == youll_find("the coat in the gatehouse")
 }
 
 test "she doesn't speak of what's undiscovered, whatever the verb, or offer it as a choice" {
-  var game = Game()
+  var game = Playtest()
   expect game.say(each("take poker", "x oak door", "open chest", "use hatchet on door")) == denial
   expect game.say(typed(to_kitchen) + ", examine the door")
     == youll_find("the cell door in the cell")
@@ -873,7 +885,7 @@ test "in any game, a discovered thing is traced to where its name works, at no c
 ) {
   set_time_limit(120s)
   verbs = ["examine", "search", "take", "open", "use", "water", "chop", "drink from", "go through"]
-  var game = Game(), rng = random.new(seed)
+  var game = Playtest(), rng = random.new(seed)
   if rng.below(2) == 0 { game.say("free Maud") }
   for _ in 0..turns {
     game.wander(edit rng)
@@ -884,7 +896,7 @@ test "in any game, a discovered thing is traced to where its name works, at no c
     name = names[rng.below(names.size)]
     line = "{verbs[rng.below(verbs.size)]} the {name}"
     is_denied = {
-      _ = parse(line, game.escape.world)
+      _ = parse(line, game.escape().world)
       false
     } catch confusion {
       confusion is :not_in_view(_)
@@ -892,27 +904,26 @@ test "in any game, a discovered thing is traced to where its name works, at no c
 
     if not is_denied { continue }
 
-    expected: Text = match first_sighting(name, game.escape.world) {
-      some((thing, room)) if game.discovered.has(thing) =>
+    expected: Text = match first_sighting(name, game.escape().world) {
+      some((thing, room)) if game.discovered().has(thing) =>
         youll_find("the {thing.title()} in the {room.name}")
       else => denial
     }
 
-    before = game
-    expect (line, game.say(line)) == (line, expected)
-    expect game == Game { ..before, offer: none }
+    game.expect_refusal(line, expected)
+    game.say(line)
   }
 }
 
 // The line gets the answer and changes nothing, not even what she has heard the player try.
-fn Game.expect_refusal(self, line: Str, answer: Str) {
+pub fn Playtest.expect_refusal(self, line: Str, answer: Str) {
   var game = copy self
   expect (line, game.say(line)) == (line, answer)
-  expect game == Game { ..self, offer: none }
+  expect game == Playtest { game: Game { ..@game, offer: none } }
 }
 
 test "mentioning the rope or the window doesn't end the game" {
-  var game = Game()
+  var game = Playtest()
   expect game.say("{typed(to_belfry)}, climb down the beanstalk with the rope")
     .starts_with("CHAPEL.")
   game.say("up, tie rope")
@@ -931,7 +942,7 @@ test "mentioning the rope or the window doesn't end the game" {
 }
 
 test "neither of two walks on a line is made" {
-  var game = Game()
+  var game = Playtest()
   game.say(typed(to_wine))
   game.expect_refusal(
     each("go through the arch and then down", "go east and then up"),
@@ -940,7 +951,7 @@ test "neither of two walks on a line is made" {
 }
 
 test "putting something down doesn't spend it" {
-  var game = Game()
+  var game = Playtest()
   game.say("search bench")
   game.expect_refusal("put the nail on the door", deep_pockets)
   expect game.would_say("put the nail in the lock").starts_with("You pick the lock")
@@ -966,7 +977,7 @@ test "putting something down doesn't spend it" {
 }
 
 test "pouring into the wine bottle doesn't pour the wine out" {
-  var game = Game()
+  var game = Playtest()
   game.say("{typed(to_wine)}, {each("look", "east")}")
   for rest in [
     "some into the wine bottle",
@@ -981,15 +992,16 @@ test "pouring into the wine bottle doesn't pour the wine out" {
 }
 
 test "going back one floor is a walk, even when there's a move to take back" {
-  var game = Game()
+  var game = Playtest()
   game.say("{typed(to_belfry)}, free Maud, no, tie rope")
   game.expect_refusal(each("go back one floor", "go back one room"), which_way)
   expect game.say("go back one step down").starts_with("CHAPEL.")
-  expect game.say("go back to when I was in the kitchen").starts_with("{unwound}{last_watering}.")
+  expect game.say("go back to when I was in the kitchen")
+    .starts_with("{unwound}water the plant with the bottle.")
 }
 
 test "the nail and the poker aren't spent by a player who says to use their back" {
-  var game = Game()
+  var game = Playtest()
   game.say("search bench")
   game.expect_refusal("pick the lock with my back", denial)
   game.say("{typed(to_wine)}, take poker, east")
@@ -998,12 +1010,12 @@ test "the nail and the poker aren't spent by a player who says to use their back
 }
 
 // Types each line in turn, and expects its whole answer.
-fn Game.expect_answers(edit self, script: [(Str, Str)]) {
+pub fn Playtest.expect_answers(edit self, script: [(Str, Str)]) {
   for (line, answer) in script { expect (line, @say(line)) == (line, answer) }
 }
 
 test "a line that can't be carried out says what's wrong with it" {
-  var game = Game()
+  var game = Playtest()
   game.expect_answers([
     ("  TAKE ALL!  ", "You take the tin cup."),
     ("take all", "There's nothing lying about to take."),
@@ -1021,7 +1033,7 @@ test "a line that can't be carried out says what's wrong with it" {
 }
 
 test "a hint that she offered counts as the first, and a remark can lead into a clue" {
-  var game = Game()
+  var game = Playtest()
   expect game.say("east, east")
     .ends_with("You've tried that before, dear. Would you like a HINT?\"")
   expect game.say("yes")
@@ -1039,7 +1051,7 @@ test "a hint that she offered counts as the first, and a remark can lead into a 
 }
 
 test "GO BACK TWO MOVES takes back the ruinous move, however long ago that was" {
-  var game = Game()
+  var game = Playtest()
   expect game.say("search straw, eat bean, take cup, look, east, drink from the cup, hint")
     == "Maud is quiet for a long moment. \"I've been through it every way I can, and there's no way "
       + "out. There was one until you chose to eat the bean, in the cell. That was 3 moves ago. "
@@ -1052,7 +1064,7 @@ test "GO BACK TWO MOVES takes back the ruinous move, however long ago that was" 
 }
 
 test "GO TO THE GATE goes through once it's open, but turning from it doesn't" {
-  var game = Game()
+  var game = Playtest()
   game.say(typed(by_gate[..by_gate.size - 3]))
   game.expect_answers([
     ("open gate", "The key fits, but the lock is too rusty to turn."),
@@ -1075,7 +1087,7 @@ test "GO TO THE TRAPDOOR goes through once it's open, but a walk elsewhere doesn
 }
 
 test "going down WITH the rope leads to the chapel, and USING it leads outside" {
-  var game = Game()
+  var game = Playtest()
   game.say(typed(by_window[..by_window.size - 4]))
   game.expect_answers([
     ("east", "The beanstalk has plugged the arch."),
@@ -1087,7 +1099,7 @@ test "going down WITH the rope leads to the chapel, and USING it leads outside" 
 }
 
 test "the nail and the wine are kept by a line that doesn't make them its tool" {
-  var game = Game()
+  var game = Playtest()
   game.say("search bench")
   game.expect_refusal("pick the lock with", denial)
   game.say(typed(to_wine))
