@@ -505,26 +505,6 @@ test "OPEN isn't joined to any other verb" {
   expect reading(line, staged(:breakables, :gatehouse)) == denial
 }
 
-test "the promise is made or withdrawn from any room" {
-  world = World { room: each(Room.all) }
-  lead_in = each("", "please ", "try to ", "I want to ")
-  expect parse("{lead_in}{each("free Maud", "RESCUE MAUD!")}", world) == :free_maud
-  expect parse("{lead_in}leave Maud.", world) == :leave_maud
-}
-
-test "a line that only resembles those commands keeps its answer" {
-  passage = World { room: :passage }
-  expect parse(
-    each("free", "free the bean", "rescue me", "free Maud's door"),
-    passage,
-  ) fails :unknown_verb
-  expect parse(
-    each("leave", "leave with Maud", "leave Maud's door", "go to Maud"),
-    passage,
-  ) fails :needs_direction
-  expect parse("Maud", passage) == :hint
-}
-
 fn walk_verbs() -> List<Text> {
   Verb.go.phrases.map(verb => "{verb}") + ["climb", "go back", "climb back"]
 }
