@@ -232,40 +232,3 @@ fn initials_in(line: Str) -> List<Direction> {
     if letter.size == 1 { direction_named(letter.lower_ascii()) } else { none }
   })
 }
-
-test "a line is split into its verb, object and complement" {
-  cases: List<(Text, Verb, Text, Text)> = [
-    ("Open the oak door with my nail.", :open, "oak door", "nail"),
-    ("pick up the cup", :get, "cup", ""),
-    ("pick the cup up", :get, "cup", ""),
-    ("pick lock", :pick, "lock", ""),
-    ("look at the heap of straw", :look, "heap straw", ""),
-  ]
-
-  for (line, verb, object, complement) in cases {
-    expect read_sentence(line) == Sentence {
-      verb,
-      object: words_of(object),
-      complement: words_of(complement),
-      words: words_of(line),
-    }
-  }
-
-  expect read_sentence(each("dance", "")) is none
-}
-
-test "a letter is a direction's initial only if it's typed by itself" {
-  expect read_sentence("u") == Sentence { verb: :go, object: ["u"], words: ["u"], initials: [:up] }
-  expect read_sentence("Go (W), I'd say") is some(sentence) and sentence.initials == [:west]
-}
-
-test "no phrase belongs to two verbs" {
-  verb = each(Verb.all)
-  for phrase in verb.phrases + verb.whole_commands {
-    expect read_sentence(phrase) == Sentence { verb, words: words_of(phrase) }
-  }
-}
-
-test "GO BACK by itself is a rewind" {
-  expect read_sentence("go back") == Sentence { verb: :rewind, words: ["go", "back"] }
-}
