@@ -99,8 +99,8 @@ test "she stays plain while the player walks to the goal" {
   expect game.say("e, e, h").ends_with("(Type: FILL THE CUP)")
 }
 
-// Unlike the test above, this one really asks her, so she remembers. It keeps its own count of her
-// hints, and what she has said in them doesn't count as discovered.
+// This asks her in the game itself, and not in a copy, so she remembers. It keeps its own count of
+// her hints, and what she has said in them doesn't count as discovered.
 test "in any game, hints sharpen in turn and a rewind undoes the move that she blamed" (
   seed: u64,
   turns: u8,

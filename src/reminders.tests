@@ -55,7 +55,7 @@ test "a name for several things elsewhere gets the usual question, and chopped r
   expect game.say("examine the roots") == denial
 }
 
-test "a reminder isn't a hint or a failed attempt, and other answers stay as they were" {
+test "a reminder isn't a hint or a failed attempt, and only a name in another room gets one" {
   var game = Playtest()
   game.say(typed(to_kitchen) + ", down")
   expect game.say("examine the chimney") == denial and game.say("take the unicorn") == denial
@@ -147,7 +147,7 @@ test "she doesn't speak of what's undiscovered, whatever the verb, or offer it a
     == youll_find("the cell door in the cell")
 }
 
-// The parser's tests show that a guess is denied. This shows that she doesn't then give it away.
+// names.tests shows that a guess is denied. This shows that she doesn't then give it away.
 test "in every view, she has nothing to say of the one object that's still undiscovered" {
   set_time_limit(300s)
   for world in every_view() {
