@@ -2,16 +2,17 @@
 
 A short text adventure for people who've never played one. You're in a cell with a cup of water, and somewhere there's a bean. Each time you water it, it breaks through another floor of the tower, which opens one route and closes another. There are three ways out, and several ways to lose them all.
 
-Maud, the prisoner next door, has no script. She plans from wherever you've got to, and each time you ask she gets plainer: a nudge, then a clue, then the exact command. She remarks on what you've tried. If a move ruins your escape, she names it and offers to take you back. If you name something that you've seen but that's in another room, she reminds you where it is.
+Maud, the prisoner next door, has no script. She plans one of the shortest ways out from wherever you've got to, and each time you ask she gets plainer: a nudge, then a clue, then the exact command. She remarks on what you've tried. If a move ruins your escape, so that you're *trapped*, she names it and offers to take you back. If you name something that you've seen but that's in another room, she reminds you where it is.
 
-The better ending needs her door open. Type `free Maud` to promise that, and she plans for two, stops you from leaving without her, and tells you if a move loses the chance. `leave Maud` withdraws the promise.
+The better ending needs her door open. Type `free Maud` to promise that, and she plans for two, stops you from leaving without her, and tells you if a move *strands* her, which means that you can still get out, but not with her door open. `leave Maud` withdraws the promise.
 
 ## Playing
+Build the game and start it from this folder:
 
     stet build
     tmp/main
 
-Type one command on each line. `help` lists them.
+It introduces Maud and your cell, and then you type one command on each line. `help` lists them. A game can begin like this:
 
     > take cup
     You take the tin cup.
@@ -41,7 +42,7 @@ Where a line could be read either way, the game prefers the reading that costs y
 Some lines do more than you meant, or something else:
 - GO TO THE GATE and GO TO THE TRAPDOOR take you through once they're open, which ends the game. GO TO THE WINDOW doesn't.
 - CUT SOME LEAVES fells the whole beanstalk, and FORCE THE CHEST uses up the poker.
-- USE THE BOTTLE TO GET WATER fills the cup if that's empty too, so say FILL THE BOTTLE. At the pool, FILL THE CUP WITH WINE fills it with water.
+- USE THE BOTTLE TO GET WATER fills the cup if that's empty, so say FILL THE BOTTLE. At the pool, FILL THE CUP WITH WINE fills it with water.
 - Any line that starts with QUIT ends the game, and nothing is saved.
 
 Some lines aren't understood:
@@ -57,87 +58,34 @@ Maud and the narrator have their lapses:
 - Guessing with a verb other than EXAMINE, SEARCH or TAKE, as in POUR FLASK ON STRAW, can show that an object exists before you've found it.
 
 ## What's proved
-These hold whenever the game answers. That it always does, without crashing or searching forever, is only tested. Two things that the rules rely on aren't proved either:
-- Which command and which objects your words are taken to mean. Some lines are still misread, as the known limits say.
-- The wording of the reply. Where a rule says that Maud names a move, an object or a room, it's proved that she picks the right one, and only tested that her words for it are right.
+`stet prove` proves these rules for every line that the game answers. All but the last start from the command that your words are taken for, and where Maud names a move or a room, what's proved is that she picks the right one.
 
-**Getting out**
-- Maud has a plan exactly when there's still a way out. It's one of the shortest, unless you've promised to free her (see below).
-- If you keep making the next move of her plan, you get out, in no more moves than the plan has.
-- From the third time that you ask about a step, she prints the command for the next move of her plan. That typing it makes the move is only tested.
-- The dungeon changes only when you make a move or rewind. Her plan changes only then, or when you make or withdraw a promise. LOOK, a hint, a refused move and a line that isn't understood change neither. (Examining a hiding place searches it, which is a move.)
-- A line ends the game only if it gets you out or is understood as QUIT.
-
-**Being trapped**
-- When a move traps you, her reply names it and offers a rewind, and so does each hint until you rewind. She never says that there's no way out while there is one, promise or not.
-- There was a way out just before that move, and none after it. However long you play on, REWIND or YES restores the dungeon as it was just before.
-
-**The promise**
-- FREE MAUD makes a promise unless you're trapped or her door is open, and LEAVE MAUD ends it. Nothing else makes or ends one, not even a rewind.
-- If you've promised and some way out leaves her door open, her plan is one of the shortest such ways, and following it gets you out with her door open. No line takes you outside with it shut. Once there's no such way, you can leave alone.
-- She's *stranded* when you can still get out, but not with her door open. If you've promised, she tells you as soon as that happens, and again at each FREE MAUD. She never says so when she isn't stranded.
-- That notice names the move that did it, even if you promised later: there was a way out with her door open just before that move, and none after it.
-- While your promise stands, REWIND restores the dungeon as it was just before that move, however long you've played on. So does YES, straight after the notice. If you've since been trapped, the first rewind takes back the move that trapped you, and a second the one that stranded her.
-
-**First hints**
-- A hint is a first one if you haven't asked since the game began, since you last rewound, since you made or withdrew a promise, or since the next step was done or changed. Walking toward that step doesn't count as doing it.
-- While there's a way out, a first hint always has a nudge in it, and no command to type after it. If you're trapped, she names the ruinous move instead.
-- While there's a way out, a first hint names no object unless you've discovered one of that name. This is checked as you play (see below).
-- You discover what's in view at the start and after each move, and nothing else, and it stays discovered.
-
-**Reminders**
-- Before the game answers "You see no such thing here", it tries the name on the objects that you've discovered and could now see in another room. If one fits, she says where it is. If several do, you're asked which you mean.
-- The room that she names isn't the one that you're in, and you'd see the object if you stood there now, even after a rewind. You may no longer be able to get there. For an object that spans several rooms, it's the first of the cell, the kitchen, the chapel and the passage.
-- Her reminder changes nothing: not the dungeon, her plan, what she remembers or what you've discovered. Like any other answer, it ends a question that she has just asked, so YES and N no longer answer that.
-
-**The dungeon**
-- Each watering makes the beanstalk one floor taller, and no other move changes its height.
-- Each watering opens one route, seals another, and leaves the rest alone. The first seals the cell door whether or not you've unlocked it. Nothing clears a seal, apart from chopping the roots.
-- A lock opens when you use a tool that fits it, and in no other way. The gate has to be oiled first, and any roots cleared from the cell door. You can't walk through a shut lock or any other obstacle.
-- The nail and the poker break only by opening something. No move takes away a key, the hatchet, the cup or the bottle.
-- The nail, the poker and the wine should be spent only when you ask for that. Only part of this is proved: the nail needs the word "nail" or the verb PICK, the poker needs "poker" or the verb PRY (which FORCE, LEVER and PRISE also mean), and the wine needs "wine" or "bottle". If the line says WITH or USING, the verb isn't enough, and the nail or the poker has to be named. That other lines which name one, such as POUR INTO THE WINE BOTTLE, don't spend it is only tested.
-- PUT never breaks the poker or swings the hatchet. It breaks the nail only if it's put somewhere with "lock" in the name. To PUT the "cup" or the "bottle" empties it only if the line says SOME or FROM. Their other names, such as THE WINE, are only tested.
-- A line that has "water" as a noun, such as DRINK WATER FROM THE BOTTLE, never spends the wine.
-
-**Walks**
-- A line that's read as a walk never rewinds the game, and gets "One thing at a time, please." if it has AND or THEN in it. Telling a walk from a rewind after GO BACK is only tested.
-- Only a walk takes you out of the belfry window, and never one that says "beanstalk" or "chapel". The rest of the rule that a walk has to name the way out is only tested.
-
-## What's checked as you play
-- Each sentence of a first hint is checked against what you've discovered, and isn't said if it names anything else. It's proved that no sentence skips this check, and that the check finds every word.
-- A nudge that fails the check is replaced by a vague one. If that named an object, the game would stop. A test tries every vague nudge.
-- The roots are never cut before they've grown, which the proof about the first watering relies on.
+- **Her plan gets you out.** She has one exactly when there's still a way out, and making its moves in turn leads outside. From the third time that you ask about a step, she gives its next move. It's one of the shortest ways out, or of those that open her door while you have a promise that can be kept.
+- **She knows when you're trapped.** She says so at once, and never while there's a way out. She names the move that lost the last one, and REWIND restores the dungeon as it was just before, however long you've played on.
+- **She holds you to your promise.** While it can be kept, nothing takes you outside with her door shut. If a move strands her after you've promised, she says so and names it, and she never says so falsely. While the promise stands, you can rewind to just before that move.
+- **A first hint spoils nothing.** While there's a way out, her first hint about a step has a nudge in it, and uses an object's name only if you've discovered something of that name. This is checked as you play, and the proof is that no sentence gets past the check.
+- **Her reminders are true.** You'd see the object if you stood in the room that she names, and being reminded costs you nothing.
+- **The dungeon follows its rules.** It changes only when you make a move or rewind, so a refused move costs nothing. Each watering breaks through one floor, opens one route and seals another, and a lock opens only to a tool that fits.
+- **Nothing precious is spent unnamed.** The wine is spent only by a line that says "wine" or "bottle". The nail and the poker have to be named too, unless the verb is PICK for the nail, or PRY or a word like it for the poker.
 
 ## What's only tested
-These are tried in every situation that you can reach:
-- The words that she tells you to type are understood as the move that she meant.
-- Whatever counts as being in view has been named in the text.
-- The words for a ruinous move, which don't go through the check above, name only things that were in view.
-- No shortest way out opens Maud's door, so she suggests it only after a promise.
-- Nothing that's been used up comes back.
-- EXAMINE, SEARCH or TAKE gets the same answer for an object that you haven't discovered as for a made-up name. She has no reminder for it either, even if you've discovered the rest. Situations that look alike are tried once.
+`stet test --scripts` tries the rest.
 
-These are tried on examples and random games:
-- The names that the game has for each object. Every nudge and remark is compared with a separate list of names, which counts plurals too.
-- The map, and where each item is found.
-- What a line is understood as. The tests type back the commands in HELP and the narrator's words for each object, and reword the walks, waterings and uses of tools. They try every verb after USE ... TO, TRY TO and I, before AND or THEN, on each piece of decoration and on wine that has gone.
-- That a walk leads outside only if it asks for the way out, with each walking verb and many wordings, and that GO BACK rewinds with a time and not with a direction or a place.
-- That PUT does what USE does, unless that would cost something, and that pouring into a vessel doesn't empty it.
-- That an object in another room answers to the same names as when it's in view.
-- That N means NO just after one of her questions, and north otherwise.
-- That YES asks for a hint while she's stranded, except straight after her notice. Random games compare the promise, the notice and the rewinds with a plain model.
-- That asking for wine doesn't spend the water in the bottle, and that a verb can be split from its OPEN.
-- Her remarks on what you've tried. An obstacle that she says she heard you at has to have stopped you.
-- The wording, her clues, and her remarks on unexpected solutions.
-- Reading lines, and wrapping and printing the reply.
+- **What your words are taken to mean** is tested on many wordings of each command. That includes whether a line that names something really asks to spend it, whether a walk asks for the way out, and whether GO BACK is a walk or a rewind. A few narrower rules about PUT, WITH and walks are proved, in src/parser.stet.
+- **Some things are tried in every situation that you can reach.** The command that she tells you to type makes the move that she meant, whatever counts as discovered has been named in the text, and EXAMINE, SEARCH or TAKE treats an undiscovered object like a made-up one.
+- **The wording and the content** are tested on examples and random games. That covers the map, the names of objects, the narration, and her clues and remarks.
+- **That the game always answers,** without crashing or searching forever, is tested on those games and on very long lines.
 
 ## The code
 | In src/ | Its job |
 |-|-|
 | dungeon, world | The map, and the rules for each move |
-| world_rules | Those rules stated a second time, as claims |
 | planner, escape | The search for a way out, the promise, and the record of a ruinous or stranding move |
-| words, things, grammar, walks, parser | From a typed line to a command |
+| words, vocabulary, back, grammar | From a typed line to a sentence |
+| things, parser, spending, walks | From a sentence to a command |
 | scenes, narration | The narrator's words |
-| maud, hints, attempts, reactions, reminders | What Maud remembers and says |
+| maud, hints, attempts, reactions, reminders, speech | What Maud remembers and says |
 | game, main | One sitting, and the terminal |
+| world_rules, game_rules | The rules of the dungeon and of a sitting, stated a second time for the proofs |
+
+Each .tests file covers one subject, or holds helpers that the others share. NOTES.md has the rules in more detail.

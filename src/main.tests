@@ -23,3 +23,28 @@ test "the end of the input ends the game, and an argument is refused" with scena
     expect run_command("--cheat").exit_code == 2
   })
 }
+
+test "the example in README.md runs as shown" with scenarios {
+  scenarios.run(main, autostart: false, () => {
+    run = run_command("", input: "take cup\nopen door\nhint\nsearch straw\neat bean\n")
+    answers = """
+      You take the tin cup.
+
+      The cell door won't budge. You'll have to open it with something.
+
+      Maud says, "I heard you rattling the cell door. My plan doesn't need it. The
+      man before you used to whisper to something in the straw."
+
+      Deep in the straw you find a fat, speckled bean. You keep it.
+
+      You eat the bean. It kicks once on the way down.
+
+      Maud is quiet for a long moment. "I've been through it every way I can, and
+      there's no way out. There was one until you chose to eat the bean, in the
+      cell. That was just now. Shall we go back to the moment before?"
+
+      (Type YES or REWIND to go back, or carry on exploring.)
+      """
+    expect run.stdout.ends_with("- up: solid stone\n\n{answers}\n\n")
+  })
+}
